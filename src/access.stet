@@ -1,0 +1,42 @@
+// Who is calling, and which rows they may reach. A statement takes each table from one of these
+// functions, and the library adds the owner's condition, so a handler can't forget it.
+
+import keys
+import sql { Row }
+import server/auth
+import server/http
+import server/tables
+
+// In order of rank, since the library knows a role by its number.
+pub type Role = knitter | designer
+
+// The first migration adds this knitter, so that the designer can keep yarn of her own.
+const designer_id: Str = "1"
+
+data TokenOwner is Row { id: Int }
+
+// The designer's token is a setting. Every other is stored, as its hash.
+pub fn sign_in(request: http.SignInRequest, designer_token: keys.Key) -> auth.SignIn<Text> {
+  proof = auth.verify_key("DESIGNER_TOKEN", request.bearer(), designer_token) catch e {
+    return auth.key_unavailable(e)
+  }
+
+  if proof is not none {
+    return auth.by_proof_lookup(proof, _ => :found(copy designer_id, Int(Role.designer)))
+  }
+
+  auth.by_hash(request.bearer(), hash => {
+    owner = Knitters.whole().find_by_token<TokenOwner>("token_hash", hash) else return :unknown
+    :found("{owner.id}", Int(Role.knitter))
+  })
+}
+
+pub type Knitters {}
+
+Knitters is tables.OfMember {
+  name = "knitter"
+  member_column = "id"
+}
+
+// Everyone's, with no caller. package.stet lets only knitters.stet call this.
+pub fn knitters_for_sign_up() -> sql.Writable<Knitters, sql.Everyone> { Knitters.whole().shared() }

@@ -1,0 +1,29 @@
+// Knitters' accounts.
+import json { Json }
+import sql { Row }
+import server/auth
+import server/db { Tx }
+import server/http { Anyone }
+import server/rate
+import server/row
+import server/verbs { Verbs }
+import ./access
+import ./names { Name }
+
+pub fn add_routes(edit router: http.Router<Text>) { router.change("POST /knitters", sign_up) }
+
+type SignUps {}
+SignUps is http.Limit { rate = rate.Rate { name: "sign_ups", n: 30, per: 1h } }
+
+data NewKnitter is Json { name: Name }
+data Knitter is Json, Row { id: Int, name: Text }
+
+// Only the token's hash is stored, so this reply is the one place where it's shown.
+fn sign_up(_: Anyone<SignUps>, edit tx: Tx, new: NewKnitter) -> http.Response {
+  token = auth.new_token()
+  knitter = row.required(tx.execute_one<Knitter>("""
+    insert into {access.knitters_for_sign_up()} (name, token_hash)
+    values ({new.name}, {token.hash}) returning *
+    """))
+  http.json(201, json.encode(knitter)).with_token("token", token)
+}

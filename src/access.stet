@@ -4,7 +4,7 @@
 import keys
 import sql { Row }
 import server/auth
-import server/http
+import server/http { SignedIn }
 import server/tables
 
 // In order of rank, since the library knows a role by its number.
@@ -40,3 +40,5 @@ Knitters is tables.OfMember {
 
 // Everyone's, with no caller. package.stet lets only knitters.stet call this.
 pub fn knitters_for_sign_up() -> sql.Writable<Knitters, sql.Everyone> { Knitters.whole().shared() }
+
+pub fn own_account(me: SignedIn<Text>) -> sql.Writable<Knitters> { Knitters.writable(me.owner()) }

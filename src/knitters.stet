@@ -3,14 +3,17 @@ import json { Json }
 import sql { Row }
 import server/auth
 import server/db { Tx }
-import server/http { Anyone }
+import server/http { Anyone, SignedIn }
 import server/rate
 import server/row
 import server/verbs { Verbs }
 import ./access
 import ./names { Name }
 
-pub fn add_routes(edit router: http.Router<Text>) { router.change("POST /knitters", sign_up) }
+pub fn add_routes(edit router: http.Router<Text>) {
+  router.change("POST /knitters", sign_up)
+  router.change("POST /me/token", replace_token)
+}
 
 type SignUps {}
 SignUps is http.Limit { rate = rate.Rate { name: "sign_ups", n: 30, per: 1h } }
@@ -26,4 +29,11 @@ fn sign_up(_: Anyone<SignUps>, edit tx: Tx, new: NewKnitter) -> http.Response {
     values ({new.name}, {token.hash}) returning *
     """))
   http.json(201, json.encode(knitter)).with_token("token", token)
+}
+
+// The knitter's last token stops working.
+fn replace_token(me: SignedIn<Text>, edit tx: Tx) -> http.Response {
+  token = auth.new_token()
+  tx.must_change("update {access.own_account(me)} set token_hash = {token.hash}")
+  http.json_with_token(201, "token", token)
 }

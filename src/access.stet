@@ -1,11 +1,15 @@
 // Who is calling, and which rows they may reach. A statement takes each table from one of these
 // functions, and the library adds the owner's condition, so a handler can't forget it.
 
+import json { AsText }
 import keys
 import sql { Row }
 import server/auth
-import server/http { SignedIn }
+import server/http { SignedIn, Staff }
 import server/tables
+import ./design { Color, PatternSize, Tolerance }
+import ./measures { Gauge }
+import ./names { Name }
 
 // In order of rank, since the library knows a role by its number.
 pub type Role = knitter | designer
@@ -42,3 +46,25 @@ Knitters is tables.OfMember {
 pub fn knitters_for_sign_up() -> sql.Writable<Knitters, sql.Everyone> { Knitters.whole().shared() }
 
 pub fn own_account(me: SignedIn<Text>) -> sql.Writable<Knitters> { Knitters.writable(me.owner()) }
+
+pub type Patterns {}
+
+pub data PatternRow is Row {
+  id: Int,
+  name: Name,
+  gauge: Gauge,
+  gauge_tolerance: Tolerance,
+  colors: AsText<List<Color>>,
+  sizes: AsText<List<PatternSize>>,
+}
+
+Patterns is tables.Unowned {
+  name = "pattern"
+  Public = PatternRow
+}
+
+pub fn patterns() -> sql.Rows<PatternRow> { Patterns.readable() }
+
+pub fn patterns_for_designer(designer: Staff<Text>) -> sql.Writable<Patterns, sql.Everyone> {
+  Patterns.whole().for_staff(designer)
+}

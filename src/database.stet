@@ -19,5 +19,18 @@ pub Migrations is db.Schema {
         insert into knitter (name) values ('The designer')
         """,
     ),
+    db.step(
+      "create_pattern",
+      """
+        create table pattern (
+          id bigserial primary key,
+          name text not null,
+          name_key text not null unique,
+          gauge numeric(6, 2) not null check (gauge > 0),
+          gauge_tolerance numeric(6, 2) not null check (gauge_tolerance >= 0),
+          colors jsonb not null,
+          sizes jsonb not null)
+        """,
+    ),
   ]
 }

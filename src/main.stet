@@ -9,6 +9,7 @@ import server/config
 import server/db { Db }
 import server/http
 import ./access { Role }
+import ./catalog
 import ./database
 import ./knitters
 
@@ -16,6 +17,7 @@ fn add_routes(edit router: http.Router<Text>) {
   // Yarns, patterns and the rest have unique keys, so a repeated write can't add one twice.
   router.ignore_idempotency_keys()
   knitters.add_routes(edit router)
+  catalog.add_routes(edit router)
   router.health("/healthz", () => true)
 }
 

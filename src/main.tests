@@ -45,3 +45,51 @@ test "a new token ends the last one, and nobody else's" {
     expect anonymous().post("/me/token", "").status() == 401
   })
 }
+
+// ## Patterns
+
+fn designer() -> TestClient { with_token("designer", designer_token) }
+
+const hat: Str = `
+  {"name":"Harbor Hat","gauge":22,
+   "colors":[{"name":"main"},{"name":"stripe","allows_mixing":true}],
+   "sizes":[{"name":"S","meters":{"main":100,"stripe":30}},
+            {"name":"M","meters":{"main":130,"stripe":40}},
+            {"name":"L","meters":{"main":200,"stripe":60}}]}
+  `
+
+fn add_pattern(body: Str) -> Int { designer().post("/patterns", body).int_at("id") }
+
+test "the designer adds, replaces and deletes a pattern, and a knitter only reads it" {
+  with_server(() => {
+    (ann, id) = (sign_up("ann"), add_pattern(hat))
+    shown = ann.get("/patterns/{id}")
+    expect shown.json_at("sizes.1.meters.stripe") == "40.00"
+    expect shown.json_at("gauge_tolerance") == "1.00"
+    expect shown.json_at("colors.0.allows_mixing") == "false"
+
+    expect ann.post("/patterns", hat).status() == 403
+    expect ann.put("/patterns/{id}", hat).status() == 403
+    expect ann.delete("/patterns/{id}").status() == 403
+
+    expect designer().put("/patterns/{id}", hat.replace("22", "24")).status() == 200
+    expect ann.get("/patterns").json_at("items.0.gauge") == "24.00"
+    expect designer().delete("/patterns/{id}").status() == 204
+    expect ann.get("/patterns/{id}").status() == 404
+    expect designer().put("/patterns/{id}", hat).status() == 404
+  })
+}
+
+test "a pattern is refused for a taken name, a missing length or a bad number" {
+  with_server(() => {
+    _ = add_pattern(hat)
+    expect designer().post("/patterns", hat.replace("Hat", "HAT")).status() == 409
+
+    cowl = hat.replace("Hat", "Cowl")
+    missing = designer().post("/patterns", cowl.replace(`,"stripe":40`, ""))
+    expect missing.status() == 400 and missing.text_at("field") == "sizes[1].meters"
+    expect designer().post("/patterns", cowl.replace("40", "-40")).status() == 400
+    expect designer().post("/patterns", cowl.replace("22", "0")).status() == 400
+    expect designer().put("/patterns/{add_pattern(cowl)}", hat).status() == 409
+  })
+}

@@ -1,0 +1,93 @@
+// The routes for patterns. The designer writes them, and every knitter reads them.
+import error
+import format { Flat }
+import json { AsText, Json }
+import unicode
+import server/db { Page, Tx }
+import server/http { Created, SignedIn, Staff }
+import server/owned
+import server/row
+import server/verbs { Verbs }
+import ./access { PatternRow }
+import ./design { Design }
+
+pub fn add_routes(edit router: http.Router<Text>) {
+  router.query("GET /patterns", list_patterns)
+  router.query("GET /patterns/:id", show_pattern)
+  router.change("POST /patterns", add_pattern)
+  router.change("PUT /patterns/:id", replace_pattern)
+  router.change("DELETE /patterns/:id", delete_pattern)
+}
+
+pub data Pattern is Json { id: Int, design: Flat<Design> }
+
+fn pattern_of(stored: PatternRow) -> Pattern {
+  design = Design {
+    name: stored.name,
+    gauge: stored.gauge,
+    gauge_tolerance: stored.gauge_tolerance,
+    colors: stored.colors.value,
+    sizes: stored.sizes.value,
+  }
+
+  Pattern { id: stored.id, design: Flat(design) }
+}
+
+// Reads a list's `after` and `limit` from the query string.
+pub type Paging = owned.Wanted<50>
+
+pub fn load_page(edit tx: Tx, paging: Paging) -> Page<Pattern> {
+  rows = tx.page<PatternRow>(access.patterns(), "id", paging.page())
+  Page { items: rows.items.map(pattern_of), next: rows.next }
+}
+
+pub fn load_pattern(edit tx: Tx, id: Int) -> Pattern {
+  pattern_of(error.found(tx.find<PatternRow>(access.patterns(), id)))
+}
+
+fn list_patterns(_: SignedIn<Text>, edit tx: Tx, paging: Paging) -> Page<Pattern> {
+  load_page(edit tx, paging)
+}
+
+fn show_pattern(_: SignedIn<Text>, edit tx: Tx, id: Int) -> Pattern { load_pattern(edit tx, id) }
+
+// `replaced` is the pattern that this design will replace, which may have the same name.
+fn check_design(edit tx: Tx, designer: Staff<Text>, design: Design, replaced: Int?) {
+  if design.flaw() is some(flaw) { _ = error.check_field<Int>(flaw.field, none, flaw.message) }
+
+  namesake = tx.one<Int>("""
+    select id from {access.patterns_for_designer(designer)}
+    where name_key = {unicode.name_key(design.name)}
+    """)
+  if namesake is not none and namesake != replaced {
+    fail error.conflict("Another pattern has that name.", code: "name_taken")
+  }
+}
+
+fn add_pattern(designer: Staff<Text>, edit tx: Tx, design: Design) -> Created<Pattern> {
+  check_design(edit tx, designer, design, replaced: none)
+  id = row.required(tx.execute_one<Int>("""
+    insert into {access.patterns_for_designer(designer)}
+      (name, name_key, gauge, gauge_tolerance, colors, sizes)
+    values ({design.name}, {unicode.name_key(design.name)}, {design.gauge},
+      {design.gauge_tolerance}, {AsText(design.colors)}, {AsText(design.sizes)})
+    returning id
+    """))
+  Created(Pattern { id, design: Flat(design) })
+}
+
+fn replace_pattern(designer: Staff<Text>, edit tx: Tx, id: Int, design: Design) -> Pattern {
+  check_design(edit tx, designer, design, replaced: id)
+  tx.must_change("""
+    update {access.patterns_for_designer(designer)}
+    set name = {design.name}, name_key = {unicode.name_key(design.name)}, gauge = {design.gauge},
+      gauge_tolerance = {design.gauge_tolerance},
+      colors = {AsText(design.colors)}, sizes = {AsText(design.sizes)}
+    where id = {id}
+    """)
+  Pattern { id, design: Flat(design) }
+}
+
+fn delete_pattern(designer: Staff<Text>, edit tx: Tx, id: Int) {
+  tx.must_change("delete from {access.patterns_for_designer(designer)} where id = {id}")
+}

@@ -68,3 +68,12 @@ pub fn patterns() -> sql.Rows<PatternRow> { Patterns.readable() }
 pub fn patterns_for_designer(designer: Staff<Text>) -> sql.Writable<Patterns, sql.Everyone> {
   Patterns.whole().for_staff(designer)
 }
+
+pub type Yarns {}
+
+Yarns is tables.OfMember {
+  name = "yarn"
+  member_column = "knitter_id"
+}
+
+pub fn own_yarns(me: SignedIn<Text>) -> sql.Writable<Yarns> { Yarns.writable(me.owner()) }

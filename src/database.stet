@@ -1,5 +1,6 @@
 // The tables. Every statement in the program is checked against them.
 import server/db
+import server/db_rules
 
 pub type Migrations {}
 
@@ -31,6 +32,29 @@ pub Migrations is db.Schema {
           colors jsonb not null,
           sizes jsonb not null)
         """,
+    ),
+    db.step(
+      "create_yarn",
+      """
+        create table yarn (
+          id bigserial primary key,
+          knitter_id bigint not null references knitter,
+          name text not null,
+          name_key text not null,
+          color text not null,
+          color_key text not null,
+          ball_grams numeric(8, 2) not null check (ball_grams > 0),
+          ball_meters numeric(8, 2) not null check (ball_meters > 0),
+          label_gauge numeric(6, 2) check (label_gauge > 0),
+          constraint yarn_recorded_once unique (knitter_id, name_key, color_key));
+        create index yarn_by_knitter on yarn (knitter_id, id)
+        """,
+    ),
+    db_rules.always(
+      "yarn_quota",
+      "knitter",
+      "(select count(*) from yarn where knitter_id = knitter.id) <= 500",
+      message: "A knitter can have at most 500 yarns.",
     ),
   ]
 }

@@ -12,12 +12,14 @@ import ./access { Role }
 import ./catalog
 import ./database
 import ./knitters
+import ./stash
 
 fn add_routes(edit router: http.Router<Text>) {
   // Yarns, patterns and the rest have unique keys, so a repeated write can't add one twice.
   router.ignore_idempotency_keys()
   knitters.add_routes(edit router)
   catalog.add_routes(edit router)
+  stash.add_routes(edit router)
   router.health("/healthz", () => true)
 }
 

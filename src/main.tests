@@ -1,6 +1,8 @@
 // These tests run the real server beside an empty database, on a simulated network and clock.
 import json
 import keys { FakeKeys }
+import tasks
+import server/access_test { Customer }
 import server/db { Schema }
 import server/scenarios { TestClient, anonymous, as_user }
 import server/test_db
@@ -92,4 +94,64 @@ test "a pattern is refused for a taken name, a missing length or a bad number" {
     expect designer().post("/patterns", cowl.replace("22", "0")).status() == 400
     expect designer().put("/patterns/{add_pattern(cowl)}", hat).status() == 409
   })
+}
+
+// ## Yarn
+
+// Each gram of this yarn is two meters.
+fn label(color: Str, gauge: Int = 22) -> Text {
+  json.object()
+    .put("name", "Shetland DK")
+    .put("color", color)
+    .put("ball_grams", 50)
+    .put("ball_meters", 100)
+    .put("label_gauge", gauge)
+    .finish()
+}
+
+fn add_yarn(knitter: TestClient, color: Str, gauge: Int = 22) -> Int {
+  knitter.post("/yarns", label(color, gauge)).int_at("id")
+}
+
+test "a knitter adds, corrects and deletes a yarn" {
+  with_server(() => {
+    ann = sign_up("ann")
+    (navy, cream) = (add_yarn(ann, "navy"), add_yarn(ann, "cream"))
+    expect ann.put("/yarns/{navy}", label("Navy", 24)).json_at("label_gauge") == "24.00"
+    expect ann.put("/yarns/{cream}", label("navy")).status() == 409
+    expect ann.post("/yarns", label("red").replace("50", "0")).status() == 400
+    expect ann.delete("/yarns/{cream}").status() == 204
+    expect ann.get("/yarns").int_at("items.size") == 1
+    expect designer().get("/yarns/{navy}").status() == 404
+  })
+}
+
+test "a yarn that's sent twice at once is recorded once" {
+  with_server(() => {
+    (ann, colors) = (sign_up("ann"), ["navy", " NAVY"])
+    statuses = tasks.map_index(2, i => ann.post("/yarns", label(colors[i])).status())
+    expect statuses.sorted() == [201, 409]
+  })
+}
+
+// ## Access
+
+fn set_up_knitter(name: Str) -> Customer {
+  knitter = sign_up(name)
+  for color in ["navy", "cream"] { _ = add_yarn(knitter, "{name}'s {color}") }
+  _ = knitter.get("/yarns?after={knitter.get("/yarns?limit=1").text_at("next")}")
+  Customer { people: [knitter] }
+}
+
+// This finds each route by itself, and fails if one knitter can see or change another's data.
+test "each route keeps knitters apart" {
+  set_time_limit(5m)
+  access_test.run(
+    scene => with_server(() => {
+      _ = add_pattern(hat)
+      scene()
+    }),
+    set_up_knitter,
+    [:shared("/patterns/*")],
+  )
 }

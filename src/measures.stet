@@ -5,6 +5,9 @@ pub type Meters = Decimal(2)
 // A length that a person enters.
 pub type Length = Meters where 0 <= it <= 100_000
 
+pub type Grams = Decimal(2)
+pub type Weight = Grams where 0 <= it <= 100_000
+
 // Stitches per ten centimeters.
 pub type Density = Decimal(2)
 

@@ -77,3 +77,15 @@ Yarns is tables.OfMember {
 }
 
 pub fn own_yarns(me: SignedIn<Text>) -> sql.Writable<Yarns> { Yarns.writable(me.owner()) }
+
+pub type Lots {}
+
+Lots is tables.OfParent {
+  Parent = Yarns
+  name = "lot"
+  parent_column = "yarn_id"
+}
+
+pub fn own_lots(me: SignedIn<Text>) -> sql.Writable<Lots, sql.Children> {
+  Lots.under(own_yarns(me).as_parents()).writable()
+}

@@ -56,5 +56,22 @@ pub Migrations is db.Schema {
       "(select count(*) from yarn where knitter_id = knitter.id) <= 500",
       message: "A knitter can have at most 500 yarns.",
     ),
+    db.step(
+      "create_lot",
+      """
+        create table lot (
+          yarn_id bigint not null references yarn on delete cascade,
+          dye_lot text not null,
+          dye_lot_key text not null,
+          grams numeric(8, 2) not null check (grams >= 0),
+          primary key (yarn_id, dye_lot_key))
+        """,
+    ),
+    db_rules.always(
+      "lot_quota",
+      "yarn",
+      "(select count(*) from lot where yarn_id = yarn.id) <= 20",
+      message: "A yarn can have at most 20 dye lots.",
+    ),
   ]
 }

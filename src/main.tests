@@ -4,7 +4,7 @@ import keys { FakeKeys }
 import tasks
 import server/access_test { Customer }
 import server/db { Schema }
-import server/scenarios { TestClient, anonymous, as_user }
+import server/scenarios { Reply, TestClient, anonymous, as_user }
 import server/test_db
 
 with scenarios
@@ -134,11 +134,47 @@ test "a yarn that's sent twice at once is recorded once" {
   })
 }
 
+fn weigh(knitter: TestClient, yarn_id: Int, dye_lot: Str, grams: Int) -> Reply {
+  knitter.put("/yarns/{yarn_id}/lots/{dye_lot}", json.object().put("grams", grams).finish())
+}
+
+test "weighing a dye lot again replaces its weight" {
+  with_server(() => {
+    ann = sign_up("ann")
+    navy = add_yarn(ann, "navy")
+    expect weigh(ann, navy, "a%2F7", 80).json_at("lots.0.meters") == "160.00"
+    again = weigh(ann, navy, "A%2F7", 30)
+    expect again.int_at("lots.size") == 1 and again.text_at("lots.0.dye_lot") == "A/7"
+    expect again.json_at("lots.0.meters") == "60.00"
+
+    expect weigh(ann, navy, "B", -1).status() == 400
+    expect weigh(sign_up("bo"), navy, "A%2F7", 1).status() == 404
+    expect ann.delete("/yarns/{navy}/lots/a%2F7").status() == 204
+    expect ann.get("/yarns/{navy}").int_at("lots.size") == 0
+  })
+}
+
+test "lots that are weighed at once are each kept once, up to the quota" {
+  with_server(() => {
+    ann = sign_up("ann")
+    navy = add_yarn(ann, "navy")
+    expect tasks.map_index(3, i => weigh(ann, navy, "0", 10 + i).status()) == [200, 200, 200]
+    for lot in 1..19 { expect weigh(ann, navy, "{lot}", 10).status() == 200 }
+    expect tasks.map_index(2, i => weigh(ann, navy, "last{i}", 10).status()).sorted() == [200, 409]
+    expect ann.get("/yarns/{navy}").int_at("lots.size") == 20
+    expect ann.delete("/yarns/{navy}").status() == 204
+  })
+}
+
 // ## Access
 
 fn set_up_knitter(name: Str) -> Customer {
   knitter = sign_up(name)
-  for color in ["navy", "cream"] { _ = add_yarn(knitter, "{name}'s {color}") }
+  for color in ["navy", "cream"] {
+    yarn_id = add_yarn(knitter, "{name}'s {color}")
+    _ = weigh(knitter, yarn_id, "{name}-1", 100)
+  }
+
   _ = knitter.get("/yarns?after={knitter.get("/yarns?limit=1").text_at("next")}")
   Customer { people: [knitter] }
 }

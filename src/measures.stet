@@ -2,6 +2,8 @@
 
 pub type Meters = Decimal(2)
 
+pub type Amount = Meters where it >= 0
+
 // A length that a person enters.
 pub type Length = Meters where 0 <= it <= 100_000
 

@@ -5,12 +5,14 @@ import json { Json }
 import sql { Row }
 import unicode
 import server/db { Page, Tx }
-import server/http { Created, SignedIn }
+import server/http { Created, SignedIn, WithSlashes }
 import server/owned
 import server/row
 import server/verbs { Verbs }
 import ./access
-import ./yarn { Label, Yarn }
+import ./measures { Amount, Weight }
+import ./names { Name }
+import ./yarn { Label, Lot, Yarn }
 
 pub fn add_routes(edit router: http.Router<Text>) {
   router.query("GET /yarns", list_yarns)
@@ -18,32 +20,60 @@ pub fn add_routes(edit router: http.Router<Text>) {
   router.change("POST /yarns", add_yarn)
   router.change("PUT /yarns/:id", replace_label)
   router.change("DELETE /yarns/:id", delete_yarn)
+  router.change("PUT /yarns/:id/lots/:dye_lot*", weigh_lot)
+  router.change("DELETE /yarns/:id/lots/:dye_lot*", delete_lot)
 }
 
 // ## Loading
 
 data YarnRow is Row { id: Int, label: Label }
+data LotRow is Row { yarn_id: Int, lot: Lot }
+
+// Adds what's recorded under each of these yarns.
+fn load_details(edit tx: Tx, me: SignedIn<Text>, rows: [YarnRow]) -> List<Yarn> {
+  var yarns = Map.of(rows, each => (each.id, Yarn { id: each.id, label: each.label, lots: [] }))
+  ids = yarns.keys()
+
+  // Heaviest first, which is the order that mixed lots are used in.
+  lots = tx.all<LotRow>("""
+    select * from {access.own_lots(me)} where yarn_id = any({ids}) order by grams desc, dye_lot_key
+    """)
+  for stored in lots {
+    edit owner = yarns.get(stored.yarn_id) else panic("only these yarns' lots were selected")
+    owner.lots.push(stored.lot)
+  }
+
+  yarns.values()
+}
 
 // Someone else's yarn gets 404, as if it didn't exist.
 fn load_yarn(edit tx: Tx, me: SignedIn<Text>, id: Int) -> Yarn {
   stored = error.found(tx.find<YarnRow>(access.own_yarns(me), id))
-  Yarn { id, label: stored.label }
+  load_details(edit tx, me, [stored])[0]
 }
 
 // ## Replies
 
-data YarnView is Json { id: Int, label: Flat<Label> }
+data LotView is Json { dye_lot: Name, grams: Weight, meters: Amount }
+data YarnView is Json { id: Int, label: Flat<Label>, lots: List<LotView> }
 
-fn view(yarn: Yarn) -> YarnView { YarnView { id: yarn.id, label: Flat(yarn.label) } }
+fn view(yarn: Yarn) -> YarnView {
+  YarnView {
+    id: yarn.id,
+    label: Flat(yarn.label),
+    lots: yarn.lots.map(lot => LotView {
+      dye_lot: lot.dye_lot,
+      grams: lot.grams,
+      meters: yarn.label.length_of(lot.grams),
+    }),
+  }
+}
 
 // ## Yarns
 
 fn list_yarns(me: SignedIn<Text>, edit tx: Tx, paging: owned.Wanted<100>) -> Page<YarnView> {
   page = tx.page<YarnRow>(access.own_yarns(me), "id", paging.page())
-  Page {
-    items: page.items.map(stored => view(Yarn { id: stored.id, label: stored.label })),
-    next: page.next,
-  }
+  Page { items: load_details(edit tx, me, page.items).map(view), next: page.next }
 }
 
 fn show_yarn(me: SignedIn<Text>, edit tx: Tx, id: Int) -> YarnView {
@@ -90,4 +120,33 @@ fn replace_label(me: SignedIn<Text>, edit tx: Tx, id: Int, label: Label) -> Yarn
 
 fn delete_yarn(me: SignedIn<Text>, edit tx: Tx, id: Int) {
   tx.must_change("delete from {access.own_yarns(me)} where id = {id}")
+}
+
+// ## Dye lots
+
+data Weighing is Json { grams: Weight }
+
+// A new weight replaces the lot's last one, however its name is capitalized, so that the same yarn
+// is never counted twice.
+fn weigh_lot(
+  me: SignedIn<Text>,
+  edit tx: Tx,
+  id: Int,
+  dye_lot: WithSlashes,
+  weighing: Weighing,
+) -> YarnView {
+  name = error.check_field("dye_lot", Name.of(dye_lot.text), "must have 1 to 100 characters")
+  tx.execute("""
+    insert into {access.own_lots(me).under_parent(id)} (dye_lot, dye_lot_key, grams)
+    values ({name}, {unicode.name_key(name)}, {weighing.grams})
+    on conflict (yarn_id, dye_lot_key) do update set dye_lot = {name}, grams = {weighing.grams}
+    """)
+  view(load_yarn(edit tx, me, id))
+}
+
+fn delete_lot(me: SignedIn<Text>, edit tx: Tx, id: Int, dye_lot: WithSlashes) {
+  tx.must_change("""
+    delete from {access.own_lots(me)}
+    where yarn_id = {id} and dye_lot_key = {unicode.name_key(dye_lot.text)}
+    """)
 }

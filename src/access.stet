@@ -89,3 +89,15 @@ Lots is tables.OfParent {
 pub fn own_lots(me: SignedIn<Text>) -> sql.Writable<Lots, sql.Children> {
   Lots.under(own_yarns(me).as_parents()).writable()
 }
+
+pub type Swatches {}
+
+Swatches is tables.OfParent {
+  Parent = Yarns
+  name = "swatch"
+  parent_column = "yarn_id"
+}
+
+pub fn own_swatches(me: SignedIn<Text>) -> sql.Writable<Swatches, sql.Children> {
+  Swatches.under(own_yarns(me).as_parents()).writable()
+}

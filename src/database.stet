@@ -73,5 +73,23 @@ pub Migrations is db.Schema {
       "(select count(*) from lot where yarn_id = yarn.id) <= 20",
       message: "A yarn can have at most 20 dye lots.",
     ),
+    db.step(
+      "create_swatch",
+      """
+        create table swatch (
+          yarn_id bigint not null references yarn on delete cascade,
+          strands bigint not null check (strands in (1, 2)),
+          needle_mm numeric(5, 2) not null check (needle_mm > 0),
+          stitches numeric(6, 2) not null check (stitches >= 1),
+          width_cm numeric(6, 2) not null check (width_cm >= 1),
+          primary key (yarn_id, strands, needle_mm))
+        """,
+    ),
+    db_rules.always(
+      "swatch_quota",
+      "yarn",
+      "(select count(*) from swatch where yarn_id = yarn.id) <= 20",
+      message: "A yarn can have at most 20 swatches.",
+    ),
   ]
 }

@@ -166,6 +166,40 @@ test "lots that are weighed at once are each kept once, up to the quota" {
   })
 }
 
+// Records a square with `stitches` across 10 cm.
+fn measure(
+  knitter: TestClient,
+  yarn_id: Int,
+  stitches: Int,
+  strands: Int = 1,
+  needle_mm: Int = 4,
+) -> Reply {
+  body = json.object()
+    .put("strands", strands)
+    .put("needle_mm", needle_mm)
+    .put("stitches", stitches)
+    .put("width_cm", 10)
+    .finish()
+  knitter.post("/yarns/{yarn_id}/swatches", body)
+}
+
+test "a yarn keeps the latest swatch for each needle size and number of strands" {
+  with_server(() => {
+    ann = sign_up("ann")
+    navy = add_yarn(ann, "navy")
+    _ = measure(ann, navy, 25)
+    _ = measure(ann, navy, 16, strands: 2)
+    _ = measure(ann, navy, 21, needle_mm: 5)
+    again = measure(ann, navy, 24)
+    expect again.int_at("swatches.size") == 3 and again.json_at("swatches.0.gauge") == "24.00"
+
+    expect measure(ann, navy, 12, strands: 3).status() == 400
+    expect measure(sign_up("bo"), navy, 30).status() == 404
+    expect ann.delete("/yarns/{navy}/swatches/1/4").status() == 204
+    expect ann.get("/yarns/{navy}").int_at("swatches.size") == 2
+  })
+}
+
 // ## Access
 
 fn set_up_knitter(name: Str) -> Customer {
@@ -173,6 +207,7 @@ fn set_up_knitter(name: Str) -> Customer {
   for color in ["navy", "cream"] {
     yarn_id = add_yarn(knitter, "{name}'s {color}")
     _ = weigh(knitter, yarn_id, "{name}-1", 100)
+    _ = measure(knitter, yarn_id, 22)
   }
 
   _ = knitter.get("/yarns?after={knitter.get("/yarns?limit=1").text_at("next")}")

@@ -10,9 +10,9 @@ import server/owned
 import server/row
 import server/verbs { Verbs }
 import ./access
-import ./measures { Amount, Weight }
+import ./measures { Amount, Density, Weight }
 import ./names { Name }
-import ./yarn { Label, Lot, Yarn }
+import ./yarn { Label, Lot, NeedleSize, Strands, Swatch, Yarn }
 
 pub fn add_routes(edit router: http.Router<Text>) {
   router.query("GET /yarns", list_yarns)
@@ -22,16 +22,19 @@ pub fn add_routes(edit router: http.Router<Text>) {
   router.change("DELETE /yarns/:id", delete_yarn)
   router.change("PUT /yarns/:id/lots/:dye_lot*", weigh_lot)
   router.change("DELETE /yarns/:id/lots/:dye_lot*", delete_lot)
+  router.change("POST /yarns/:id/swatches", record_swatch)
+  router.change("DELETE /yarns/:id/swatches/:strands/:needle_mm", delete_swatch)
 }
 
 // ## Loading
 
 data YarnRow is Row { id: Int, label: Label }
 data LotRow is Row { yarn_id: Int, lot: Lot }
+data SwatchRow is Row { yarn_id: Int, swatch: Swatch }
 
 // Adds what's recorded under each of these yarns.
 fn load_details(edit tx: Tx, me: SignedIn<Text>, rows: [YarnRow]) -> List<Yarn> {
-  var yarns = Map.of(rows, each => (each.id, Yarn { id: each.id, label: each.label, lots: [] }))
+  var yarns = Map.of(rows, each => (each.id, Yarn { id: each.id, label: each.label }))
   ids = yarns.keys()
 
   // Heaviest first, which is the order that mixed lots are used in.
@@ -41,6 +44,14 @@ fn load_details(edit tx: Tx, me: SignedIn<Text>, rows: [YarnRow]) -> List<Yarn> 
   for stored in lots {
     edit owner = yarns.get(stored.yarn_id) else panic("only these yarns' lots were selected")
     owner.lots.push(stored.lot)
+  }
+
+  swatches = tx.all<SwatchRow>("""
+    select * from {access.own_swatches(me)} where yarn_id = any({ids}) order by strands, needle_mm
+    """)
+  for stored in swatches {
+    edit owner = yarns.get(stored.yarn_id) else panic("only these yarns' swatches were selected")
+    owner.swatches.push(stored.swatch)
   }
 
   yarns.values()
@@ -55,7 +66,14 @@ fn load_yarn(edit tx: Tx, me: SignedIn<Text>, id: Int) -> Yarn {
 // ## Replies
 
 data LotView is Json { dye_lot: Name, grams: Weight, meters: Amount }
-data YarnView is Json { id: Int, label: Flat<Label>, lots: List<LotView> }
+data SwatchView is Json { swatch: Flat<Swatch>, gauge: Density }
+
+data YarnView is Json {
+  id: Int,
+  label: Flat<Label>,
+  lots: List<LotView>,
+  swatches: List<SwatchView>,
+}
 
 fn view(yarn: Yarn) -> YarnView {
   YarnView {
@@ -65,6 +83,10 @@ fn view(yarn: Yarn) -> YarnView {
       dye_lot: lot.dye_lot,
       grams: lot.grams,
       meters: yarn.label.length_of(lot.grams),
+    }),
+    swatches: yarn.swatches.map(swatch => SwatchView {
+      swatch: Flat(swatch),
+      gauge: swatch.gauge(),
     }),
   }
 }
@@ -148,5 +170,31 @@ fn delete_lot(me: SignedIn<Text>, edit tx: Tx, id: Int, dye_lot: WithSlashes) {
   tx.must_change("""
     delete from {access.own_lots(me)}
     where yarn_id = {id} and dye_lot_key = {unicode.name_key(dye_lot.text)}
+    """)
+}
+
+// ## Swatches
+
+// Measuring again with the same strands and needles replaces the earlier measurement.
+fn record_swatch(me: SignedIn<Text>, edit tx: Tx, id: Int, swatch: Swatch) -> YarnView {
+  tx.execute("""
+    insert into {access.own_swatches(me).under_parent(id)} (strands, needle_mm, stitches, width_cm)
+    values ({swatch.strands}, {swatch.needle_mm}, {swatch.stitches}, {swatch.width_cm})
+    on conflict (yarn_id, strands, needle_mm)
+      do update set stitches = {swatch.stitches}, width_cm = {swatch.width_cm}
+    """)
+  view(load_yarn(edit tx, me, id))
+}
+
+fn delete_swatch(
+  me: SignedIn<Text>,
+  edit tx: Tx,
+  id: Int,
+  strands: Strands,
+  needle_mm: NeedleSize,
+) {
+  tx.must_change("""
+    delete from {access.own_swatches(me)}
+    where yarn_id = {id} and strands = {strands} and needle_mm = {needle_mm}
     """)
 }

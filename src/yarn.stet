@@ -1,7 +1,7 @@
 // What a knitter records about her yarn.
 import json { Json }
 import sql { Row }
-import ./measures { Amount, Gauge, Length, Meters, Weight }
+import ./measures { Amount, Density, Gauge, Length, Meters, Weight }
 import ./names { Name }
 
 type BallWeight = Weight where it > 0
@@ -23,7 +23,20 @@ pub Label is Row
 pub data Lot { dye_lot: Name, grams: Weight }
 pub Lot is Row
 
-pub data Yarn { id: Int, label: Label, lots: List<Lot> }
+// Yarn is held single or double.
+pub type Strands = Int where 1 <= it <= 2
+
+pub type Hundredths = Decimal(2)
+pub type NeedleSize = Hundredths where 0 < it <= 100
+pub type StitchCount = Hundredths where 1 <= it <= 1_000
+pub type Width = Hundredths where 1 <= it <= 1_000
+
+// A test square, in which `stitches` were counted across `width_cm`.
+pub data Swatch { strands: Strands, needle_mm: NeedleSize, stitches: StitchCount, width_cm: Width }
+pub Swatch is Json
+pub Swatch is Row
+
+pub data Yarn { id: Int, label: Label, lots: List<Lot> = [], swatches: List<Swatch> = [] }
 
 // Rounds down to a centimeter, so that nobody is promised yarn that isn't there.
 pub fn Label.length_of(self, grams: Weight) -> Amount {
@@ -31,4 +44,11 @@ pub fn Label.length_of(self, grams: Weight) -> Amount {
   claim (result.units + 1) * @ball_grams.units > grams.units * @ball_meters.units
 
   Meters.units(grams.units * @ball_meters.units / @ball_grams.units)
+}
+
+// Stitches per ten centimeters, to the nearest hundredth.
+pub fn Swatch.gauge(self) -> Density {
+  claim 2 * (result.units * @width_cm.units - @stitches.units * 1_000).abs() <= @width_cm.units
+
+  Density.units((@stitches.units * 2_000 + @width_cm.units) / (2 * @width_cm.units))
 }

@@ -1,0 +1,72 @@
+// Which gauge a yarn knits to, and whether that suits a pattern.
+import json { Json }
+import ./measures { Density, Gauge }
+import ./yarn { NeedleSize, Strands, Swatch, Yarn }
+
+// Where a gauge comes from, with the most trusted first. An estimate is made from the gauge for the
+// other number of strands.
+pub type Source = measured | estimated_from_swatch | label | estimated_from_label
+
+// One way to knit a yarn. `needle_mm` is only known for one that was measured.
+pub data Fabric {
+  strands: Strands,
+  gauge: Density,
+  gauge_source: Source,
+  needle_mm: NeedleSize? = none,
+}
+
+pub Fabric is Json
+
+// The gauges that a pattern accepts.
+pub data Target { gauge: Gauge, tolerance: Density }
+
+pub fn Target.accepts(self, gauge: Density) -> Bool {
+  claim result == (@gauge - @tolerance <= gauge <= @gauge + @tolerance)
+
+  @distance_to(gauge) <= @tolerance
+}
+
+fn Target.distance_to(self, gauge: Density) -> Density { (gauge - @gauge).abs() }
+
+// The knitters' rule of thumb is that two strands give 70% as many stitches as one.
+fn doubled(gauge: Density) -> Density { (gauge * 7).div(10, :half_up) }
+fn undoubled(gauge: Density) -> Density { (gauge * 10).div(7, :half_up) }
+
+// Returns all that's known of how the yarn knits with this many strands.
+fn fabrics(yarn: Yarn, strands: Strands) -> List<Fabric> {
+  measured = yarn.swatches.filter(swatch => swatch.strands == strands)
+  if not measured.is_empty() {
+    return measured.map(swatch => Fabric {
+      strands,
+      gauge: swatch.gauge(),
+      gauge_source: :measured,
+      needle_mm: swatch.needle_mm,
+    })
+  }
+
+  if not yarn.swatches.is_empty() {
+    return yarn.swatches.map(swatch => Fabric {
+      strands,
+      gauge: if strands == 2 { doubled(swatch.gauge()) } else { undoubled(swatch.gauge()) },
+      gauge_source: :estimated_from_swatch,
+    })
+  }
+
+  printed = yarn.label.label_gauge else return []
+  if strands == 1 {
+    return [Fabric { strands, gauge: printed, gauge_source: :label }]
+  }
+
+  [Fabric { strands, gauge: doubled(printed), gauge_source: :estimated_from_label }]
+}
+
+// Returns the way to knit this yarn that comes nearest to the target, which may still not accept
+// it. A single strand that's accepted wins, since it needs half the yarn. Returns none if the yarn
+// has no swatch, and no gauge on its label.
+pub fn nearest(yarn: Yarn, target: Target) -> Fabric? {
+  single = try fabrics(yarn, 1).min_by(fabric => target.distance_to(fabric.gauge))
+  if target.accepts(single.gauge) { return single }
+
+  double = try fabrics(yarn, 2).min_by(fabric => target.distance_to(fabric.gauge))
+  if target.distance_to(double.gauge) < target.distance_to(single.gauge) { double } else { single }
+}

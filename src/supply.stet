@@ -1,0 +1,54 @@
+// How much of one yarn a color can have, and which dye lots it comes from.
+import json { Json }
+import ./measures { Amount }
+import ./names { Name }
+import ./yarn { Yarn }
+
+pub data DyeLot { name: Name, meters: Amount }
+
+// A yarn's lengths. The total and the longest are asked for by every color of every size.
+pub type Supply {
+  pub readonly lots: List<DyeLot>,
+  pub readonly total: Amount,
+  pub readonly longest: Amount,
+}
+
+// What's taken from the dye lot that's `at` this position in the supply.
+pub data Portion { at: Size = 0, dye_lot: Name, meters: Amount }
+pub Portion is Json { skip at }
+
+pub fn Supply.of(yarn: Yarn) -> Supply {
+  lots = yarn.lots.map(lot => DyeLot { name: lot.dye_lot, meters: yarn.label.length_of(lot.grams) })
+  total = lots.sum(lot => lot.meters)
+  longest = lots.max_by(lot => lot.meters)?.meters else 0
+  Supply { lots, total, longest }
+}
+
+// The most that one color can be given.
+pub fn Supply.usable(self, allows_mixing: Bool) -> Amount {
+  if allows_mixing { @total } else { @longest }
+}
+
+// Takes as much of `wanted` as a color can be given. Even where mixing is allowed, one lot is
+// better, and the shortest that's enough leaves the longer ones for other projects.
+pub fn Supply.draw(self, wanted: Amount, allows_mixing: Bool) -> List<Portion> {
+  if allows_mixing and wanted > @longest { return @draw_mixed(wanted) }
+
+  meters = min(wanted, @longest)
+  if meters == 0 { return [] }
+  at = @lots.find_min_by(lot => (lot.meters < meters, lot.meters))
+    else panic("a supply with some length has a lot")
+  [Portion { at, dye_lot: @lots[at].name, meters }]
+}
+
+// Uses up the lots in their order.
+fn Supply.draw_mixed(self, wanted: Amount) -> List<Portion> {
+  var portions = List<Portion>(), left = wanted
+  for at, lot in @lots {
+    meters = min(left, lot.meters)
+    if meters > 0 { portions.push(Portion { at, dye_lot: lot.name, meters }) }
+    left -= meters
+  }
+
+  portions
+}

@@ -1,0 +1,121 @@
+import ./design { Color }
+import ./measures { Density, Grams }
+import ./yarn { Label, Lot, Swatch }
+
+expect verdict_for(0, 100, 0) == :can_make
+expect verdict_for(10, 100, none) == :near_miss and verdict_for(10.01, 100, none) == :too_short
+expect verdict_for(50, 100, 50) == :near_miss and verdict_for(5, 100, 4.99) == :too_short
+
+// ## A small world, and a slow model of it in whole numbers
+// The model tries every yarn, held either way, for every color. The pattern's gauge is 21, give or
+// take 1, and a gram is two meters.
+
+table Stitches | count: Int {
+  bulky        | 15
+  aran         | 19
+  dk           | 22
+  fingering    | 30
+}
+
+type Small = Int where 0 <= it <= 12
+
+data SmallYarn { label: Stitches?, single: Stitches?, double: Stitches?, grams: [Small; 3] }
+data SmallColor { meters: Small, allows_mixing: Bool }
+
+fn SmallYarn.fits(self, strands: Int) -> Bool {
+  (own, other) = if strands == 1 { (@single, @double) } else { (@double, @single) }
+  if own is some(measured) { return 20 <= measured.count <= 22 }
+  if other is some(measured) {
+    return if strands == 1 {
+      140 <= measured.count * 10 <= 154
+    } else {
+      200 <= measured.count * 7 <= 220
+    }
+  }
+
+  printed = @label else return false
+  if strands == 1 { 20 <= printed.count <= 22 } else { 200 <= printed.count * 7 <= 220 }
+}
+
+fn least_short(colors: [SmallColor], yarns: [SmallYarn], taken: [Int]) -> Int {
+  color = colors.first() else return 0
+  var least = color.meters + least_short(colors[1..], yarns, taken)
+  for at, yarn in yarns {
+    if taken.has(at) { continue }
+    grams = if color.allows_mixing { yarn.grams.sum() } else { yarn.grams.max() else 0 }
+    rest = least_short(colors[1..], yarns, copy taken + [at])
+    for strands in 1..=2 {
+      if yarn.fits(strands) {
+        least = min(least, max(color.meters * strands - grams * 2, 0) + rest)
+      }
+    }
+  }
+
+  least
+}
+
+fn SmallYarn.real(self, id: Int) -> Yarn {
+  var swatches = List<Swatch>()
+  for at, measured in [@single, @double] {
+    if measured is some(stitches) {
+      swatches.push(Swatch {
+        strands: at + 1,
+        needle_mm: 4,
+        stitches: yarn.Hundredths(stitches.count * 2),
+        width_cm: 20,
+      })
+    }
+  }
+
+  label_gauge = @label.map(printed => Density(printed.count))
+  label = Label { name: "Shetland", color: "{id}", ball_grams: 50, ball_meters: 100, label_gauge }
+  lots = List.filled_by(3, at => Lot { dye_lot: "{at}", grams: Grams(@grams[at]) })
+  Yarn { id, label, lots, swatches }
+}
+
+fn real_design(colors: [SmallColor]) -> Design {
+  var meters = Map<Text, Length>()
+  for at, color in colors { meters["{at}"] = measures.Meters(color.meters) }
+
+  Design {
+    name: "Hat",
+    gauge: 21,
+    colors: List.filled_by(colors.size, at => Color {
+      name: "{at}",
+      allows_mixing: colors[at].allows_mixing,
+    }),
+    sizes: [PatternSize { name: "S", meters }],
+  }
+}
+
+test "a match keeps the rules, and lacks as little as the model's best" (
+  colors: [SmallColor; 3],
+  yarns: [SmallYarn; 5],
+) {
+  stash = List.filled_by(yarns.size, id => yarns[id].real(id))
+  found = match_sizes(real_design(colors), stash, none)[0]
+  expect found.short_meters.units == 100 * least_short(colors, yarns, [])
+  expect (found.verdict == :can_make) == (found.short_meters == 0)
+  expect found.colors.size == colors.count(color => color.meters > 0)
+
+  var used = Set<(Int, Text)>()
+  for allotment in found.colors {
+    color = colors[allotment.color.to_int() else panic("it's a position")]
+    strands = allotment.yarn?.fabric.strands else 1
+    given = allotment.lots.sum(portion => portion.meters.units)
+    expect given + allotment.short_meters.units == 100 * color.meters * strands
+    expect color.allows_mixing or allotment.lots.size <= 1
+
+    choice = allotment.yarn else {
+      expect given == 0
+      continue
+    }
+
+    expect yarns[choice.id].fits(strands)
+    for portion in allotment.lots {
+      grams = yarns[choice.id].grams[portion.dye_lot.to_int() else panic("it's a position")]
+      expect portion.meters.units <= 200 * grams
+      expect used.add((choice.id, portion.dye_lot))
+    }
+  }
+}

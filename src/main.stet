@@ -12,6 +12,7 @@ import ./access { Role }
 import ./catalog
 import ./database
 import ./knitters
+import ./matches
 import ./stash
 
 fn add_routes(edit router: http.Router<Text>) {
@@ -20,6 +21,7 @@ fn add_routes(edit router: http.Router<Text>) {
   knitters.add_routes(edit router)
   catalog.add_routes(edit router)
   stash.add_routes(edit router)
+  matches.add_routes(edit router)
   router.health("/healthz", () => true)
 }
 

@@ -200,6 +200,94 @@ test "a yarn keeps the latest swatch for each needle size and number of strands"
   })
 }
 
+// ## Matches
+
+// Adds a yarn with a lot for each weight, which are named A, B and so on.
+fn stock(knitter: TestClient, color: Str, grams: [Int], gauge: Int = 22) -> Int {
+  id = add_yarn(knitter, color, gauge)
+  for at, weight in grams {
+    expect weigh(knitter, id, "ABC"[at..at + 1], weight).status() == 200
+  }
+
+  id
+}
+
+test "a knitter is shown the sizes that she can make, their yarn, and the near misses" {
+  with_server(() => {
+    (ann, id) = (sign_up("ann"), add_pattern(hat))
+    _ = add_pattern(hat.replace("Harbor", "Bulky").replace("22", "9"))
+    expect ann.get("/matches").int_at("items.size") == 0
+
+    navy = stock(ann, "navy", [60, 20])
+    _ = stock(ann, "cream", [8, 12])
+    found = ann.get("/matches")
+    expect found.int_at("items.size") == 1 and found.int_at("items.0.pattern_id") == id
+    expect found.int_at("items.0.sizes.size") == 2
+
+    expect found.text_at("items.0.sizes.0.verdict") == "can_make"
+    expect found.int_at("items.0.sizes.0.colors.0.yarn.id") == navy
+    expect found.json_at("items.0.sizes.0.colors.0.lots") == `[{"dye_lot":"A","meters":100.00}]`
+    expect found.json_at("items.0.sizes.0.colors.1.lots")
+      == `[{"dye_lot":"B","meters":24.00},{"dye_lot":"A","meters":6.00}]`
+
+    // Her two navy lots would be enough together, but the main color can't mix.
+    expect found.text_at("items.0.sizes.1.verdict") == "near_miss"
+    expect found.json_at("items.0.sizes.1.short_meters") == "10.00"
+    expect found.json_at("items.0.sizes.1.colors.0.short_meters") == "10.00"
+
+    expect ann.get("/matches?within_meters=0").int_at("items.0.sizes.size") == 1
+    expect ann.get("/matches?within_meters=100").int_at("items.0.sizes.size") == 3
+    expect sign_up("bo").get("/matches").int_at("items.size") == 0
+  })
+}
+
+test "a swatch overrides the label, until it's deleted" {
+  with_server(() => {
+    (ann, path) = (sign_up("ann"), "/patterns/{add_pattern(hat)}/match")
+    navy = stock(ann, "navy", [100])
+    _ = stock(ann, "cream", [30])
+    expect ann.get(path).text_at("sizes.2.verdict") == "can_make"
+
+    _ = measure(ann, navy, 25)
+    off = ann.get(path)
+    expect off.json_at("yarns.0.fits") == "false" and off.json_at("yarns.0.fabric.gauge") == "25.00"
+    expect off.text_at("sizes.0.verdict") == "too_short"
+
+    _ = measure(ann, navy, 22, strands: 2)
+    doubled = ann.get(path)
+    expect doubled.text_at("sizes.0.verdict") == "can_make"
+    expect doubled.int_at("sizes.0.colors.0.yarn.fabric.strands") == 2
+    expect doubled.json_at("sizes.0.colors.0.needed_meters") == "200.00"
+    expect doubled.json_at("sizes.1.short_meters") == "60.00"
+
+    for strands in 1..=2 { _ = ann.delete("/yarns/{navy}/swatches/{strands}/4") }
+    expect ann.get(path).text_at("yarns.0.fabric.gauge_source") == "label"
+  })
+}
+
+test "a question can be about some yarns, and naming one twice doesn't double it" {
+  with_server(() => {
+    (ann, path) = (sign_up("ann"), "/patterns/{add_pattern(hat)}/match")
+    (navy, _) = (stock(ann, "navy", [100]), stock(ann, "cream", [100]))
+    found = ann.get("{path}?yarn_id={navy}&yarn_id={navy}")
+    expect found.int_at("yarns.size") == 1 and found.json_at("sizes.0.colors.1.yarn") == "null"
+    expect found.json_at("sizes.0.short_meters") == "30.00"
+    expect sign_up("bo").get("{path}?yarn_id={navy}").status() == 404
+  })
+}
+
+test "matches go on to the next page of the catalog" {
+  with_server(() => {
+    ann = sign_up("ann")
+    _ = add_pattern(hat.replace("Harbor", "Bulky").replace("22", "9"))
+    id = add_pattern(hat)
+    for color in ["navy", "cream"] { _ = stock(ann, color, [100]) }
+    first = ann.get("/matches?limit=1")
+    expect first.int_at("items.size") == 0
+    expect ann.get("/matches?after={first.text_at("next")}").int_at("items.0.pattern_id") == id
+  })
+}
+
 // ## Access
 
 fn set_up_knitter(name: Str) -> Customer {
@@ -223,6 +311,10 @@ test "each route keeps knitters apart" {
       scene()
     }),
     set_up_knitter,
-    [:shared("/patterns/*")],
+    [
+      :shared("/patterns"),
+      :shared("/patterns/:id"),
+      :shared_input("GET /patterns/:id/match", "id"),
+    ],
   )
 }

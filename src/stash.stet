@@ -63,6 +63,15 @@ fn load_yarn(edit tx: Tx, me: SignedIn<Text>, id: Int) -> Yarn {
   load_details(edit tx, me, [stored])[0]
 }
 
+// Returns the yarns with these ids, or all of hers if there are no ids. Each is returned once.
+pub fn load_stash(edit tx: Tx, me: SignedIn<Text>, only: [Int]) -> List<Yarn> {
+  rows = tx.all<YarnRow>("""
+    select * from {access.own_yarns(me)} where {only.is_empty()} or id = any({only}) order by id
+    """)
+  if rows.size < Set.of(only).size { fail error.not_found("One of those yarns wasn't found.") }
+  load_details(edit tx, me, rows)
+}
+
 // ## Replies
 
 data LotView is Json { dye_lot: Name, grams: Weight, meters: Amount }

@@ -1,0 +1,67 @@
+// The routes that answer "what can I make?" and "will my yarn work for this?".
+import json { Json }
+import server/db { Page }
+import server/http { SignedIn }
+import server/verbs { Verbs }
+import ./catalog { Paging, Pattern }
+import ./matching { GaugeCheck, SizeMatch }
+import ./measures { Length }
+import ./names { Name }
+import ./stash
+import ./yarn { Yarn }
+
+// These are reads and not queries, so that the matching is done after the snapshot has given its
+// connection back, and other requests get their turns meanwhile.
+pub fn add_routes(edit router: http.Router<Text>) {
+  router.read("GET /matches", list_matches)
+  router.read("GET /patterns/:id/match", show_match)
+}
+
+// Naming yarns leaves out the rest of the stash.
+data Question is http.Query { yarn_id: List<Int> = [], within_meters: Length? = none }
+
+data Listed is Json { pattern_id: Int, name: Name, sizes: List<SizeMatch> }
+
+// Returns the sizes that can be made or nearly can, or none if there aren't any.
+fn listed(pattern: Pattern, yarns: [Yarn], within: Length?) -> Listed? {
+  sizes = matching.match_sizes(pattern.design.value, yarns, within)
+    .filter(size => size.verdict != :too_short)
+  if sizes.is_empty() { return none }
+  Listed { pattern_id: pattern.id, name: pattern.design.value.name, sizes }
+}
+
+// A page covers a page of the catalog, which bounds its work. So one that's short or empty may
+// still have a `next`.
+fn list_matches(
+  me: SignedIn<Text>,
+  request: http.Request,
+  question: Question,
+  paging: Paging,
+) -> Page<Listed> {
+  (patterns, yarns) = db.snapshot(tx => {
+    (catalog.load_page(edit tx, paging), stash.load_stash(edit tx, me, question.yarn_id))
+  })
+
+  items = request.compute(() => {
+    patterns.items.filter_map(pattern => listed(pattern, yarns, question.within_meters))
+  })
+
+  Page { items, next: patterns.next }
+}
+
+data Report is Json { pattern_id: Int, name: Name, yarns: List<GaugeCheck>, sizes: List<SizeMatch> }
+
+// Shows every size however short it is, and every yarn's gauge, so that a "no" has its reason.
+fn show_match(me: SignedIn<Text>, request: http.Request, id: Int, question: Question) -> Report {
+  (pattern, yarns) = db.snapshot(tx => {
+    (catalog.load_pattern(edit tx, id), stash.load_stash(edit tx, me, question.yarn_id))
+  })
+
+  design = pattern.design.value
+  request.compute(() => Report {
+    pattern_id: id,
+    name: design.name,
+    yarns: yarns.map(yarn => matching.check_gauge(design, yarn)),
+    sizes: matching.match_sizes(design, yarns, question.within_meters),
+  })
+}

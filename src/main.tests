@@ -4,7 +4,8 @@ import keys { FakeKeys }
 import tasks
 import server/access_test { Customer }
 import server/db { Schema }
-import server/scenarios { Reply, TestClient, anonymous, as_user }
+import server/request_search
+import server/scenarios { Reply, TestClient, anonymous, as_user, kill, start }
 import server/test_db
 
 with scenarios
@@ -290,6 +291,13 @@ test "matches go on to the next page of the catalog" {
 
 // ## Access
 
+fn with_catalog(scene: fn()) {
+  with_server(() => {
+    _ = add_pattern(hat)
+    scene()
+  })
+}
+
 fn set_up_knitter(name: Str) -> Customer {
   knitter = sign_up(name)
   for color in ["navy", "cream"] {
@@ -305,16 +313,38 @@ fn set_up_knitter(name: Str) -> Customer {
 // This finds each route by itself, and fails if one knitter can see or change another's data.
 test "each route keeps knitters apart" {
   set_time_limit(5m)
-  access_test.run(
-    scene => with_server(() => {
-      _ = add_pattern(hat)
-      scene()
-    }),
-    set_up_knitter,
-    [
-      :shared("/patterns"),
-      :shared("/patterns/:id"),
-      :shared_input("GET /patterns/:id/match", "id"),
-    ],
-  )
+  access_test.run(with_catalog, set_up_knitter, [
+    :shared("/patterns"),
+    :shared("/patterns/:id"),
+    :shared_input("GET /patterns/:id/match", "id"),
+  ])
+}
+
+// ## Failures
+
+fn set_up_with_designer(name: Str) -> Customer {
+  cowl = hat.replace("Harbor Hat", "{name}'s cowl")
+  _ = designer().put("/patterns/{add_pattern(cowl)}", cowl.replace("22", "21"))
+  Customer { people: set_up_knitter(name).people, staff: [designer()] }
+}
+
+test "no request panics or gets a 500" (seed: request_search.Seed) {
+  set_time_limit(5m)
+  request_search.run(with_catalog, seed, set_up_with_designer, requests: 200)
+}
+
+test "a retry after a lost reply doesn't add yarn twice, and the yarn outlasts a kill" {
+  with_server(() => {
+    ann = sign_up("ann")
+    _ = simulate(only: [:lost_reply], () => ann.post("/yarns", label("navy")))
+    _ = ann.post("/yarns", label("navy"))
+    navy = ann.get("/yarns").int_at("items.0.id")
+    for _ in 0..2 { _ = weigh(ann, navy, "A", 50) }
+
+    kill()
+    start([])
+    yarns = ann.get("/yarns")
+    expect yarns.int_at("items.size") == 1
+    expect yarns.json_at("items.0.lots") == `[{"dye_lot":"A","grams":50.00,"meters":100.00}]`
+  })
 }

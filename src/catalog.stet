@@ -14,9 +14,13 @@ import ./design { Design }
 pub fn add_routes(edit router: http.Router<Text>) {
   router.query("GET /patterns", list_patterns)
   router.query("GET /patterns/:id", show_pattern)
-  router.change("POST /patterns", add_pattern)
-  router.change("PUT /patterns/:id", replace_pattern)
   router.change("DELETE /patterns/:id", delete_pattern)
+
+  // Each size repeats every color's name.
+  router.with(http.Options { max_body: 1 << 20 }, large => {
+    large.change("POST /patterns", add_pattern)
+    large.change("PUT /patterns/:id", replace_pattern)
+  })
 }
 
 pub data Pattern is Json { id: Int, design: Flat<Design> }

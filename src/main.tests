@@ -224,17 +224,19 @@ test "a knitter is shown the sizes that she can make, their yarn, and the near m
     found = ann.get("/matches")
     expect found.int_at("items.size") == 1 and found.int_at("items.0.pattern_id") == id
     expect found.int_at("items.0.sizes.size") == 2
+    expect found.json_at("items.0.sizes.0")
+      == `{"name":"S","verdict":"can_make","short_meters":0.00}`
+    expect found.json_at("items.0.sizes.1")
+      == `{"name":"M","verdict":"near_miss","short_meters":10.00}`
 
-    expect found.text_at("items.0.sizes.0.verdict") == "can_make"
-    expect found.int_at("items.0.sizes.0.colors.0.yarn.id") == navy
-    expect found.json_at("items.0.sizes.0.colors.0.lots") == `[{"dye_lot":"A","meters":100.00}]`
-    expect found.json_at("items.0.sizes.0.colors.1.lots")
+    report = ann.get("/patterns/{id}/match")
+    expect report.int_at("sizes.0.colors.0.yarn.id") == navy
+    expect report.json_at("sizes.0.colors.0.lots") == `[{"dye_lot":"A","meters":100.00}]`
+    expect report.json_at("sizes.0.colors.1.lots")
       == `[{"dye_lot":"B","meters":24.00},{"dye_lot":"A","meters":6.00}]`
 
     // Her two navy lots would be enough together, but the main color can't mix.
-    expect found.text_at("items.0.sizes.1.verdict") == "near_miss"
-    expect found.json_at("items.0.sizes.1.short_meters") == "10.00"
-    expect found.json_at("items.0.sizes.1.colors.0.short_meters") == "10.00"
+    expect report.json_at("sizes.1.colors.0.short_meters") == "10.00"
 
     expect ann.get("/matches?within_meters=0").int_at("items.0.sizes.size") == 1
     expect ann.get("/matches?within_meters=100").int_at("items.0.sizes.size") == 3

@@ -4,8 +4,8 @@ import server/db { Page }
 import server/http { SignedIn }
 import server/verbs { Verbs }
 import ./catalog { Paging, Pattern }
-import ./matching { GaugeCheck, SizeMatch }
-import ./measures { Length }
+import ./matching { GaugeCheck, SizeMatch, Verdict }
+import ./measures { Amount, Length }
 import ./names { Name }
 import ./stash
 import ./yarn { Yarn }
@@ -13,19 +13,30 @@ import ./yarn { Yarn }
 // These are reads and not queries, so that the matching is done after the snapshot has given its
 // connection back, and other requests get their turns meanwhile.
 pub fn add_routes(edit router: http.Router<Text>) {
-  router.read("GET /matches", list_matches)
-  router.read("GET /patterns/:id/match", show_match)
+  // The largest page takes about a second, which is past a request's usual CPU limit.
+  router.with(http.Options { slow: :cut }, slow => {
+    slow.read("GET /matches", list_matches)
+    slow.read("GET /patterns/:id/match", show_match)
+  })
 }
 
 // Naming yarns leaves out the rest of the stash.
 data Question is http.Query { yarn_id: List<Int> = [], within_meters: Length? = none }
 
-data Listed is Json { pattern_id: Int, name: Name, sizes: List<SizeMatch> }
+// A list leaves out each color's yarn and lots, which can come to megabytes for one pattern.
+data ListedSize is Json { name: Name, verdict: Verdict, short_meters: Amount }
+data Listed is Json { pattern_id: Int, name: Name, sizes: List<ListedSize> }
 
 // Returns the sizes that can be made or nearly can, or none if there aren't any.
 fn listed(pattern: Pattern, yarns: [Yarn], within: Length?) -> Listed? {
   sizes = matching.match_sizes(pattern.design.value, yarns, within)
     .filter(size => size.verdict != :too_short)
+    .map(size => ListedSize {
+      name: size.name,
+      verdict: size.verdict,
+      short_meters: size.short_meters,
+    })
+
   if sizes.is_empty() { return none }
   Listed { pattern_id: pattern.id, name: pattern.design.value.name, sizes }
 }

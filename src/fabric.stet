@@ -64,9 +64,28 @@ fn fabrics(yarn: Yarn, strands: Strands) -> List<Fabric> {
 // it. A single strand that's accepted wins, since it needs half the yarn. Returns none if the yarn
 // has no swatch, and no gauge on its label.
 pub fn nearest(yarn: Yarn, target: Target) -> Fabric? {
+  claim (result is none) == (yarn.swatches.is_empty() and yarn.label.label_gauge is none)
+
+  // If she has measured the yarn held that way, the gauge is one that she measured.
+  claim if result is some(found) and yarn.swatches.any(swatch => swatch.strands == found.strands) {
+    yarn.swatches.any(swatch => swatch.strands == found.strands and swatch.gauge() == found.gauge)
+  }
+
+  // A yarn that she has knitted to the pattern's gauge is never turned down.
+  claim every swatch in yarn.swatches {
+    if target.accepts(swatch.gauge()) { result is some(found) and target.accepts(found.gauge) }
+  }
+
   single = try fabrics(yarn, 1).min_by(fabric => target.distance_to(fabric.gauge))
   if target.accepts(single.gauge) { return single }
 
   double = try fabrics(yarn, 2).min_by(fabric => target.distance_to(fabric.gauge))
   if target.distance_to(double.gauge) < target.distance_to(single.gauge) { double } else { single }
+}
+
+// Once a yarn has a swatch, its label makes no difference.
+pub proof fn swatch_overrides_label(a: Yarn, b: Yarn, target: Target) {
+  require not a.swatches.is_empty(), a.swatches == b.swatches
+
+  claim nearest(a, target) == nearest(b, target)
 }

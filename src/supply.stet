@@ -12,12 +12,33 @@ pub type Supply {
   pub readonly total: Amount,
   pub readonly longest: Amount,
 }
+  claim @total == @lots.sum(lot => lot.meters)
+  claim every lot in @lots { lot.meters <= @longest }
+  claim @longest == 0 or @lots.any(lot => lot.meters == @longest)
 
 // What's taken from the dye lot that's `at` this position in the supply.
 pub data Portion { at: Size = 0, dye_lot: Name, meters: Amount }
 pub Portion is Json { skip at }
 
+// Whether these portions are really there: each is within its lot, and no lot gives two.
+pub spec fn Supply.covers(self, portions: [Portion]) -> Bool {
+  (every portion in portions {
+    portion.at < @lots.size
+      and portion.dye_lot == @lots[portion.at].name
+      and portion.meters <= @lots[portion.at].meters
+  })
+    and every b in 0..portions.size {
+      every a in 0..b { portions[a].at < portions[b].at }
+    }
+}
+
 pub fn Supply.of(yarn: Yarn) -> Supply {
+  claim result.lots.size == yarn.lots.size
+  claim every at, lot in yarn.lots {
+    result.lots[at].name == lot.dye_lot
+      and result.lots[at].meters == yarn.label.length_of(lot.grams)
+  }
+
   lots = yarn.lots.map(lot => DyeLot { name: lot.dye_lot, meters: yarn.label.length_of(lot.grams) })
   total = lots.sum(lot => lot.meters)
   longest = lots.max_by(lot => lot.meters)?.meters else 0
@@ -32,6 +53,11 @@ pub fn Supply.usable(self, allows_mixing: Bool) -> Amount {
 // Takes as much of `wanted` as a color can be given. Even where mixing is allowed, one lot is
 // better, and the shortest that's enough leaves the longer ones for other projects.
 pub fn Supply.draw(self, wanted: Amount, allows_mixing: Bool) -> List<Portion> {
+  claim @covers(result)
+  claim allows_mixing or result.size <= 1
+  claim result.sum(portion => portion.meters)
+    == min(wanted, if allows_mixing { @total } else { @longest })
+
   if allows_mixing and wanted > @longest { return @draw_mixed(wanted) }
 
   meters = min(wanted, @longest)
@@ -43,8 +69,15 @@ pub fn Supply.draw(self, wanted: Amount, allows_mixing: Bool) -> List<Portion> {
 
 // Uses up the lots in their order.
 fn Supply.draw_mixed(self, wanted: Amount) -> List<Portion> {
+  claim @covers(result)
+  claim result.sum(portion => portion.meters) == min(wanted, @total)
+
   var portions = List<Portion>(), left = wanted
   for at, lot in @lots {
+    invariant @covers(portions) and every portion in portions { portion.at < at }
+    invariant portions.sum(portion => portion.meters) == wanted - left
+    invariant wanted - left == min(wanted, @lots[..at].sum(each => each.meters))
+
     meters = min(left, lot.meters)
     if meters > 0 { portions.push(Portion { at, dye_lot: lot.name, meters }) }
     left -= meters

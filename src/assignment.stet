@@ -4,10 +4,52 @@
 // This is the Hungarian method, which takes about rows² × columns steps. It puts a price on each
 // column that several rows want, until every row is content with its own.
 
+// Whether this gives each of `height` rows a different one of `width` columns.
+pub spec fn is_assignment(columns: [Size], height: Int, width: Int) -> Bool {
+  columns.size == height
+    and (every column in columns { column < width })
+    and every a in 0..columns.size {
+      every b in 0..a { columns[a] != columns[b] }
+    }
+}
+
+// What the first `rows` rows cost.
+pub spec fn total(costs: [List<Int>], columns: [Size], rows: Int) -> Int {
+  if rows <= 0 { return 0 }
+  total(costs, columns, rows - 1) + (costs.get(rows - 1)?.get(columns.get(rows - 1) else 0) else 0)
+}
+
 // Returns a column for each row. `costs[row][column]` is what that pair costs.
 pub fn cheapest(costs: [List<Int>], width: Size) -> List<Size> {
   require costs.size <= width, every row in costs { row.size == width }
+  claim is_assignment(result, costs.size, width)
+  claim every other: List<Size> {
+    if is_assignment(other, costs.size, width) {
+      total(costs, result, costs.size) <= total(costs, other, costs.size)
+    }
+  }
 
+  (chosen, prices) = solve(costs, width)
+  if prices.size != width or not is_settled(costs, chosen, prices) {
+    panic("the assignment failed its check")
+  }
+
+  prove every other: List<Size> {
+    if is_assignment(other, costs.size, width) {
+      total(costs, chosen, costs.size) <= total(costs, other, costs.size)
+    }
+  } by {
+    if is_assignment(other, costs.size, width) {
+      content_rows_pay_least(costs, chosen, other, prices, costs.size)
+      no_price_is_paid_twice(other, prices)
+    }
+  }
+
+  chosen
+}
+
+// Returns each row's column, and each column's price.
+fn solve(costs: [List<Int>], width: Size) -> (List<Size>, List<Int>) {
   var market = Market { prices: List.filled(width, 0), holders: List.filled_by(width, _ => none) }
   for row in 0..costs.size { market.add_row(costs, row) }
 
@@ -16,13 +58,22 @@ pub fn cheapest(costs: [List<Int>], width: Size) -> List<Size> {
     if holder is some(row) { chosen[row] = column }
   }
 
-  if not is_settled(costs, chosen, market.prices) { panic("the assignment failed its check") }
-  chosen
+  (chosen, market.prices)
 }
 
 // Whether these prices show that no assignment is cheaper than `chosen`. They do if no row would
 // rather pay for another column, and only the chosen columns have a price.
 fn is_settled(costs: [List<Int>], chosen: [Size], prices: [Int]) -> Bool {
+  require every row in costs { row.size == prices.size }
+  claim if result { is_assignment(chosen, costs.size, prices.size) }
+  claim if result {
+    every row in 0..costs.size {
+      every column in 0..prices.size {
+        costs[row][chosen[row]] + prices[chosen[row]] <= costs[row][column] + prices[column]
+      }
+    }
+  }
+
   chosen.size == costs.size
     and chosen.all(column => column < prices.size)
     and (every a in 0..chosen.size {
@@ -77,4 +128,41 @@ fn Market.add_row(edit self, costs: [List<Int>], row: Size) {
 fn nearest_column(routes: [Route]) -> Size {
   routes.find_min_by(route => (route.is_final, route.cost))
     else panic("there's a column for each row")
+}
+
+// ## Why a settled assignment is the cheapest
+// With prices added it costs no more than any other, and it pays all of the prices that there are.
+
+proof fn content_rows_pay_least(
+  costs: [List<Int>],
+  chosen: [Size],
+  other: [Size],
+  prices: [Int],
+  rows: Int,
+) {
+  require 0 <= rows <= costs.size, every row in costs { row.size == prices.size }
+  require is_assignment(chosen, costs.size, prices.size),
+    is_assignment(other, costs.size, prices.size)
+  require every row in 0..costs.size {
+    costs[row][chosen[row]] + prices[chosen[row]] <= costs[row][other[row]] + prices[other[row]]
+  }
+
+  claim total(costs, chosen, rows) + chosen[..rows].sum(column => prices[column])
+    <= total(costs, other, rows) + other[..rows].sum(column => prices[column])
+
+  if rows > 0 {
+    content_rows_pay_least(costs, chosen, other, prices, rows - 1)
+  }
+}
+
+proof fn no_price_is_paid_twice(columns: [Size], prices: [Int]) {
+  require is_assignment(columns, columns.size, prices.size), every price in prices { price >= 0 }
+  claim columns.sum(column => prices[column]) <= prices.sum()
+
+  if columns.last() is some(last) {
+    before = columns[..columns.size - 1]
+    unpaid = prices.with_item_at(last, 0)
+    no_price_is_paid_twice(before, unpaid)
+    sum_same(before, column => prices[column], column => unpaid[column])
+  }
 }

@@ -1,6 +1,6 @@
 // Gives each color of one size a yarn of its own, so that the fewest meters are lacking.
 import json { Json }
-import ./assignment
+import ./assignment { is_assignment }
 import ./fabric { Fabric, Source }
 import ./measures { Amount, Length }
 import ./names { Name }
@@ -27,6 +27,51 @@ pub data Allotment {
 
 pub Allotment is Json { writes_null = true }
 
+// ## The rules, for proofs
+
+// Whether this allotment is for the right length, and only takes yarn that's there.
+pub spec fn is_sound(allotment: Allotment, need: Need, candidates: [Candidate]) -> Bool {
+  allotment.color == need.color
+    and allotment.lots.sum(portion => portion.meters) + allotment.short_meters
+      == allotment.needed_meters
+    and (need.allows_mixing or allotment.lots.size <= 1)
+    and if allotment.yarn is some(choice) {
+      allotment.needed_meters
+          == (if choice.fabric.strands == 2 { need.meters + need.meters } else { need.meters })
+        and any candidate in candidates {
+          candidate.choice == choice and candidate.supply.covers(allotment.lots)
+        }
+    } else {
+      allotment.needed_meters == need.meters and allotment.lots.is_empty()
+    }
+}
+
+pub spec fn shares_no_yarn(allotments: [Allotment]) -> Bool {
+  every b in 0..allotments.size {
+    every a in 0..b {
+      if allotments[a].yarn is some(first) and allotments[b].yarn is some(second) {
+        first.id != second.id
+      }
+    }
+  }
+}
+
+// The centimeters that a color would lack with this pick.
+pub spec fn lacking(need: Need, candidates: [Candidate], pick: Int) -> Int {
+  candidate = candidates.get(pick) else return need.meters.units
+  has = if need.allows_mixing { candidate.supply.total } else { candidate.supply.longest }
+  max(need.meters.units * candidate.choice.fabric.strands - has.units, 0)
+}
+
+// The same for the first `count` colors together.
+pub spec fn all_lacking(needs: [Need], candidates: [Candidate], picks: [Size], count: Int) -> Int {
+  need = needs.get(count - 1) else return 0
+  all_lacking(needs, candidates, picks, count - 1)
+    + lacking(need, candidates, picks.get(count - 1) else 0)
+}
+
+// ## Choosing
+
 fn needed(need: Need, candidate: Candidate) -> Amount {
   need.meters * candidate.choice.fabric.strands
 }
@@ -47,6 +92,14 @@ fn doubt(candidates: [Candidate], pick: Size) -> Int {
 
 // Returns a different pick for each need. There are enough picks for every need to go without yarn.
 fn best_picks(needs: [Need], candidates: [Candidate]) -> List<Size> {
+  claim is_assignment(result, needs.size, candidates.size + needs.size)
+  claim every other: List<Size> {
+    if is_assignment(other, needs.size, candidates.size + needs.size) {
+      all_lacking(needs, candidates, result, needs.size)
+        <= all_lacking(needs, candidates, other, needs.size)
+    }
+  }
+
   width = candidates.size + needs.size
 
   // One centimeter outweighs the doubts of all the colors together.
@@ -55,10 +108,63 @@ fn best_picks(needs: [Need], candidates: [Candidate]) -> List<Size> {
     shortfall(need, candidates, pick).units * weight + doubt(candidates, pick)
   }))
 
-  assignment.cheapest(costs, width)
+  picks = assignment.cheapest(costs, width)
+
+  prove every other: List<Size> {
+    if is_assignment(other, needs.size, width) {
+      all_lacking(needs, candidates, picks, needs.size)
+        <= all_lacking(needs, candidates, other, needs.size)
+    }
+  } by {
+    if is_assignment(other, needs.size, width) {
+      cost_follows_lack(needs, candidates, costs, weight, picks, needs.size)
+      cost_follows_lack(needs, candidates, costs, weight, other, needs.size)
+      less_by_weight(
+        all_lacking(needs, candidates, picks, needs.size),
+        all_lacking(needs, candidates, other, needs.size),
+        weight,
+      )
+    }
+  }
+
+  picks
+}
+
+// An assignment's cost is what it lacks times the weight, and a little for its doubts.
+proof fn cost_follows_lack(
+  needs: [Need],
+  candidates: [Candidate],
+  costs: [List<Int>],
+  weight: Int,
+  picks: [Size],
+  count: Int,
+) {
+  require 0 <= count <= needs.size, costs.size == needs.size
+  require is_assignment(picks, needs.size, candidates.size + needs.size)
+  require every row in costs { row.size == candidates.size + needs.size }
+  require every at in 0..needs.size {
+    0 <= costs[at][picks[at]] - lacking(needs[at], candidates, picks[at]) * weight <= most_doubt
+  }
+
+  claim 0
+    <= assignment.total(costs, picks, count) - all_lacking(needs, candidates, picks, count) * weight
+    <= most_doubt * count
+
+  if count > 0 {
+    cost_follows_lack(needs, candidates, costs, weight, picks, count - 1)
+  }
+}
+
+proof fn less_by_weight(a: Int, b: Int, weight: Int) {
+  require weight > 0
+  claim if a * weight < b * weight + weight { a <= b }
 }
 
 fn allot(need: Need, candidates: [Candidate], pick: Size) -> Allotment {
+  claim is_sound(result, need, candidates)
+  claim result.short_meters.units == lacking(need, candidates, pick)
+  claim result.yarn == candidates.get(pick)?.choice
+
   short_meters = shortfall(need, candidates, pick)
   candidate = candidates.get(pick) else return Allotment {
     color: need.color,
@@ -75,6 +181,36 @@ fn allot(need: Need, candidates: [Candidate], pick: Size) -> Allotment {
 
 // Returns an allotment for each need, in order.
 pub fn allocate(needs: [Need], candidates: [Candidate]) -> List<Allotment> {
+  claim result.size == needs.size
+  claim every at, allotment in result { is_sound(allotment, needs[at], candidates) }
+  claim if every b in 0..candidates.size {
+    every a in 0..b { candidates[a].choice.id != candidates[b].choice.id }
+  } {
+    shares_no_yarn(result)
+  }
+
+  // No other way of handing out these yarns would lack less.
+  claim every other: List<Size> {
+    if is_assignment(other, needs.size, candidates.size + needs.size) {
+      result.sum(allotment => allotment.short_meters.units)
+        <= all_lacking(needs, candidates, other, needs.size)
+    }
+  }
+
   picks = best_picks(needs, candidates)
-  List.filled_by(needs.size, at => allot(needs[at], candidates, picks[at]))
+  var allotments = List<Allotment>()
+  for at, need in needs {
+    invariant allotments.size == at
+    invariant every done, allotment in allotments {
+      is_sound(allotment, needs[done], candidates)
+        and allotment.yarn == candidates.get(picks[done])?.choice
+    }
+
+    invariant allotments.sum(allotment => allotment.short_meters.units)
+      == all_lacking(needs, candidates, picks, at)
+
+    allotments.push(allot(need, candidates, picks[at]))
+  }
+
+  allotments
 }

@@ -46,6 +46,12 @@ pub spec fn is_sound(allotment: Allotment, need: Need, candidates: [Candidate]) 
     }
 }
 
+pub spec fn are_different(candidates: [Candidate]) -> Bool {
+  every b in 0..candidates.size {
+    every a in 0..b { candidates[a].choice.id != candidates[b].choice.id }
+  }
+}
+
 pub spec fn shares_no_yarn(allotments: [Allotment]) -> Bool {
   every b in 0..allotments.size {
     every a in 0..b {
@@ -183,11 +189,7 @@ fn allot(need: Need, candidates: [Candidate], pick: Size) -> Allotment {
 pub fn allocate(needs: [Need], candidates: [Candidate]) -> List<Allotment> {
   claim result.size == needs.size
   claim every at, allotment in result { is_sound(allotment, needs[at], candidates) }
-  claim if every b in 0..candidates.size {
-    every a in 0..b { candidates[a].choice.id != candidates[b].choice.id }
-  } {
-    shares_no_yarn(result)
-  }
+  claim if are_different(candidates) { shares_no_yarn(result) }
 
   // No other way of handing out these yarns would lack less.
   claim every other: List<Size> {

@@ -30,6 +30,18 @@ pub fn check_gauge(design: Design, yarn: Yarn) -> GaugeCheck {
 
 // Returns none if the yarn is off the pattern's gauge, or is used up.
 fn candidate_for(design: Design, yarn: Yarn) -> Candidate? {
+  claim if result is some(candidate) {
+    candidate.choice.id == yarn.id
+      and candidate.supply == Supply.of(yarn)
+      and fabric.nearest(yarn, target_of(design)) == candidate.choice.fabric
+      and (candidate.choice.fabric.gauge - design.gauge).abs() <= design.gauge_tolerance
+  }
+
+  claim if fabric.nearest(yarn, target_of(design)) is some(found)
+      and (found.gauge - design.gauge).abs() <= design.gauge_tolerance {
+    result is not none or Supply.of(yarn).total == 0
+  }
+
   checked = check_gauge(design, yarn)
   if not checked.fits { return none }
 
@@ -48,6 +60,17 @@ fn candidate_for(design: Design, yarn: Yarn) -> Candidate? {
 
 // Leaves out the colors that this size doesn't use.
 fn needs_of(design: Design, size: PatternSize) -> List<Need> {
+  claim every need in result {
+    size.meters.get(need.color) == need.meters
+      and design.colors.any(
+        color => color.name == need.color and color.allows_mixing == need.allows_mixing
+      )
+  }
+
+  claim every color in design.colors {
+    size.meters.get(color.name) == 0 or result.any(need => need.color == color.name)
+  }
+
   design.colors.filter_map(color => {
     meters = size.meters.get(color.name) else panic("a design with a flaw is never saved")
     if meters == 0 { return none }
@@ -64,6 +87,14 @@ fn verdict_for(short: Amount, length: Amount, within: Length?) -> Verdict {
 }
 
 fn match_size(name: Name, needs: [Need], candidates: [Candidate], within: Length?) -> SizeMatch {
+  claim result.colors == allocation.allocate(needs, candidates)
+  claim if allocation.are_different(candidates) { allocation.shares_no_yarn(result.colors) }
+  claim result.short_meters == result.colors.sum(color => color.short_meters)
+
+  // Nobody is told that she can make something and then runs out.
+  claim (result.verdict == :can_make)
+    == result.colors.all(color => color.lots.sum(portion => portion.meters) == color.needed_meters)
+
   colors = allocation.allocate(needs, candidates)
   short_meters = colors.sum(color => color.short_meters)
   verdict = verdict_for(short_meters, needs.sum(need => need.meters), within)
@@ -72,6 +103,47 @@ fn match_size(name: Name, needs: [Need], candidates: [Candidate], within: Length
 
 // The sizes are alternatives, so each may use the whole stash.
 pub fn match_sizes(design: Design, stash: [Yarn], within: Length?) -> List<SizeMatch> {
+  claim result.size == design.sizes.size
+
+  // Dye lots are only mixed where the designer allows it.
+  claim every size in result {
+    every color in size.colors {
+      color.lots.size <= 1
+        or design.colors.any(own => own.name == color.color and own.allows_mixing)
+    }
+  }
+
+  // Each strand needs the designer's whole length.
+  claim every at, size in result {
+    every color in size.colors {
+      design.sizes[at].meters.get(color.color) is some(meters)
+        and color.needed_meters == meters * (color.yarn?.fabric.strands else 1)
+    }
+  }
+
+  // No yarn is assigned to two colors.
+  claim if every b in 0..stash.size {
+    every a in 0..b { stash[a].id != stash[b].id }
+  } {
+    every size in result { allocation.shares_no_yarn(size.colors) }
+  }
+
+  // What's assigned is at the pattern's gauge, and is in her stash.
+  claim every size in result {
+    every color in size.colors {
+      if color.yarn is some(choice) {
+        (choice.fabric.gauge - design.gauge).abs() <= design.gauge_tolerance
+          and any yarn in stash { yarn.id == choice.id and Supply.of(yarn).covers(color.lots) }
+      }
+    }
+  }
+
   candidates = stash.filter_map(yarn => candidate_for(design, yarn))
+  prove if every b in 0..stash.size {
+    every a in 0..b { stash[a].id != stash[b].id }
+  } {
+    allocation.are_different(candidates)
+  }
+
   design.sizes.map(size => match_size(size.name, needs_of(design, size), candidates, within))
 }

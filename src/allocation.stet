@@ -125,11 +125,6 @@ fn best_picks(needs: [Need], candidates: [Candidate]) -> List<Size> {
     if is_assignment(other, needs.size, width) {
       cost_follows_lack(needs, candidates, costs, weight, picks, needs.size)
       cost_follows_lack(needs, candidates, costs, weight, other, needs.size)
-      less_by_weight(
-        all_lacking(needs, candidates, picks, needs.size),
-        all_lacking(needs, candidates, other, needs.size),
-        weight,
-      )
     }
   }
 
@@ -159,11 +154,6 @@ proof fn cost_follows_lack(
   if count > 0 {
     cost_follows_lack(needs, candidates, costs, weight, picks, count - 1)
   }
-}
-
-proof fn less_by_weight(a: Int, b: Int, weight: Int) {
-  require weight > 0
-  claim if a * weight < b * weight + weight { a <= b }
 }
 
 fn allot(need: Need, candidates: [Candidate], pick: Size) -> Allotment {

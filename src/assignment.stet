@@ -163,6 +163,5 @@ proof fn no_price_is_paid_twice(columns: [Size], prices: [Int]) {
     before = columns[..columns.size - 1]
     unpaid = prices.with_item_at(last, 0)
     no_price_is_paid_twice(before, unpaid)
-    sum_same(before, column => prices[column], column => unpaid[column])
   }
 }

@@ -14,3 +14,20 @@
 4. Once I've measured a yarn's gauge, its label's gauge doesn't count. I'm never offered a yarn that's off the pattern's gauge.
 5. If my yarn is enough for a size, I'm told so. If it isn't, I'm told the fewest meters that I lack.
 6. Nobody else sees or changes my yarn, and only the designer changes patterns.
+
+## Other rules
+- Numbers are exact, with up to two decimal places. A lot's length is its weight times the label's meters per gram, rounded down to a centimeter.
+- Mixing is allowed color by color, and only among one yarn's dye lots. Without it, both strands of a doubled yarn come from one lot.
+- A color takes the shortest lot that's enough, even if it may mix. If it has to mix, it takes the heaviest first.
+- A yarn is held single if that fits the gauge, and otherwise double. A yarn with no swatch and no gauge on its label fits nothing.
+- A swatch replaces an earlier one with the same strands and needles. Swatches on other needles all count, and the nearest to the pattern's gauge is shown.
+- If a yarn was only measured single or only double, the other gauge is estimated from that, and not from the label.
+- Among assignments that lack the same, those with more trusted gauges win, in the order that README.md lists the sources.
+- Missing meters are meters of yarn, so they count both strands. The 10% for a near miss is of the length that the designer entered.
+- A color is given no yarn if none is left for it, or if finding all of its length would be less than topping up a doubled scrap. Its whole length is then missing.
+- A size gives a length for every color, and 0 for one that it doesn't use. It has to use at least one.
+- Names that differ only in case or in spaces at the ends are the same pattern, yarn or dye lot. A second pattern of one name, or yarn of one name and color, gets 409. A size's `meters` has to spell each color as `colors` does.
+- A leftover whose dye lot is unknown needs a made-up name of its own, and then counts as its own lot.
+- The designer can keep yarn too. Her token only changes by its setting, and `POST /me/token` gives her one that's just for her yarn.
+- A lost token can't be recovered, even by the designer.
+- A pattern has at most 24 colors and 20 sizes. A knitter has at most 500 yarns, each with 20 lots and 20 swatches. A name has 100 characters, and one address can sign up 30 times an hour.

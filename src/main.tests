@@ -83,6 +83,47 @@ test "the designer adds, replaces and deletes a pattern, and a knitter only read
   })
 }
 
+// This differs from the hat in every field. It's written as the server writes it, and so `meters`
+// has the shortest name first, as Postgres keeps it.
+const beret: Str = `"name":"Beret","gauge":24.50,"gauge_tolerance":0.25,`
+  + `"colors":[{"name":"stripe","allows_mixing":false},{"name":"brim","allows_mixing":true}],`
+  + `"sizes":[{"name":"Adult","meters":{"brim":0.00,"stripe":75.50}}]`
+
+test "a pattern is read back as it was entered, and replacing one leaves the others alone" {
+  with_server(() => {
+    (ann, kept) = (sign_up("ann"), add_pattern(hat.replace("Harbor", "Other")))
+    before = ann.get("/patterns/{kept}").body
+
+    is_replacement = each(false, true)
+    saved = if is_replacement {
+      designer().put("/patterns/{add_pattern(hat)}", "\{{beret}}")
+    } else {
+      designer().post("/patterns", "\{{beret}}")
+    }
+
+    id = saved.int_at("id")
+    expected = "\{\"id\":{id},{beret}}"
+    expect saved.body == expected and ann.get("/patterns/{id}").body == expected
+    expect ann.get("/patterns").json_at("items") == "[{before},{expected}]"
+
+    // Its name is now taken, and the one that it had is free.
+    expect designer().post("/patterns", hat.replace("Harbor Hat", " BERET")).status() == 409
+    expect designer().post("/patterns", hat).status() == 201
+
+    expect designer().delete("/patterns/{id}").status() == 204
+    expect ann.get("/patterns/{kept}").body == before
+  })
+}
+
+test "a replacement with a flaw is refused, and the pattern stays as it was" {
+  with_server(() => {
+    path = "/patterns/{add_pattern(hat)}"
+    before = designer().get(path).body
+    expect designer().put(path, hat.replace(`,"stripe":40`, "")).status() == 400
+    expect designer().get(path).body == before
+  })
+}
+
 test "a pattern is refused for a taken name, a missing length or a bad number" {
   with_server(() => {
     _ = add_pattern(hat)
@@ -265,6 +306,37 @@ test "a swatch overrides the label, until it's deleted" {
 
     for strands in 1..=2 { _ = ann.delete("/yarns/{navy}/swatches/{strands}/4") }
     expect ann.get(path).text_at("yarns.0.fabric.gauge_source") == "label"
+  })
+}
+
+test "a yarn is offered only within the tolerance that the designer entered" {
+  with_server(() => {
+    (tolerance, fits) = each(("0", [22]), ("1.99", [21, 22, 23]), ("2", [20, 21, 22, 23, 24]))
+    id = add_pattern(hat.replace(`"gauge":22`, `"gauge":22,"gauge_tolerance":` + tolerance))
+    ann = sign_up("ann")
+    for gauge in 19..=25 {
+      yarn_id = stock(ann, "{gauge}", [100], gauge)
+      report = ann.get("/patterns/{id}/match?yarn_id={yarn_id}")
+      expect report.json_at("yarns.0.fits") == "{fits.has(gauge)}"
+      expect (report.json_at("sizes.0.colors.0.yarn") != "null") == fits.has(gauge)
+    }
+  })
+}
+
+test "matches follow the designer when she withdraws mixing or corrects a length" {
+  with_server(() => {
+    (ann, id) = (sign_up("ann"), add_pattern(hat))
+    _ = stock(ann, "navy", [50])
+    _ = stock(ann, "cream", [8, 12])
+    expect ann.get("/patterns/{id}/match").text_at("sizes.0.verdict") == "can_make"
+
+    _ = designer().put("/patterns/{id}", hat.replace("true", "false"))
+    unmixed = ann.get("/patterns/{id}/match")
+    expect unmixed.json_at("sizes.0.colors.1.lots") == `[{"dye_lot":"B","meters":24.00}]`
+    expect unmixed.json_at("sizes.0.short_meters") == "6.00"
+
+    _ = designer().put("/patterns/{id}", hat.replace("100", "103"))
+    expect ann.get("/matches").json_at("items.0.sizes.0.short_meters") == "3.00"
   })
 }
 

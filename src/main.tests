@@ -242,8 +242,6 @@ test "a yarn keeps the latest swatch for each needle size and number of strands"
   })
 }
 
-// ## Matches
-
 // Adds a yarn with a lot for each weight, which are named A, B and so on.
 fn stock(knitter: TestClient, color: Str, grams: [Int], gauge: Int = 22) -> Int {
   id = add_yarn(knitter, color, gauge)
@@ -253,6 +251,68 @@ fn stock(knitter: TestClient, color: Str, grams: [Int], gauge: Int = 22) -> Int 
 
   id
 }
+
+test "correcting a label replaces all of it, and the lots' lengths follow" {
+  with_server(() => {
+    ann = sign_up("ann")
+    (navy, cream) = (stock(ann, "navy", [30]), stock(ann, "cream", [30]))
+    before = ann.get("/yarns/{cream}").body
+
+    sock = `{"name":"Sock","color":"teal","ball_grams":100,"ball_meters":420.5}`
+    expect ann.put("/yarns/{navy}", sock).status() == 200
+    expect ann.get("/yarns/{navy}").body
+      == `{"id":`
+        + "{navy}"
+        + `,"name":"Sock","color":"teal","ball_grams":100.00,`
+        + `"ball_meters":420.50,"lots":[{"dye_lot":"A","grams":30.00,"meters":126.15}],"swatches":[]}`
+    expect ann.get("/yarns/{cream}").body == before
+
+    // Its new name and color are taken together, and its old ones are free.
+    expect ann.post("/yarns", sock.replace("Sock", "SOCK")).status() == 409
+    expect ann.post("/yarns", sock.replace("Sock", "Lace")).status() == 201
+    expect ann.post("/yarns", label("navy")).status() == 201
+  })
+}
+
+test "measuring a square again replaces its stitches and its width" {
+  with_server(() => {
+    ann = sign_up("ann")
+    navy = add_yarn(ann, "navy")
+    _ = measure(ann, navy, 25)
+    _ = ann.post(
+      "/yarns/{navy}/swatches",
+      `{"strands":1,"needle_mm":4,"stitches":33,"width_cm":15}`,
+    )
+    expect ann.get("/yarns/{navy}").json_at("swatches")
+      == `[{"strands":1,"needle_mm":4.00,"stitches":33.00,"width_cm":15.00,"gauge":22.00}]`
+  })
+}
+
+test "deleting a dye lot or a swatch leaves the yarn's others, and other yarns' too" {
+  with_server(() => {
+    ann = sign_up("ann")
+    (navy, cream) = (stock(ann, "navy", [30, 20]), stock(ann, "cream", [30, 20]))
+    for yarn_id in [navy, cream] {
+      _ = measure(ann, yarn_id, 25)
+      _ = measure(ann, yarn_id, 21, needle_mm: 5)
+      _ = measure(ann, yarn_id, 16, strands: 2)
+    }
+
+    before = ann.get("/yarns/{cream}").body
+    for status in [204, 404] {
+      expect ann.delete("/yarns/{navy}/lots/A").status() == status
+      expect ann.delete("/yarns/{navy}/swatches/1/4").status() == status
+    }
+
+    left = ann.get("/yarns/{navy}")
+    expect left.json_at("lots") == `[{"dye_lot":"B","grams":20.00,"meters":40.00}]`
+    expect left.int_at("swatches.size") == 2
+    expect left.json_at("swatches.0.gauge") == "21.00" and left.int_at("swatches.1.strands") == 2
+    expect ann.get("/yarns/{cream}").body == before
+  })
+}
+
+// ## Matches
 
 test "a knitter is shown the sizes that she can make, their yarn, and the near misses" {
   with_server(() => {

@@ -411,6 +411,55 @@ test "a question can be about some yarns, and naming one twice doesn't double it
   })
 }
 
+// Returns the verdict on the hat's smallest size, which the list and the report have to agree on.
+fn smallest_verdict(knitter: TestClient, hat_id: Int, query: Str = "") -> Text {
+  verdict = knitter.get("/patterns/{hat_id}/match?{query}").text_at("sizes.0.verdict")
+  listed = knitter.get("/matches?{query}")
+  if verdict == "too_short" {
+    expect listed.int_at("items.size") == 0
+  } else {
+    expect listed.text_at("items.0.sizes.0.verdict") == verdict
+  }
+
+  verdict
+}
+
+test "both match routes use only the yarns that are named, and the knitter's own near miss" {
+  with_server(() => {
+    (ann, id) = (sign_up("ann"), add_pattern(hat))
+    (navy, cream, red) =
+      (stock(ann, "navy", [50]), stock(ann, "cream", [15]), stock(ann, "red", [10]))
+    expect smallest_verdict(ann, id) == "can_make"
+    expect smallest_verdict(ann, id, "yarn_id={navy}&yarn_id={cream}") == "can_make"
+
+    short_by_10 = "yarn_id={navy}&yarn_id={red}"
+    expect smallest_verdict(ann, id, short_by_10) == "near_miss"
+    expect smallest_verdict(ann, id, "{short_by_10}&within_meters=9.99") == "too_short"
+
+    short_by_30 = "yarn_id={navy}"
+    expect smallest_verdict(ann, id, short_by_30) == "too_short"
+    expect smallest_verdict(ann, id, "{short_by_30}&within_meters=30") == "near_miss"
+
+    expect ann.get("/matches?yarn_id={navy}&yarn_id={red + 1}").status() == 404
+  })
+}
+
+// The smallest hat is 130 m as it was entered, and 230 m with its main color held double.
+test "a near miss is within a tenth of the designer's length, even for yarn held double" {
+  with_server(() => {
+    (ann, id) = (sign_up("ann"), add_pattern(hat))
+    navy = add_yarn(ann, "navy", gauge: 31)
+    _ = stock(ann, "cream", [15])
+
+    _ = ann.put("/yarns/{navy}/lots/A", `{"grams":93.5}`)
+    expect ann.get("/patterns/{id}/match").json_at("sizes.0.short_meters") == "13.00"
+    expect smallest_verdict(ann, id) == "near_miss"
+
+    _ = ann.put("/yarns/{navy}/lots/A", `{"grams":93.49}`)
+    expect smallest_verdict(ann, id) == "too_short"
+  })
+}
+
 test "matches go on to the next page of the catalog" {
   with_server(() => {
     ann = sign_up("ann")

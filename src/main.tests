@@ -13,10 +13,13 @@ with scenarios
 const designer_token: Str = "the designer's token for tests"
 
 // The test database accepts any client, so its password is empty.
-with Keys, KeyChecks =
+pub fn test_keys() -> FakeKeys {
   FakeKeys.with_keys([("DATABASE_URL", "".bytes), ("DESIGNER_TOKEN", designer_token.bytes)])
+}
 
-fn with_server(scene: fn()) { test_db.run(main, database.Migrations.steps, scene) }
+with Keys, KeyChecks = test_keys()
+
+pub fn with_server(scene: fn()) { test_db.run(main, database.Migrations.steps, scene) }
 
 // ## Accounts
 
@@ -24,7 +27,7 @@ fn with_token(name: Str, token: Str) -> TestClient {
   as_user(name).with_header("authorization", "Bearer {token}")
 }
 
-fn sign_up(name: Str) -> TestClient {
+pub fn sign_up(name: Str) -> TestClient {
   body = json.object().put("name", name).finish()
   with_token(name, anonymous().post("/knitters", body).text_at("token"))
 }
@@ -51,7 +54,7 @@ test "a new token ends the last one, and nobody else's" {
 
 // ## Patterns
 
-fn designer() -> TestClient { with_token("designer", designer_token) }
+pub fn designer() -> TestClient { with_token("designer", designer_token) }
 
 const hat: Str = `
   {"name":"Harbor Hat","gauge":22,

@@ -6,6 +6,7 @@
 - **Which strands may be held together?** Two of the same yarn. Three strands, or two different yarns, aren't offered.
 - **What's the gauge of doubled yarn that has no test square?** Labels don't say. We use the rule of thumb of 70% of the single strand's stitches, and mark it as an estimate.
 - **How near is a near miss, and how close must a gauge be?** Within 10% of the size's length, and within 1 stitch per 10 cm. The knitter can change the first, and the designer the second.
+- **Is it private how many yarns have been recorded in all?** We say no. Yarns are numbered from one counter, and so are knitters, so a new id shows how many everyone has added. It doesn't show whose they are, or what. Hiding the count would take other ids.
 
 ## Rules that must always hold
 1. A color never comes from two dye lots, unless the designer allows mixing for it.

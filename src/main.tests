@@ -7,6 +7,7 @@ import server/db { Schema }
 import server/request_search
 import server/scenarios { Reply, TestClient, anonymous, as_user, kill, start }
 import server/test_db
+import server/two_worlds
 
 with scenarios
 
@@ -496,14 +497,65 @@ fn set_up_knitter(name: Str) -> Customer {
   Customer { people: [knitter] }
 }
 
-// This finds each route by itself, and fails if one knitter can see or change another's data.
+// The designer changes a pattern in each way, so that the knitter has working requests to copy.
+fn set_up_reader(name: Str) -> Customer {
+  cowl = hat.replace("Hat", "Cowl")
+  path = "/patterns/{add_pattern(cowl)}"
+  _ = designer().put(path, cowl.replace("22", "21"))
+  _ = designer().delete(path)
+
+  people = set_up_knitter(name).people
+  Customer { people, staff: [designer()], never_changes: [(people, "select * from pattern")] }
+}
+
+// This finds each route by itself, and fails if one knitter can see or change another's data, or
+// can change a pattern.
 test "each route keeps knitters apart" {
   set_time_limit(5m)
-  access_test.run(with_catalog, set_up_knitter, [
-    :shared("/patterns"),
-    :shared("/patterns/:id"),
-    :shared_input("GET /patterns/:id/match", "id"),
-  ])
+  access_test.run(
+    with_catalog,
+    set_up_reader,
+    [
+      :shared("/patterns"),
+      :shared("/patterns/:id"),
+      :shared_input("GET /patterns/:id/match", "id"),
+    ],
+    read_rows: test_db.rows,
+  )
+}
+
+// Ann adds a yarn in both worlds and deletes it in one, since ids come from one counter (NOTES.md).
+test "no reply to anyone else depends on what a knitter has" {
+  set_time_limit(10m)
+  two_worlds.run(with_catalog, worlds => {
+    (ann, bo) = (sign_up("ann"), sign_up("bo"))
+    (own, secret) = (stock(bo, "cream", [100]), add_yarn(ann, "navy"))
+    _ = worlds.secretly_either(
+      owner: ann,
+      outsiders: [bo, designer()],
+      () => {
+        _ = weigh(ann, secret, "A", 100)
+        measure(ann, secret, 22)
+      },
+      () => ann.delete("/yarns/{secret}"),
+    )
+
+    // Bo takes the same name and color, first for a yarn that he has and then for a new one.
+    for color in ["navy", "cream"] { _ = bo.put("/yarns/{own}", label(color)) }
+    _ = bo.post("/yarns", label("navy"))
+    _ = designer().put("/patterns/1", hat.replace("true", "false"))
+    worlds.also_get(["/matches?yarn_id={own}&yarn_id={secret}"])
+  })
+}
+
+test "the token that the designer gets for her yarn doesn't change patterns" {
+  with_server(() => {
+    (navy, path) = (add_yarn(designer(), "navy"), "/patterns/{add_pattern(hat)}")
+    knitting = with_token("knitting", designer().post("/me/token", "").text_at("token"))
+    expect knitting.get("/yarns/{navy}").status() == 200
+    expect knitting.delete(path).status() == 403
+    expect designer().delete(path).status() == 204
+  })
 }
 
 // ## Failures

@@ -558,6 +558,19 @@ test "the token that the designer gets for her yarn doesn't change patterns" {
   })
 }
 
+test "the server doesn't start with a designer's token that's missing or short" {
+  token: Str? = each(none, "fifteen bytes..")
+  var known = FakeKeys.with_keys([("DATABASE_URL", "".bytes)])
+  if token is some(short) { known.put("DESIGNER_TOKEN", short.bytes) }
+
+  with Keys, KeyChecks = edit known {
+    test_db.run(main, database.Migrations.steps, autostart: false, () => {
+      ended = scenarios.run_command("")
+      expect ended.exit_code == 2 and ended.stderr.contains("DESIGNER_TOKEN")
+    })
+  }
+}
+
 // ## Failures
 
 fn set_up_with_designer(name: Str) -> Customer {

@@ -28,12 +28,55 @@ pub fn Target.accepts(self, gauge: Density) -> Bool {
 
 fn Target.distance_to(self, gauge: Density) -> Density { (gauge - @gauge).abs() }
 
+// ## The rules, for proofs
+
+// The gauge with this many strands, in hundredths, given the gauge with the other number.
+pub spec fn estimate(other: Density, strands: Int) -> Int {
+  if strands == 2 { (other.units * 70 + 50) / 100 } else { (other.units * 100 + 35) / 70 }
+}
+
+// Whether the yarn counts as knitting this way. An estimate only counts where there's no
+// measurement, and the label only where there's no swatch at all.
+pub spec fn knits_to(yarn: Yarn, way: Fabric) -> Bool {
+  match way.gauge_source {
+    :measured => any swatch in yarn.swatches {
+      swatch.strands == way.strands
+        and way.needle_mm == swatch.needle_mm
+        and swatch.gauge() == way.gauge
+    }
+    :estimated_from_swatch => way.needle_mm is none
+      and (every swatch in yarn.swatches { swatch.strands != way.strands })
+      and any swatch in yarn.swatches { way.gauge.units == estimate(swatch.gauge(), way.strands) }
+    :label => way.needle_mm is none
+      and yarn.swatches.is_empty()
+      and way.strands == 1
+      and yarn.label.label_gauge == way.gauge
+    :estimated_from_label => way.needle_mm is none
+      and yarn.swatches.is_empty()
+      and way.strands == 2
+      and yarn.label.label_gauge is some(printed)
+      and way.gauge.units == estimate(printed, 2)
+  }
+}
+
+// How far this is from the pattern's gauge, in hundredths.
+pub spec fn off_by(way: Fabric, gauge: Gauge) -> Int { (way.gauge.units - gauge.units).abs() }
+
+// ## Choosing
+
 // The knitters' rule of thumb is that two strands give 70% as many stitches as one.
 fn doubled(gauge: Density) -> Density { (gauge * 7).div(10, :half_up) }
 fn undoubled(gauge: Density) -> Density { (gauge * 10).div(7, :half_up) }
 
 // Returns all that's known of how the yarn knits with this many strands.
 fn fabrics(yarn: Yarn, strands: Strands) -> List<Fabric> {
+  claim every way in result { way.strands == strands and knits_to(yarn, way) }
+  claim every way: Fabric {
+    if way.strands == strands and knits_to(yarn, way) { result.has(way) }
+  }
+
+  claim result.is_empty() == (yarn.swatches.is_empty() and yarn.label.label_gauge is none)
+
   measured = yarn.swatches.filter(swatch => swatch.strands == strands)
   if not measured.is_empty() {
     return measured.map(swatch => Fabric {
@@ -74,6 +117,25 @@ pub fn nearest(yarn: Yarn, target: Target) -> Fabric? {
   // A yarn that she has knitted to the pattern's gauge is never turned down.
   claim every swatch in yarn.swatches {
     if target.accepts(swatch.gauge()) { result is some(found) and target.accepts(found.gauge) }
+  }
+
+  claim if result is some(found) { knits_to(yarn, found) }
+
+  // If any way of knitting it fits, this one does, and takes no more strands.
+  claim every way: Fabric {
+    if knits_to(yarn, way) and off_by(way, target.gauge) <= target.tolerance.units {
+      result is some(found)
+        and off_by(found, target.gauge) <= target.tolerance.units
+        and found.strands <= way.strands
+    }
+  }
+
+  // No other way is nearer, unless it's double and a single strand fits.
+  claim every way: Fabric {
+    if knits_to(yarn, way) and result is some(found) {
+      off_by(found, target.gauge) <= off_by(way, target.gauge)
+        or (found.strands < way.strands and off_by(found, target.gauge) <= target.tolerance.units)
+    }
   }
 
   single = try fabrics(yarn, 1).min_by(fabric => target.distance_to(fabric.gauge))

@@ -2,7 +2,7 @@
 import json { Json }
 import ./allocation { Allotment, Candidate, Choice, Need }
 import ./design { Design, PatternSize }
-import ./fabric { Fabric, Target }
+import ./fabric { Fabric, Target, knits_to, off_by }
 import ./measures { Amount, Length }
 import ./names { Name }
 import ./supply { Supply }
@@ -21,7 +21,22 @@ fn target_of(design: Design) -> Target {
   Target { gauge: design.gauge, tolerance: design.gauge_tolerance }
 }
 
+// Whether the yarn can be knitted this way, and is then within the designer's tolerance.
+pub spec fn suits(yarn: Yarn, way: Fabric, design: Design) -> Bool {
+  knits_to(yarn, way) and off_by(way, design.gauge) <= design.gauge_tolerance.units
+}
+
 pub fn check_gauge(design: Design, yarn: Yarn) -> GaugeCheck {
+  claim result.id == yarn.id and result.name == yarn.label.name and result.color == yarn.label.color
+
+  // The gauge that's shown is this yarn's, and it's said to fit exactly if some way of knitting it
+  // does.
+  claim if result.fabric is some(shown) { knits_to(yarn, shown) }
+  claim result.fits == (result.fabric is some(shown) and suits(yarn, shown, design))
+  claim every way: Fabric {
+    if suits(yarn, way, design) { result.fits }
+  }
+
   target = target_of(design)
   nearest = fabric.nearest(yarn, target)
   fits = nearest is some(found) and target.accepts(found.gauge)

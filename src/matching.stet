@@ -1,11 +1,13 @@
 // Matches a knitter's stash to each size of a pattern.
+part proofs/matching
+
 import json { Json }
 import ./allocation { Allotment, Candidate, Choice, Need }
-import ./design { Design, PatternSize }
+import ./design { Color, Design, PatternSize }
 import ./fabric { Fabric, Target, knits_to, off_by }
 import ./measures { Amount, Length }
 import ./names { Name }
-import ./supply { Supply }
+import ./supply { Portion, Supply }
 import ./yarn { Yarn }
 
 pub type Verdict = can_make | near_miss | too_short
@@ -17,13 +19,86 @@ pub SizeMatch is Json
 pub data GaugeCheck { id: Int, name: Name, color: Name, fits: Bool, fabric: Fabric? }
 pub GaugeCheck is Json { writes_null = true }
 
-fn target_of(design: Design) -> Target {
-  Target { gauge: design.gauge, tolerance: design.gauge_tolerance }
-}
+// ## The rules, for proofs
+// These are about the design and the stash as they were entered. Lengths are in centimeters.
 
 // Whether the yarn can be knitted this way, and is then within the designer's tolerance.
 pub spec fn suits(yarn: Yarn, way: Fabric, design: Design) -> Bool {
   knits_to(yarn, way) and off_by(way, design.gauge) <= design.gauge_tolerance.units
+}
+
+pub spec fn entered_length(size: PatternSize, color: Color) -> Int {
+  size.meters.get(color.name)?.units else 0
+}
+
+pub spec fn used_colors(design: Design, size: PatternSize) -> [Color] {
+  design.colors.filter(color => entered_length(size, color) > 0)
+}
+
+// Whether a miss is past the knitter's own limit, or if she gave none, a tenth of the size's
+// length.
+pub spec fn is_far(short: Amount, design: Design, size: PatternSize, within: Length?) -> Bool {
+  if within is some(most) { return short > most }
+  short.units * 10 > design.colors.sum(color => entered_length(size, color))
+}
+
+// Whether each portion is within its dye lot, and no lot gives two.
+pub spec fn has_portions(yarn: Yarn, portions: [Portion]) -> Bool {
+  (every portion in portions {
+    portion.at < yarn.lots.size
+      and portion.dye_lot == yarn.lots[portion.at].dye_lot
+      and portion.meters <= yarn.label.length_of(yarn.lots[portion.at].grams)
+  })
+    and every b in 0..portions.size {
+      every a in 0..b { portions[a].at < portions[b].at }
+    }
+}
+
+// Whether the rules let this color be knitted so, with what's said to be short still to be found.
+pub spec fn is_allowed(
+  allotment: Allotment,
+  color: Color,
+  size: PatternSize,
+  design: Design,
+  stash: [Yarn],
+) -> Bool {
+  allotment.color == color.name
+    and allotment.needed_meters.units
+      == entered_length(size, color) * (allotment.yarn?.fabric.strands else 1)
+    and allotment.lots.sum(portion => portion.meters) + allotment.short_meters
+      == allotment.needed_meters
+    and (color.allows_mixing or allotment.lots.size <= 1)
+    and if allotment.yarn is some(choice) {
+      any yarn in stash {
+        yarn.id == choice.id
+          and yarn.label.name == choice.name
+          and yarn.label.color == choice.color
+          and suits(yarn, choice.fabric, design)
+          and has_portions(yarn, allotment.lots)
+      }
+    } else {
+      allotment.lots.is_empty()
+    }
+}
+
+// Whether there's an allotment for each color that the size uses, in order, and each is allowed.
+pub spec fn fills(
+  allotments: [Allotment],
+  size: PatternSize,
+  design: Design,
+  stash: [Yarn],
+) -> Bool {
+  opaque
+  allotments.size == used_colors(design, size).size
+    and every at, color in used_colors(design, size) {
+      is_allowed(allotments[at], color, size, design, stash)
+    }
+}
+
+// ## Matching
+
+fn target_of(design: Design) -> Target {
+  Target { gauge: design.gauge, tolerance: design.gauge_tolerance }
 }
 
 pub fn check_gauge(design: Design, yarn: Yarn) -> GaugeCheck {
@@ -57,6 +132,8 @@ fn candidate_for(design: Design, yarn: Yarn) -> Candidate? {
     result is not none or Supply.of(yarn).total == 0
   }
 
+  claim if result is some(candidate) { stands_for(candidate, yarn, design) }
+
   checked = check_gauge(design, yarn)
   if not checked.fits { return none }
 
@@ -86,6 +163,10 @@ fn needs_of(design: Design, size: PatternSize) -> List<Need> {
     size.meters.get(color.name) == 0 or result.any(need => need.color == color.name)
   }
 
+  claim are_needs_of(result, design, size)
+  claim result.sum(need => need.meters).units
+    == design.colors.sum(color => entered_length(size, color))
+
   design.colors.filter_map(color => {
     meters = size.meters.get(color.name) else panic("a design with a flaw is never saved")
     if meters == 0 { return none }
@@ -110,6 +191,14 @@ fn match_size(name: Name, needs: [Need], candidates: [Candidate], within: Length
   claim (result.verdict == :can_make)
     == result.colors.all(color => color.lots.sum(portion => portion.meters) == color.needed_meters)
 
+  claim result.name == name and (result.verdict == :can_make) == (result.short_meters == 0)
+  claim (result.verdict == :too_short)
+    == if within is some(most) {
+      result.short_meters > most
+    } else {
+      result.short_meters.units * 10 > needs.sum(need => need.meters).units
+    }
+
   colors = allocation.allocate(needs, candidates)
   short_meters = colors.sum(color => color.short_meters)
   verdict = verdict_for(short_meters, needs.sum(need => need.meters), within)
@@ -119,6 +208,24 @@ fn match_size(name: Name, needs: [Need], candidates: [Candidate], within: Length
 // The sizes are alternatives, so each may use the whole stash.
 pub fn match_sizes(design: Design, stash: [Yarn], within: Length?) -> List<SizeMatch> {
   claim result.size == design.sizes.size
+
+  // Every color of every size is in the answer, with a yarn and lots that the rules allow.
+  claim every at, size in design.sizes {
+    result[at].name == size.name and fills(result[at].colors, size, design, stash)
+  }
+
+  // She can make a size exactly if nothing is lacking.
+  claim every size in result {
+    size.short_meters == size.colors.sum(color => color.short_meters)
+      and (size.verdict == :can_make) == (size.short_meters == 0)
+      and (size.verdict == :can_make) == every color in size.colors {
+        color.lots.sum(portion => portion.meters) == color.needed_meters
+      }
+  }
+
+  claim every at, size in design.sizes {
+    (result[at].verdict == :too_short) == is_far(result[at].short_meters, design, size, within)
+  }
 
   // Dye lots are only mixed where the designer allows it.
   claim every size in result {
@@ -160,5 +267,13 @@ pub fn match_sizes(design: Design, stash: [Yarn], within: Length?) -> List<SizeM
     allocation.are_different(candidates)
   }
 
-  design.sizes.map(size => match_size(size.name, needs_of(design, size), candidates, within))
+  prove come_from(candidates, design, stash)
+
+  design.sizes.map(size => {
+    needs = needs_of(design, size)
+    found = match_size(size.name, needs, candidates, within)
+    proof sound_allotments_fill(found.colors, needs, candidates, size, design, stash)
+    prove (found.verdict == :too_short) == is_far(found.short_meters, design, size, within)
+    found
+  })
 }

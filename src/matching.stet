@@ -95,6 +95,21 @@ pub spec fn fills(
     }
 }
 
+// Whether every use of the stash that the rules allow lacks at least this much.
+pub spec fn none_lacks_less(
+  short: Amount,
+  size: PatternSize,
+  design: Design,
+  stash: [Yarn],
+) -> Bool {
+  opaque
+  every other: List<Allotment> {
+    if fills(other, size, design, stash) and allocation.shares_no_yarn(other) {
+      short.units <= other.sum(allotment => allotment.short_meters.units)
+    }
+  }
+}
+
 // ## Matching
 
 fn target_of(design: Design) -> Target {
@@ -132,7 +147,11 @@ fn candidate_for(design: Design, yarn: Yarn) -> Candidate? {
     result is not none or Supply.of(yarn).total == 0
   }
 
-  claim if result is some(candidate) { stands_for(candidate, yarn, design) }
+  claim if result is some(candidate) {
+    is_best_of(candidate, yarn, design)
+  } else {
+    is_useless(yarn, design)
+  }
 
   checked = check_gauge(design, yarn)
   if not checked.fits { return none }
@@ -191,6 +210,7 @@ fn match_size(name: Name, needs: [Need], candidates: [Candidate], within: Length
   claim (result.verdict == :can_make)
     == result.colors.all(color => color.lots.sum(portion => portion.meters) == color.needed_meters)
 
+  claim no_assignment_lacks_less(result.short_meters, needs, candidates)
   claim result.name == name and (result.verdict == :can_make) == (result.short_meters == 0)
   claim (result.verdict == :too_short)
     == if within is some(most) {
@@ -212,6 +232,11 @@ pub fn match_sizes(design: Design, stash: [Yarn], within: Length?) -> List<SizeM
   // Every color of every size is in the answer, with a yarn and lots that the rules allow.
   claim every at, size in design.sizes {
     result[at].name == size.name and fills(result[at].colors, size, design, stash)
+  }
+
+  // She's told the fewest meters that she lacks, so if her yarn is enough, she's told so.
+  claim every at, size in design.sizes {
+    none_lacks_less(result[at].short_meters, size, design, stash)
   }
 
   // She can make a size exactly if nothing is lacking.
@@ -268,11 +293,13 @@ pub fn match_sizes(design: Design, stash: [Yarn], within: Length?) -> List<SizeM
   }
 
   prove come_from(candidates, design, stash)
+  prove miss_nothing(candidates, design, stash)
 
   design.sizes.map(size => {
     needs = needs_of(design, size)
     found = match_size(size.name, needs, candidates, within)
     proof sound_allotments_fill(found.colors, needs, candidates, size, design, stash)
+    proof best_assignment_is_best_use(found.short_meters, needs, candidates, size, design, stash)
     prove (found.verdict == :too_short) == is_far(found.short_meters, design, size, within)
     found
   })

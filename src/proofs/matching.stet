@@ -1,6 +1,8 @@
 // Carries what's proved of needs and candidates over to the design and the stash.
 part of matching
 
+import ../assignment
+
 spec fn stands_for(candidate: Candidate, yarn: Yarn, design: Design) -> Bool {
   candidate.choice.id == yarn.id
     and candidate.choice.name == yarn.label.name
@@ -45,4 +47,187 @@ proof fn sound_allotments_fill(
   }
 
   claim fills(allotments, size, design, stash)
+}
+
+// ## Why no use of the stash lacks less
+// Each allowed allotment lacks at least what its yarn's candidate would, or else the color's whole
+// length. So any use of the stash is matched by an assignment, and `allocate` beats all of those.
+
+spec fn is_used_up(yarn: Yarn) -> Bool {
+  every lot in yarn.lots { yarn.label.length_of(lot.grams) == 0 }
+}
+
+spec fn is_best_of(candidate: Candidate, yarn: Yarn, design: Design) -> Bool {
+  stands_for(candidate, yarn, design) and every way: Fabric {
+    if suits(yarn, way, design) { candidate.choice.fabric.strands <= way.strands }
+  }
+}
+
+spec fn is_useless(yarn: Yarn, design: Design) -> Bool {
+  is_used_up(yarn) or every way: Fabric { not suits(yarn, way, design) }
+}
+
+spec fn miss_nothing(candidates: [Candidate], design: Design, stash: [Yarn]) -> Bool {
+  every yarn in stash {
+    is_useless(yarn, design) or any candidate in candidates { is_best_of(candidate, yarn, design) }
+  }
+}
+
+spec fn does_as_well(candidate: Candidate, allotment: Allotment, need: Need) -> Bool {
+  allotment.yarn?.id == candidate.choice.id
+    and allocation.lacking(need, [candidate], 0) <= allotment.short_meters.units
+}
+
+spec fn is_matched(allotment: Allotment, need: Need, candidates: [Candidate]) -> Bool {
+  need.meters <= allotment.short_meters
+    or any candidate in candidates { does_as_well(candidate, allotment, need) }
+}
+
+proof fn portions_are_within(lots: [supply.DyeLot], portions: [Portion]) {
+  require every portion in portions {
+    portion.at < lots.size and portion.meters <= lots[portion.at].meters
+  }
+
+  require every b in 0..portions.size {
+    every a in 0..b { portions[a].at < portions[b].at }
+  }
+
+  claim portions.sum(portion => portion.meters) <= lots.sum(lot => lot.meters)
+
+  if portions.last() is some(last) {
+    portions_are_within(lots[..last.at], portions[..portions.size - 1])
+  }
+}
+
+proof fn allowed_is_matched(
+  allotment: Allotment,
+  need: Need,
+  candidates: [Candidate],
+  color: Color,
+  size: PatternSize,
+  design: Design,
+  stash: [Yarn],
+) {
+  require is_allowed(allotment, color, size, design, stash), asks_for(need, color, size)
+  require miss_nothing(candidates, design, stash)
+  claim is_matched(allotment, need, candidates)
+
+  if allotment.yarn is some(choice) {
+    if stash.first_where(
+      yarn => yarn.id == choice.id
+        and suits(yarn, choice.fabric, design)
+        and has_portions(yarn, allotment.lots)
+    ) is some(yarn) {
+      if candidates.first_where(candidate => is_best_of(candidate, yarn, design))
+          is some(candidate) {
+        portions_are_within(candidate.supply.lots, allotment.lots)
+        prove does_as_well(candidate, allotment, need)
+      } else {
+        prove is_used_up(yarn)
+        prove every portion in allotment.lots { portion.meters == 0 }
+      }
+    }
+  }
+}
+
+// An assignment for the first `count` colors that lacks no more than these allotments do.
+spec fn picks_for(
+  allotments: [Allotment],
+  needs: [Need],
+  candidates: [Candidate],
+  count: Int,
+) -> List<Int> {
+  range_list(0, count).map(at => pick_for(allotments, needs, candidates, at))
+}
+
+spec fn pick_for(allotments: [Allotment], needs: [Need], candidates: [Candidate], at: Int) -> Int {
+  allotment = allotments.get(at) else return 0
+  need = needs.get(at) else return 0
+  candidates.find_where(candidate => does_as_well(candidate, allotment, need))
+    else candidates.size + at
+}
+
+proof fn lacking_adds_up(
+  allotments: [Allotment],
+  needs: [Need],
+  candidates: [Candidate],
+  picks: [Size],
+  count: Int,
+) {
+  require 0 <= count <= needs.size, allotments.size == needs.size, picks.size == needs.size
+  require every at, need in needs {
+    allocation.lacking(need, candidates, picks[at]) <= allotments[at].short_meters.units
+  }
+
+  claim allocation.all_lacking(needs, candidates, picks, count)
+    <= allotments[..count].sum(allotment => allotment.short_meters.units)
+
+  if count > 0 {
+    lacking_adds_up(allotments, needs, candidates, picks, count - 1)
+  }
+}
+
+spec fn no_assignment_lacks_less(least: Amount, needs: [Need], candidates: [Candidate]) -> Bool {
+  every picks: List<Size> {
+    if assignment.is_assignment(picks, needs.size, candidates.size + needs.size) {
+      least.units <= allocation.all_lacking(needs, candidates, picks, needs.size)
+    }
+  }
+}
+
+proof fn use_lacks_no_less(
+  least: Amount,
+  other: [Allotment],
+  needs: [Need],
+  candidates: [Candidate],
+  size: PatternSize,
+  design: Design,
+  stash: [Yarn],
+) {
+  require needs.size <= 1 << 48, candidates.size <= 1 << 48
+  require are_needs_of(needs, design, size), miss_nothing(candidates, design, stash)
+  require fills(other, size, design, stash), allocation.shares_no_yarn(other)
+  require no_assignment_lacks_less(least, needs, candidates)
+  claim least.units <= other.sum(allotment => allotment.short_meters.units)
+
+  prove other.size == needs.size
+  prove every at, need in needs { is_matched(other[at], need, candidates) } by {
+    allowed_is_matched(
+      other[at],
+      need,
+      candidates,
+      used_colors(design, size)[at],
+      size,
+      design,
+      stash,
+    )
+  }
+
+  picks = picks_for(other, needs, candidates, needs.size)
+  prove assignment.is_assignment(picks, needs.size, candidates.size + needs.size)
+  lacking_adds_up(other, needs, candidates, picks, needs.size)
+}
+
+proof fn best_assignment_is_best_use(
+  least: Amount,
+  needs: [Need],
+  candidates: [Candidate],
+  size: PatternSize,
+  design: Design,
+  stash: [Yarn],
+) {
+  require needs.size <= 1 << 48, candidates.size <= 1 << 48
+  require are_needs_of(needs, design, size), miss_nothing(candidates, design, stash)
+  require no_assignment_lacks_less(least, needs, candidates)
+  claim none_lacks_less(least, size, design, stash)
+
+  prove every other: List<Allotment> {
+    if fills(other, size, design, stash) and allocation.shares_no_yarn(other) {
+      least.units <= other.sum(allotment => allotment.short_meters.units)
+    }
+  } by {
+    if fills(other, size, design, stash) and allocation.shares_no_yarn(other) {
+      use_lacks_no_less(least, other, needs, candidates, size, design, stash)
+    }
+  }
 }

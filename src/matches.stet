@@ -29,6 +29,20 @@ data Listed is Json { pattern_id: Int, name: Name, sizes: List<ListedSize> }
 
 // Returns the sizes that can be made or nearly can, or none if there aren't any.
 fn listed(pattern: Pattern, yarns: [Yarn], within: Length?) -> Listed? {
+  claim if matching.match_sizes(pattern.design.value, yarns, within) returns sizes {
+    if result is some(found) {
+      found.pattern_id == pattern.id
+        and found.name == pattern.design.value.name
+        and not found.sizes.is_empty()
+        and found.sizes.map(size => (size.name, size.verdict, size.short_meters))
+          == sizes
+            .filter(size => size.verdict is :can_make | :near_miss)
+            .map(size => (size.name, size.verdict, size.short_meters))
+    } else {
+      every size in sizes { size.verdict == :too_short }
+    }
+  }
+
   sizes = matching.match_sizes(pattern.design.value, yarns, within)
     .filter(size => size.verdict != :too_short)
     .map(size => ListedSize {
@@ -49,6 +63,9 @@ fn list_matches(
   question: Question,
   paging: Paging,
 ) -> Page<Listed> {
+  claim before stash.load_stash(_, _, only) { only == question.yarn_id }
+  claim before matching.match_sizes(_, _, within) { within == question.within_meters }
+
   (patterns, yarns) = db.snapshot(tx => {
     (catalog.load_page(edit tx, paging), stash.load_stash(edit tx, me, question.yarn_id))
   })
@@ -64,6 +81,9 @@ data Report is Json { pattern_id: Int, name: Name, yarns: List<GaugeCheck>, size
 
 // Shows every size however short it is, and every yarn's gauge, so that a "no" has its reason.
 fn show_match(me: SignedIn<Text>, request: http.Request, id: Int, question: Question) -> Report {
+  claim before stash.load_stash(_, _, only) { only == question.yarn_id }
+  claim before matching.match_sizes(_, _, within) { within == question.within_meters }
+
   (pattern, yarns) = db.snapshot(tx => {
     (catalog.load_pattern(edit tx, id), stash.load_stash(edit tx, me, question.yarn_id))
   })

@@ -8,7 +8,7 @@ import ./fabric { Fabric, Target, knits_to, off_by }
 import ./measures { Amount, Length }
 import ./names { Name }
 import ./supply { Portion, Supply }
-import ./yarn { Yarn }
+import ./yarn { Yarn, are_distinct }
 
 pub type Verdict = can_make | near_miss | too_short
 
@@ -269,9 +269,7 @@ pub fn match_sizes(design: Design, stash: [Yarn], within: Length?) -> List<SizeM
   }
 
   // No yarn is assigned to two colors.
-  claim if every b in 0..stash.size {
-    every a in 0..b { stash[a].id != stash[b].id }
-  } {
+  claim if are_distinct(stash) {
     every size in result { allocation.shares_no_yarn(size.colors) }
   }
 
@@ -286,11 +284,7 @@ pub fn match_sizes(design: Design, stash: [Yarn], within: Length?) -> List<SizeM
   }
 
   candidates = stash.filter_map(yarn => candidate_for(design, yarn))
-  prove if every b in 0..stash.size {
-    every a in 0..b { stash[a].id != stash[b].id }
-  } {
-    allocation.are_different(candidates)
-  }
+  prove if are_distinct(stash) { allocation.are_different(candidates) }
 
   prove come_from(candidates, design, stash)
   prove miss_nothing(candidates, design, stash)

@@ -34,6 +34,8 @@ data SwatchRow is Row { yarn_id: Int, swatch: Swatch }
 
 // Adds what's recorded under each of these yarns.
 fn load_details(edit tx: Tx, me: SignedIn<Text>, rows: [YarnRow]) -> List<Yarn> {
+  claim if succeeds { yarn.are_distinct(result) }
+
   var yarns = Map.of(rows, each => (each.id, Yarn { id: each.id, label: each.label }))
   ids = yarns.keys()
 
@@ -65,6 +67,8 @@ fn load_yarn(edit tx: Tx, me: SignedIn<Text>, id: Int) -> Yarn {
 
 // Returns the yarns with these ids, or all of hers if there are no ids. Each is returned once.
 pub fn load_stash(edit tx: Tx, me: SignedIn<Text>, only: [Int]) -> List<Yarn> {
+  claim if succeeds { yarn.are_distinct(result) }
+
   rows = tx.all<YarnRow>("""
     select * from {access.own_yarns(me)} where {only.is_empty()} or id = any({only}) order by id
     """)

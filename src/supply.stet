@@ -58,6 +58,13 @@ pub fn Supply.draw(self, wanted: Amount, allows_mixing: Bool) -> List<Portion> {
   claim result.sum(portion => portion.meters)
     == min(wanted, if allows_mixing { @total } else { @longest })
 
+  // If any lot is enough, it takes just one, and no shorter one would do.
+  claim every lot in @lots {
+    if 0 < wanted <= lot.meters {
+      result.size == 1 and @lots[result[0].at].meters <= lot.meters
+    }
+  }
+
   if allows_mixing and wanted > @longest { return @draw_mixed(wanted) }
 
   meters = min(wanted, @longest)

@@ -38,6 +38,12 @@ pub Swatch is Row
 
 pub data Yarn { id: Int, label: Label, lots: List<Lot> = [], swatches: List<Swatch> = [] }
 
+pub spec fn are_distinct(stash: [Yarn]) -> Bool {
+  every b in 0..stash.size {
+    every a in 0..b { stash[a].id != stash[b].id }
+  }
+}
+
 // Rounds down to a centimeter, so that nobody is promised yarn that isn't there.
 pub fn Label.length_of(self, grams: Weight) -> Amount {
   claim result.units * @ball_grams.units <= grams.units * @ball_meters.units

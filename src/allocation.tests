@@ -57,6 +57,15 @@ test "a measured yarn wins a tie, but not if it's a centimeter short" {
   expect outcome([need(100)], [labeled, candidate(2, [99.99], 1, :measured)]) == "1 lacks 0.00"
 }
 
+test "the more trusted of any two gauges wins a tie, whichever yarn is first" {
+  trusted = [Source.measured, :estimated_from_swatch, :label, :estimated_from_label]
+  (a, b) = (each(0..4), each(0..4))
+  if a != b {
+    candidates = [candidate(a, [100], 1, trusted[a]), candidate(b, [100], 1, trusted[b])]
+    expect outcome([need(100)], candidates) == "{min(a, b)} lacks 0.00"
+  }
+}
+
 test "a scrap isn't held double if other yarn would be less to find" {
   expect outcome([need(100)], [candidate(1, [10], strands: 2)]) == "no yarn lacks 100.00"
 }

@@ -1,3 +1,5 @@
+import random
+
 // Tries every assignment of the rows that are left.
 fn least_total(costs: [List<Int>], taken: [Int]) -> Int {
   row = costs.first() else return 0
@@ -25,6 +27,20 @@ test "agrees with trying every assignment" (cells: [[u8; 5]; 5], rows: RowCount,
   chosen = cheapest(costs, 5)
   expect Set.of(chosen).size == rows
   expect List.filled_by(rows, row => costs[row][chosen[row]]).sum() == least_total(costs, [])
+}
+
+type ColorCount = Int where 1 <= it <= 24
+
+// This is too large to try every assignment, but the check shows that the answer is the cheapest.
+test "the solver passes its check with up to 24 rows" (seed: Int, rows: ColorCount, spread: u16) {
+  var rng = random.new(seed)
+  width = rows + rng.below(30)
+
+  // The rows mostly agree on the best columns, which makes for long chains of moves.
+  common = List.filled_by(width, _ => rng.below(Int(spread) + 1))
+  costs = List.filled_by(rows, _ => common.map(cost => cost + rng.below(Int(spread) / 4 + 2)))
+  (chosen, prices) = solve(costs, width)
+  expect prices.size == width and is_settled(costs, chosen, prices)
 }
 
 test "solves the largest problem, with every row wanting the same columns" {

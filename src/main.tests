@@ -5,7 +5,7 @@ import tasks
 import server/access_test { Customer }
 import server/db { Schema }
 import server/request_search
-import server/scenarios { Reply, TestClient, anonymous, as_user, kill, start }
+import server/scenarios { Reply, TestClient, anonymous, as_user, kill, start, wait }
 import server/test_db
 import server/two_worlds
 
@@ -39,6 +39,23 @@ test "anyone with a name can sign up, and gets a token" {
     expect reply.status() == 201 and reply.text_at("name") == "Ann"
     expect reply.text_at("token").size >= 16
     expect anonymous().post("/knitters", `{"name":"  "}`).status() == 400
+  })
+}
+
+test "a name has at most 100 characters, and one address can sign up 30 times an hour" {
+  with_server(() => {
+    too_long = json.object().put("name", "é".repeat(101)).finish()
+    expect anonymous().post("/knitters", too_long).status() == 400
+
+    wait(1h)
+    longest = json.object().put("name", "é".repeat(100)).finish()
+    for _ in 0..30 {
+      expect anonymous().post("/knitters", longest).status() == 201
+    }
+
+    expect anonymous().post("/knitters", longest).status() == 429
+    wait(1h)
+    expect anonymous().post("/knitters", longest).status() == 201
   })
 }
 
@@ -476,6 +493,25 @@ test "matches go on to the next page of the catalog" {
   })
 }
 
+test "a match sees the stash at one moment, while its yarn is being deleted" {
+  with_server(() => {
+    (ann, path) = (sign_up("ann"), "/patterns/{add_pattern(hat)}/match")
+    navy = stock(ann, "navy", [100])
+    _ = stock(ann, "cream", [30])
+
+    // If the label were read without the swatch, the navy would seem to fit.
+    _ = measure(ann, navy, 25)
+    before = ann.get(path).body
+    replies = simulate(only: [], () => tasks.map_index(3, i => {
+      if i == 1 { ann.delete("/yarns/{navy}") } else { ann.get(path) }
+    }))
+
+    after = ann.get(path).body
+    expect replies[1].status() == 204
+    for reply in [replies[0], replies[2]] { expect reply.body == before or reply.body == after }
+  })
+}
+
 // ## Access
 
 fn with_catalog(scene: fn()) {
@@ -582,6 +618,16 @@ fn set_up_with_designer(name: Str) -> Customer {
 test "no request panics or gets a 500" (seed: request_search.Seed) {
   set_time_limit(5m)
   request_search.run(with_catalog, seed, set_up_with_designer, requests: 200)
+}
+
+test "a name that Postgres can't store is refused" {
+  with_server(() => {
+    ann = sign_up("ann")
+    expect weigh(ann, add_yarn(ann, "navy"), "a%00b", 10).status() == 400
+    expect ann.post("/yarns", label("red").replace("red", `r\u0000d`)).status() == 400
+    name = each("Harbor", "main", "L")
+    expect designer().post("/patterns", hat.replace(name, `a\u0000b`)).status() == 400
+  })
 }
 
 test "a retry after a lost reply doesn't add yarn twice, and the yarn outlasts a kill" {

@@ -190,7 +190,6 @@ proof fn use_lacks_no_less(
   require no_assignment_lacks_less(least, needs, candidates)
   claim least.units <= other.sum(allotment => allotment.short_meters.units)
 
-  prove other.size == needs.size
   prove every at, need in needs { is_matched(other[at], need, candidates) } by {
     allowed_is_matched(
       other[at],

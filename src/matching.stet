@@ -121,6 +121,7 @@ pub fn check_gauge(design: Design, yarn: Yarn) -> GaugeCheck {
 
   // The gauge that's shown is this yarn's, and it's said to fit exactly if some way of knitting it
   // does.
+  claim (result.fabric is none) == (yarn.swatches.is_empty() and yarn.label.label_gauge is none)
   claim if result.fabric is some(shown) { knits_to(yarn, shown) }
   claim result.fits == (result.fabric is some(shown) and suits(yarn, shown, design))
   claim every way: Fabric {

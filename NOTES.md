@@ -17,7 +17,7 @@
 6. Nobody else sees or changes my yarn, and only the designer changes patterns.
 
 ## Other rules
-- Numbers are exact, with up to two decimal places. A lot's length is its weight times the label's meters per gram, rounded down to a centimeter.
+- Numbers are exact, with up to two decimal places. A lot's length is its weight times the label's meters per gram, rounded down to a centimeter. A swatch's gauge, or an estimate, is rounded to the nearest hundredth before it's compared with the pattern's.
 - Mixing is allowed color by color, and only among one yarn's dye lots. Without it, both strands of a doubled yarn come from one lot.
 - A color takes the shortest lot that's enough, even if it may mix. If it has to mix, it takes the heaviest first.
 - A yarn is held single if that fits the gauge, and otherwise double. A yarn with no swatch and no gauge on its label fits nothing.

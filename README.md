@@ -61,16 +61,28 @@ She can make S. M is a near miss by 12 m, as it takes 260 m of navy held double 
 
 ## What's proved, and what's tested
 
-Proved, of the matching, for any pattern and any stash of distinct yarns:
+**Proved** of the matching that both match routes call, for any pattern and any stash:
+- The answer has every size, and every color that the size uses. What a color is given and what it lacks add up to what it needs.
 - A color has at most one dye lot, unless the designer allows mixing for it.
 - Yarn held double needs exactly twice the length.
-- No yarn goes to two colors of a size, no dye lot is drawn on twice, and none gives more than its weight comes to.
-- Once a yarn has a swatch, its label's gauge makes no difference. If she has measured it with that many strands, the gauge is one that she measured.
-- An assigned yarn's gauge is within the pattern's tolerance, and a yarn with a swatch within it is never judged off gauge.
-- A size is `can_make` exactly when each of its colors is given all that it needs.
+- A color doesn't draw on a dye lot twice, or take more than the lot's weight comes to.
+- A gauge that's shown is that yarn's own. It's one that she measured if she has a swatch with that many strands, and otherwise an estimate from a swatch, at 70%. The label only counts if the yarn has no swatch.
+- An assigned yarn is within the pattern's tolerance. A yarn is said to fit exactly if it does so held single or double.
+- A size is `can_make` exactly when nothing is lacking. Otherwise it's a `near_miss` exactly when it's within her limit, or if she gave none, a tenth of the designer's length.
 
-Checked on every call: the solver's answer gives each color a different yarn, and no other way of handing out the fitting yarns lacks fewer meters. That check is proved to be enough. That the solver always passes it is only tested, and if it didn't the request would fail. So the rule that no yarn goes to two colors rests on this check too.
+**Proved, given a check that's made on every call.** The solver's answer is checked, and the check is proved to be enough for these two. That the solver always passes it is only tested, and if it didn't the request would fail.
+- No yarn goes to two colors of a size. That needs a stash with no id in it twice, which every route is proved to pass.
+- No other use of the stash that keeps the rules lacks fewer meters, whichever yarns, strands and lots it takes. So if her yarn is enough for a size, it's `can_make`.
 
-Only tested: the gauge from a label or an estimate, the choice between single and double, the line between a near miss and too short, and the whole match against a slow model that tries every assignment. So are the routes, the SQL, keeping knitters apart, concurrent writes and restarts. test/largest.py runs the built server at all of its limits, where a page of matches takes about a second.
+**Where the proofs stop.** They begin with a pattern and a stash in memory, and end before the JSON. They say nothing of a request that fails. Of the routes, it's also proved that both pass on `yarn_id` and `within_meters` unchanged, and that a pattern's entry in `/matches` has exactly its sizes that aren't `too_short`. Two smaller rules are proved only of the helpers that choose: a yarn is held single if that fits, and a color gets the shortest lot that's enough.
+
+**Checked by the database at each write:** a yarn or a dye lot is only recorded once under one name, and a knitter stays within her quotas.
+
+**Only tested:**
+- That the pattern and the stash which get matched are what people last entered, and only the yarns that she named. src/model.tests makes generated changes on the server and on plain lists, and compares what each then shows and matches.
+- That no knitter sees or changes another's yarn, and that only the designer changes patterns. Every route is tried, and other people's replies are compared with and without a knitter's yarn. New ids do show how many yarns have been added in all.
+- Which assignment wins a tie, and that mixed lots go heaviest first.
+- Signing in, refusing bad input, paging, concurrent requests and restarts.
+- Size and speed. test/largest.py runs the built server at all of its limits, where a page of matches takes about a second.
 
 NOTES.md has the open questions and the smaller rules.

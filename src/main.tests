@@ -70,6 +70,33 @@ test "a new token ends the last one, and nobody else's" {
   })
 }
 
+test "a token that's replaced twice at once gives one new token, which works" {
+  with_server(() => {
+    ann = sign_up("ann")
+    replies = simulate(only: [], () => tasks.map_index(2, _ => ann.post("/me/token", "")))
+    expect replies.map(reply => reply.status()).sorted() == [201, 401]
+    for reply in replies.filter(reply => reply.status() == 201) {
+      expect with_token("ann", reply.text_at("token")).get("/yarns").status() == 200
+    }
+  })
+}
+
+test "a thief whose request is under way can't take the account back from a new token" {
+  with_server(() => {
+    ann = sign_up("ann")
+    (stolen, renewed) = tasks.all(
+      () => ann.with_slow_body(500ms).post("/me/token", "\{}"),
+      () => {
+        wait(100ms)
+        ann.post("/me/token", "")
+      },
+    )
+
+    expect with_token("ann", renewed.text_at("token")).get("/yarns").status() == 200
+    expect stolen.status() == 401
+  })
+}
+
 // ## Patterns
 
 pub fn designer() -> TestClient { with_token("designer", designer_token) }

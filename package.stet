@@ -9,3 +9,6 @@ limits src/main.stet
   only src/access may use server/tables
   only src/knitters may use src/access.knitters_for_sign_up
   nobody may use db.unchecked
+
+  // A token can be replaced after sign-in has seen it, so being signed in isn't enough for a route.
+  nobody may use http.SignedIn.admit

@@ -611,6 +611,49 @@ test "no reply to anyone else depends on what a knitter has" {
   })
 }
 
+// package.stet keeps a route that's added later from skipping the check that these go through.
+test "a request that arrives in full after its token is replaced reads and changes nothing" {
+  with_catalog(() => {
+    ann = sign_up("ann")
+    navy = "/yarns/{stock(ann, "navy", [100])}"
+    square = `{"strands":1,"needle_mm":4,"stitches":22,"width_cm":10}`
+    before = ann.post("{navy}/swatches", square).body
+
+    // Each has a body, since that's how a client holds a request back.
+    (method, path, body): (Str, Text, Text) = each(
+      ("POST", "/me/token", "\{}"),
+      ("GET", "/patterns", "\{}"),
+      ("GET", "/patterns/1", "\{}"),
+      ("GET", "/patterns/1/match", "\{}"),
+      ("GET", "/matches", "\{}"),
+      ("GET", "/yarns", "\{}"),
+      ("POST", "/yarns", label("red")),
+      ("GET", navy, "\{}"),
+      ("PUT", navy, label("red")),
+      ("DELETE", navy, "\{}"),
+      ("PUT", "{navy}/lots/A", `{"grams":1}`),
+      ("DELETE", "{navy}/lots/A", "\{}"),
+      ("POST", "{navy}/swatches", square.replace("22", "30")),
+      ("DELETE", "{navy}/swatches/1/4", "\{}"),
+    )
+
+    slow = ann.with_slow_body(500ms)
+    (late, renewed) = tasks.all(
+      () => slow.call(method, path, body),
+      () => {
+        wait(100ms)
+        with_token("ann", ann.post("/me/token", "").text_at("token"))
+      },
+    )
+
+    expect late.status() == 401
+    expect renewed.get("/yarns").json_at("items") == "[{before}]"
+
+    // It was refused for its token, and not for being slow.
+    expect renewed.with_slow_body(500ms).call(method, path, body).status() is 200 | 201 | 204
+  })
+}
+
 test "the token that the designer gets for her yarn doesn't change patterns" {
   with_server(() => {
     (navy, path) = (add_yarn(designer(), "navy"), "/patterns/{add_pattern(hat)}")

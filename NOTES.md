@@ -15,6 +15,7 @@
 4. Once I've measured a yarn's gauge, its label's gauge doesn't count. I'm never offered a yarn that's off the pattern's gauge.
 5. If my yarn is enough for a size, I'm told so. If it isn't, I'm told the fewest meters that I lack.
 6. Nobody else sees or changes my yarn, and only the designer changes patterns.
+7. Once I've replaced my token, a request that the old one began and hadn't finished sending does nothing. If it's replaced twice at once, one of those is refused.
 
 ## Other rules
 - Numbers are exact, with up to two decimal places. A lot's length is its weight times the label's meters per gram, rounded down to a centimeter. A swatch's gauge, or an estimate, is rounded to the nearest hundredth before it's compared with the pattern's.

@@ -82,6 +82,7 @@ She can make S. M is a near miss by 12 m, as it takes 260 m of navy held double 
 - That the pattern and the stash which get matched are what people last entered, and only the yarns that she named. src/model.tests makes generated changes on the server and on plain lists, and compares what each then shows and matches.
 - That no knitter sees or changes another's yarn, and that only the designer changes patterns. Every route is tried, and other people's replies are compared with and without a knitter's yarn. New ids do show how many yarns have been added in all.
 - Which assignment wins a tie, and that mixed lots go heaviest first.
+- That a replaced token stops working, even for a request that's still being sent.
 - Signing in, refusing bad input, paging, concurrent requests and restarts.
 - Size and speed. test/largest.py runs the built server at all of its limits, where a page of matches takes about a second.
 

@@ -1,12 +1,15 @@
 // Who is calling, and which rows they may reach. A statement takes each table from one of these
 // functions, and the library adds the owner's condition, so a handler can't forget it.
 
+import error
 import json { AsText }
 import keys
 import sql { Row }
 import server/auth
+import server/db { Tx }
 import server/http { SignedIn, Staff }
 import server/tables
+import server/verbs
 import ./design { Color, PatternSize, Tolerance }
 import ./measures { Gauge }
 import ./names { Name }
@@ -17,22 +20,49 @@ pub type Role = knitter | designer
 // The first migration adds this knitter, so that the designer can keep yarn of her own.
 const designer_id: Str = "1"
 
+// Who sent a request, and with which stored token. The designer's is a setting, and so has no hash.
+pub type Login { id: Text, token_hash: [u8; 32]? }
+
 data TokenOwner is Row { id: Int }
 
-// The designer's token is a setting. Every other is stored, as its hash.
-pub fn sign_in(request: http.SignInRequest, designer_token: keys.Key) -> auth.SignIn<Text> {
+pub fn sign_in(request: http.SignInRequest, designer_token: keys.Key) -> auth.SignIn<Login> {
   proof = auth.verify_key("DESIGNER_TOKEN", request.bearer(), designer_token) catch e {
     return auth.key_unavailable(e)
   }
 
   if proof is not none {
-    return auth.by_proof_lookup(proof, _ => :found(copy designer_id, Int(Role.designer)))
+    return auth.by_proof_lookup_with_id(
+      proof,
+      _ => :found(Login { id: designer_id, token_hash: none }, Int(Role.designer)),
+      login => login.id,
+    )
   }
 
-  auth.by_hash(request.bearer(), hash => {
-    owner = Knitters.whole().find_by_token<TokenOwner>("token_hash", hash) else return :unknown
-    :found("{owner.id}", Int(Role.knitter))
-  })
+  auth.by_hash_with_id(
+    request.bearer(),
+    hash => {
+      owner = Knitters.whole().find_by_token<TokenOwner>("token_hash", hash) else return :unknown
+      :found(Login { id: "{owner.id}", token_hash: hash }, Int(Role.knitter))
+    },
+    login => login.id,
+  )
+}
+
+// A caller whose token is still hers. `sign_in` runs when the headers arrive, and the token can be
+// replaced before the body does, so this looks again in the route's transaction.
+pub check Knitter { owner: auth.Owner }
+
+pub Knitter is verbs.Caller<Login> {
+  checks = ["current token"]
+  fn admit(take by: SignedIn<Login>, _given: (), edit tx: Tx) -> Knitter {
+    owner = by.owner()
+    if by.id.token_hash is some(hash) {
+      _ = tx.one<Int>("select id from {Knitters.readable(owner)} where token_hash = {hash}")
+        else fail error.new(401, "That token has been replaced.", code: "token_replaced")
+    }
+
+    Knitter { owner }
+  }
 }
 
 pub type Knitters {}
@@ -45,7 +75,7 @@ Knitters is tables.OfMember {
 // Everyone's, with no caller. package.stet lets only knitters.stet call this.
 pub fn knitters_for_sign_up() -> sql.Writable<Knitters, sql.Everyone> { Knitters.whole().shared() }
 
-pub fn own_account(me: SignedIn<Text>) -> sql.Writable<Knitters> { Knitters.writable(me.owner()) }
+pub fn own_account(me: Knitter) -> sql.Writable<Knitters> { Knitters.writable(me.owner) }
 
 pub type Patterns {}
 
@@ -65,7 +95,7 @@ Patterns is tables.Unowned {
 
 pub fn patterns() -> sql.Rows<PatternRow> { Patterns.readable() }
 
-pub fn patterns_for_designer(designer: Staff<Text>) -> sql.Writable<Patterns, sql.Everyone> {
+pub fn patterns_for_designer(designer: Staff<Login>) -> sql.Writable<Patterns, sql.Everyone> {
   Patterns.whole().for_staff(designer)
 }
 
@@ -76,7 +106,7 @@ Yarns is tables.OfMember {
   member_column = "knitter_id"
 }
 
-pub fn own_yarns(me: SignedIn<Text>) -> sql.Writable<Yarns> { Yarns.writable(me.owner()) }
+pub fn own_yarns(me: Knitter) -> sql.Writable<Yarns> { Yarns.writable(me.owner) }
 
 pub type Lots {}
 
@@ -86,7 +116,7 @@ Lots is tables.OfParent {
   parent_column = "yarn_id"
 }
 
-pub fn own_lots(me: SignedIn<Text>) -> sql.Writable<Lots, sql.Children> {
+pub fn own_lots(me: Knitter) -> sql.Writable<Lots, sql.Children> {
   Lots.under(own_yarns(me).as_parents()).writable()
 }
 
@@ -98,6 +128,6 @@ Swatches is tables.OfParent {
   parent_column = "yarn_id"
 }
 
-pub fn own_swatches(me: SignedIn<Text>) -> sql.Writable<Swatches, sql.Children> {
+pub fn own_swatches(me: Knitter) -> sql.Writable<Swatches, sql.Children> {
   Swatches.under(own_yarns(me).as_parents()).writable()
 }

@@ -4,14 +4,14 @@ import format { Flat }
 import json { AsText, Json }
 import unicode
 import server/db { Page, Tx }
-import server/http { Created, SignedIn, Staff }
+import server/http { Created, Staff }
 import server/owned
 import server/row
 import server/verbs { Verbs }
-import ./access { PatternRow }
+import ./access { Knitter, Login, PatternRow }
 import ./design { Design }
 
-pub fn add_routes(edit router: http.Router<Text>) {
+pub fn add_routes(edit router: http.Router<Login>) {
   router.query("GET /patterns", list_patterns)
   router.query("GET /patterns/:id", show_pattern)
   router.change("DELETE /patterns/:id", delete_pattern)
@@ -49,14 +49,14 @@ pub fn load_pattern(edit tx: Tx, id: Int) -> Pattern {
   pattern_of(error.found(tx.find<PatternRow>(access.patterns(), id)))
 }
 
-fn list_patterns(_: SignedIn<Text>, edit tx: Tx, paging: Paging) -> Page<Pattern> {
+fn list_patterns(_: Knitter, edit tx: Tx, paging: Paging) -> Page<Pattern> {
   load_page(edit tx, paging)
 }
 
-fn show_pattern(_: SignedIn<Text>, edit tx: Tx, id: Int) -> Pattern { load_pattern(edit tx, id) }
+fn show_pattern(_: Knitter, edit tx: Tx, id: Int) -> Pattern { load_pattern(edit tx, id) }
 
 // `replaced` is the pattern that this design will replace, which may have the same name.
-fn check_design(edit tx: Tx, designer: Staff<Text>, design: Design, replaced: Int?) {
+fn check_design(edit tx: Tx, designer: Staff<Login>, design: Design, replaced: Int?) {
   if design.flaw() is some(flaw) { _ = error.check_field<Int>(flaw.field, none, flaw.message) }
 
   namesake = tx.one<Int>("""
@@ -68,7 +68,7 @@ fn check_design(edit tx: Tx, designer: Staff<Text>, design: Design, replaced: In
   }
 }
 
-fn add_pattern(designer: Staff<Text>, edit tx: Tx, design: Design) -> Created<Pattern> {
+fn add_pattern(designer: Staff<Login>, edit tx: Tx, design: Design) -> Created<Pattern> {
   check_design(edit tx, designer, design, replaced: none)
   id = row.required(tx.execute_one<Int>("""
     insert into {access.patterns_for_designer(designer)}
@@ -80,7 +80,7 @@ fn add_pattern(designer: Staff<Text>, edit tx: Tx, design: Design) -> Created<Pa
   Created(Pattern { id, design: Flat(design) })
 }
 
-fn replace_pattern(designer: Staff<Text>, edit tx: Tx, id: Int, design: Design) -> Pattern {
+fn replace_pattern(designer: Staff<Login>, edit tx: Tx, id: Int, design: Design) -> Pattern {
   check_design(edit tx, designer, design, replaced: id)
   tx.must_change("""
     update {access.patterns_for_designer(designer)}
@@ -92,6 +92,6 @@ fn replace_pattern(designer: Staff<Text>, edit tx: Tx, id: Int, design: Design) 
   Pattern { id, design: Flat(design) }
 }
 
-fn delete_pattern(designer: Staff<Text>, edit tx: Tx, id: Int) {
+fn delete_pattern(designer: Staff<Login>, edit tx: Tx, id: Int) {
   tx.must_change("delete from {access.patterns_for_designer(designer)} where id = {id}")
 }

@@ -3,14 +3,14 @@ import json { Json }
 import sql { Row }
 import server/auth
 import server/db { Tx }
-import server/http { Anyone, SignedIn }
+import server/http { Anyone }
 import server/rate
 import server/row
 import server/verbs { Verbs }
-import ./access
+import ./access { Knitter, Login }
 import ./names { Name }
 
-pub fn add_routes(edit router: http.Router<Text>) {
+pub fn add_routes(edit router: http.Router<Login>) {
   router.change("POST /knitters", sign_up)
   router.change("POST /me/token", replace_token)
 }
@@ -19,20 +19,20 @@ type SignUps {}
 SignUps is http.Limit { rate = rate.Rate { name: "sign_ups", n: 30, per: 1h } }
 
 data NewKnitter is Json { name: Name }
-data Knitter is Json, Row { id: Int, name: Text }
+data Account is Json, Row { id: Int, name: Text }
 
 // Only the token's hash is stored, so this reply is the one place where it's shown.
 fn sign_up(_: Anyone<SignUps>, edit tx: Tx, new: NewKnitter) -> http.Response {
   token = auth.new_token()
-  knitter = row.required(tx.execute_one<Knitter>("""
+  account = row.required(tx.execute_one<Account>("""
     insert into {access.knitters_for_sign_up()} (name, token_hash)
     values ({new.name}, {token.hash}) returning *
     """))
-  http.json(201, json.encode(knitter)).with_token("token", token)
+  http.json(201, json.encode(account)).with_token("token", token)
 }
 
 // The knitter's last token stops working.
-fn replace_token(me: SignedIn<Text>, edit tx: Tx) -> http.Response {
+fn replace_token(me: Knitter, edit tx: Tx) -> http.Response {
   token = auth.new_token()
   tx.must_change("update {access.own_account(me)} set token_hash = {token.hash}")
   http.json_with_token(201, "token", token)

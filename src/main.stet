@@ -8,7 +8,7 @@ import system
 import server/config
 import server/db { Db }
 import server/http
-import ./access { Role }
+import ./access { Login, Role }
 import ./catalog
 import ./database
 import ./knitters
@@ -20,7 +20,7 @@ import ./yarn
 // No route matches a stash that has a yarn in it twice, which could then go to two colors.
 claim before matching.match_sizes(_, yarns, _) { yarn.are_distinct(yarns) }
 
-fn add_routes(edit router: http.Router<Text>) {
+fn add_routes(edit router: http.Router<Login>) {
   // Yarns, patterns and the rest have unique keys, so a repeated write can't add one twice.
   router.ignore_idempotency_keys()
   knitters.add_routes(edit router)

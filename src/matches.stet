@@ -1,8 +1,9 @@
 // The routes that answer "what can I make?" and "will my yarn work for this?".
 import json { Json }
 import server/db { Page }
-import server/http { SignedIn }
+import server/http
 import server/verbs { Verbs }
+import ./access { Knitter, Login }
 import ./catalog { Paging, Pattern }
 import ./matching { GaugeCheck, SizeMatch, Verdict }
 import ./measures { Amount, Length }
@@ -12,7 +13,7 @@ import ./yarn { Yarn }
 
 // These are reads and not queries, so that the matching is done after the snapshot has given its
 // connection back, and other requests get their turns meanwhile.
-pub fn add_routes(edit router: http.Router<Text>) {
+pub fn add_routes(edit router: http.Router<Login>) {
   // The largest page takes about a second, which is past a request's usual CPU limit.
   router.with(http.Options { slow: :cut }, slow => {
     slow.read("GET /matches", list_matches)
@@ -58,7 +59,7 @@ fn listed(pattern: Pattern, yarns: [Yarn], within: Length?) -> Listed? {
 // A page covers a page of the catalog, which bounds its work. So one that's short or empty may
 // still have a `next`.
 fn list_matches(
-  me: SignedIn<Text>,
+  me: Knitter,
   request: http.Request,
   question: Question,
   paging: Paging,
@@ -80,7 +81,7 @@ fn list_matches(
 data Report is Json { pattern_id: Int, name: Name, yarns: List<GaugeCheck>, sizes: List<SizeMatch> }
 
 // Shows every size however short it is, and every yarn's gauge, so that a "no" has its reason.
-fn show_match(me: SignedIn<Text>, request: http.Request, id: Int, question: Question) -> Report {
+fn show_match(me: Knitter, request: http.Request, id: Int, question: Question) -> Report {
   claim before stash.load_stash(_, _, only) { only == question.yarn_id }
   claim before matching.match_sizes(_, _, within) { within == question.within_meters }
 

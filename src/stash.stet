@@ -5,16 +5,16 @@ import json { Json }
 import sql { Row }
 import unicode
 import server/db { Page, Tx }
-import server/http { Created, SignedIn, WithSlashes }
+import server/http { Created, WithSlashes }
 import server/owned
 import server/row
 import server/verbs { Verbs }
-import ./access
+import ./access { Knitter, Login }
 import ./measures { Amount, Density, Weight }
 import ./names { Name }
 import ./yarn { Label, Lot, NeedleSize, Strands, Swatch, Yarn }
 
-pub fn add_routes(edit router: http.Router<Text>) {
+pub fn add_routes(edit router: http.Router<Login>) {
   router.query("GET /yarns", list_yarns)
   router.query("GET /yarns/:id", show_yarn)
   router.change("POST /yarns", add_yarn)
@@ -33,7 +33,7 @@ data LotRow is Row { yarn_id: Int, lot: Lot }
 data SwatchRow is Row { yarn_id: Int, swatch: Swatch }
 
 // Adds what's recorded under each of these yarns.
-fn load_details(edit tx: Tx, me: SignedIn<Text>, rows: [YarnRow]) -> List<Yarn> {
+fn load_details(edit tx: Tx, me: Knitter, rows: [YarnRow]) -> List<Yarn> {
   claim if succeeds { yarn.are_distinct(result) }
 
   var yarns = Map.of(rows, each => (each.id, Yarn { id: each.id, label: each.label }))
@@ -60,13 +60,13 @@ fn load_details(edit tx: Tx, me: SignedIn<Text>, rows: [YarnRow]) -> List<Yarn> 
 }
 
 // Someone else's yarn gets 404, as if it didn't exist.
-fn load_yarn(edit tx: Tx, me: SignedIn<Text>, id: Int) -> Yarn {
+fn load_yarn(edit tx: Tx, me: Knitter, id: Int) -> Yarn {
   stored = error.found(tx.find<YarnRow>(access.own_yarns(me), id))
   load_details(edit tx, me, [stored])[0]
 }
 
 // Returns the yarns with these ids, or all of hers if there are no ids. Each is returned once.
-pub fn load_stash(edit tx: Tx, me: SignedIn<Text>, only: [Int]) -> List<Yarn> {
+pub fn load_stash(edit tx: Tx, me: Knitter, only: [Int]) -> List<Yarn> {
   claim if succeeds { yarn.are_distinct(result) }
 
   rows = tx.all<YarnRow>("""
@@ -106,18 +106,16 @@ fn view(yarn: Yarn) -> YarnView {
 
 // ## Yarns
 
-fn list_yarns(me: SignedIn<Text>, edit tx: Tx, paging: owned.Wanted<100>) -> Page<YarnView> {
+fn list_yarns(me: Knitter, edit tx: Tx, paging: owned.Wanted<100>) -> Page<YarnView> {
   page = tx.page<YarnRow>(access.own_yarns(me), "id", paging.page())
   Page { items: load_details(edit tx, me, page.items).map(view), next: page.next }
 }
 
-fn show_yarn(me: SignedIn<Text>, edit tx: Tx, id: Int) -> YarnView {
-  view(load_yarn(edit tx, me, id))
-}
+fn show_yarn(me: Knitter, edit tx: Tx, id: Int) -> YarnView { view(load_yarn(edit tx, me, id)) }
 
 // A yarn that was recorded twice could be given to two colors. `replaced` is the yarn that will get
 // this label, which may have it already.
-fn refuse_duplicate(edit tx: Tx, me: SignedIn<Text>, label: Label, replaced: Int?) {
+fn refuse_duplicate(edit tx: Tx, me: Knitter, label: Label, replaced: Int?) {
   twin = tx.one<Int>("""
     select id from {access.own_yarns(me)}
     where name_key = {unicode.name_key(label.name)} and color_key = {unicode.name_key(label.color)}
@@ -127,7 +125,7 @@ fn refuse_duplicate(edit tx: Tx, me: SignedIn<Text>, label: Label, replaced: Int
   }
 }
 
-fn add_yarn(me: SignedIn<Text>, edit tx: Tx, label: Label) -> Created<YarnView> {
+fn add_yarn(me: Knitter, edit tx: Tx, label: Label) -> Created<YarnView> {
   refuse_duplicate(edit tx, me, label, replaced: none)
   id = row.required(tx.execute_one<Int>("""
     insert into {access.own_yarns(me)}
@@ -140,7 +138,7 @@ fn add_yarn(me: SignedIn<Text>, edit tx: Tx, label: Label) -> Created<YarnView> 
   Created(view(load_yarn(edit tx, me, id)))
 }
 
-fn replace_label(me: SignedIn<Text>, edit tx: Tx, id: Int, label: Label) -> YarnView {
+fn replace_label(me: Knitter, edit tx: Tx, id: Int, label: Label) -> YarnView {
   refuse_duplicate(edit tx, me, label, replaced: id)
   tx.must_change("""
     update {access.own_yarns(me)}
@@ -153,7 +151,7 @@ fn replace_label(me: SignedIn<Text>, edit tx: Tx, id: Int, label: Label) -> Yarn
   view(load_yarn(edit tx, me, id))
 }
 
-fn delete_yarn(me: SignedIn<Text>, edit tx: Tx, id: Int) {
+fn delete_yarn(me: Knitter, edit tx: Tx, id: Int) {
   tx.must_change("delete from {access.own_yarns(me)} where id = {id}")
 }
 
@@ -164,7 +162,7 @@ data Weighing is Json { grams: Weight }
 // A new weight replaces the lot's last one, however its name is capitalized, so that the same yarn
 // is never counted twice.
 fn weigh_lot(
-  me: SignedIn<Text>,
+  me: Knitter,
   edit tx: Tx,
   id: Int,
   dye_lot: WithSlashes,
@@ -179,7 +177,7 @@ fn weigh_lot(
   view(load_yarn(edit tx, me, id))
 }
 
-fn delete_lot(me: SignedIn<Text>, edit tx: Tx, id: Int, dye_lot: WithSlashes) {
+fn delete_lot(me: Knitter, edit tx: Tx, id: Int, dye_lot: WithSlashes) {
   tx.must_change("""
     delete from {access.own_lots(me)}
     where yarn_id = {id} and dye_lot_key = {unicode.name_key(dye_lot.text)}
@@ -189,7 +187,7 @@ fn delete_lot(me: SignedIn<Text>, edit tx: Tx, id: Int, dye_lot: WithSlashes) {
 // ## Swatches
 
 // Measuring again with the same strands and needles replaces the earlier measurement.
-fn record_swatch(me: SignedIn<Text>, edit tx: Tx, id: Int, swatch: Swatch) -> YarnView {
+fn record_swatch(me: Knitter, edit tx: Tx, id: Int, swatch: Swatch) -> YarnView {
   tx.execute("""
     insert into {access.own_swatches(me).under_parent(id)} (strands, needle_mm, stitches, width_cm)
     values ({swatch.strands}, {swatch.needle_mm}, {swatch.stitches}, {swatch.width_cm})
@@ -199,13 +197,7 @@ fn record_swatch(me: SignedIn<Text>, edit tx: Tx, id: Int, swatch: Swatch) -> Ya
   view(load_yarn(edit tx, me, id))
 }
 
-fn delete_swatch(
-  me: SignedIn<Text>,
-  edit tx: Tx,
-  id: Int,
-  strands: Strands,
-  needle_mm: NeedleSize,
-) {
+fn delete_swatch(me: Knitter, edit tx: Tx, id: Int, strands: Strands, needle_mm: NeedleSize) {
   tx.must_change("""
     delete from {access.own_swatches(me)}
     where yarn_id = {id} and strands = {strands} and needle_mm = {needle_mm}

@@ -111,9 +111,13 @@ test "a match keeps the rules, and lacks as little as the model's best" (
       continue
     }
 
-    expect yarns[choice.id].fits(strands)
+    own = yarns[choice.id]
+    expect own.fits(strands) and (strands == 1 or not own.fits(1))
+
+    shortest_enough = own.grams.filter(grams => 2 * grams >= color.meters * strands).min()
     for portion in allotment.lots {
-      grams = yarns[choice.id].grams[portion.dye_lot.to_int() else panic("it's a position")]
+      grams = own.grams[portion.dye_lot.to_int() else panic("it's a position")]
+      expect shortest_enough is none or (grams == shortest_enough and allotment.lots.size == 1)
       expect portion.meters.units <= 200 * grams
       expect used.add((choice.id, portion.dye_lot))
     }

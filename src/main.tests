@@ -700,6 +700,25 @@ test "a name that Postgres can't store is refused" {
   })
 }
 
+test "while the database is down nobody is told that her token or her yarn is gone" {
+  with_catalog(() => {
+    ann = sign_up("ann")
+    _ = stock(ann, "navy", [100])
+    before = ann.get("/yarns").body
+
+    scenarios.set_peer("sql", :down)
+    for client in [ann, designer()] {
+      expect client.get("/yarns").status() == 503
+      expect client.get("/matches").status() == 503
+      expect client.post("/me/token", "").status() == 503
+    }
+
+    scenarios.set_peer("sql", :ok)
+    wait(1m)
+    expect ann.get("/yarns").body == before
+  })
+}
+
 test "a retry after a lost reply doesn't add yarn twice, and the yarn outlasts a kill" {
   with_server(() => {
     ann = sign_up("ann")

@@ -1,12 +1,14 @@
 # Notes
 
 ## Open questions about the spec
-- **May one yarn serve two colors of a pattern?** We say no, since the colors wouldn't show, even if the knitter has enough of it or has two dye lots. Whether two different yarns contrast well is left to her.
+- **May one yarn serve two colors of a pattern?** We say no, since the colors wouldn't show, even if the knitter has enough of it or has two dye lots. So a hat that's entered as 30 m of ribbing and 100 m of body is 30 m short for someone with 1,000 m of one yarn. The alternative is to let the designer say which sections may share a yarn. Whether two different yarns contrast well is left to her.
 - **Does "no length is assigned twice" reach across patterns?** We take it to be about one garment. Each size of each pattern is matched against the whole stash, as an alternative to the others, and nothing is reserved. A knitter weighs her yarn again once she has used some.
 - **Which strands may be held together?** Two of the same yarn. Three strands, or two different yarns, aren't offered.
 - **What's the gauge of doubled yarn that has no test square?** Labels don't say. We use the rule of thumb of 70% of the single strand's stitches, and mark it as an estimate.
+- **Should an estimate be enough for `can_make`?** We say yes, and only a pattern's own report marks it. An estimated single strand that fits even beats a measured double that fits, so a knitter whose doubled squares gave 22 and 15.5 stitches is told that 100 m held single will do for 100 m at 22. The alternatives are to prefer the measured way, or to mark estimates in `/matches`.
 - **How near is a near miss, and how close must a gauge be?** Within 10% of the size's length, and within 1 stitch per 10 cm. The knitter can change the first, and the designer the second.
 - **Is it private how many yarns have been recorded in all?** We say no. Yarns are numbered from one counter, and so are knitters, so a new id shows how many everyone has added. It doesn't show whose they are, or what. Hiding the count would take other ids.
+- **Should a knitter be able to get back in without her token?** We say no, even through the designer. So she loses her stash if the reply to `POST /me/token` never reaches her, or if a thief replaces her token first. The alternatives are a way for the designer to reissue one, or keeping the old token until the new one is first used.
 
 ## Rules that must always hold
 1. A color never comes from two dye lots, unless the designer allows mixing for it.
@@ -28,8 +30,7 @@
 - Missing meters are meters of yarn, so they count both strands. The 10% for a near miss is of the length that the designer entered.
 - A color is given no yarn if none is left for it, or if finding all of its length would be less than topping up a doubled scrap. Its whole length is then missing.
 - A size gives a length for every color, and 0 for one that it doesn't use. It has to use at least one.
-- Names that differ only in case or in spaces at the ends are the same pattern, yarn or dye lot. A second pattern of one name, or yarn of one name and color, gets 409. A size's `meters` has to spell each color as `colors` does.
+- Names that differ only in case or in spaces at the ends are the same pattern, yarn or dye lot. Turkish ı and İ are the exception, so KIRMIZI and Kırmızı are two names. A second pattern of one name, or yarn of one name and color, gets 409. A size's `meters` has to spell each color as `colors` does, and may be read back in another order.
 - A leftover whose dye lot is unknown needs a made-up name of its own, and then counts as its own lot.
-- The designer can keep yarn too. Her token only changes by its setting, and `POST /me/token` gives her one that's just for her yarn.
-- A lost token can't be recovered, even by the designer.
+- The designer can keep yarn too. Her token only changes by its setting, and `POST /me/token` gives her one that's just for her yarn. That one outlasts a change of the setting, so after a leak she has to replace both.
 - A pattern has at most 24 colors and 20 sizes. A knitter has at most 500 yarns, each with 20 lots and 20 swatches. A name has 100 characters, and one address can sign up 30 times an hour.

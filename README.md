@@ -8,7 +8,7 @@ An HTTP service, on Postgres, that matches knitters' leftover yarn to a designer
     export DESIGNER_TOKEN=$(openssl rand -hex 16)
     DATABASE_URL=postgres://localhost/yarn out/main
 
-It needs Postgres 14 or later, and creates its own tables. It listens on 127.0.0.1:8080, unless `HOST` or `PORT` is set. `HOSTS` lists the public names that it answers to.
+It needs Postgres 14 or later, and creates its own tables. It listens on 127.0.0.1:8080, unless `HOST` or `PORT` is set. `HOSTS` lists the public names that it answers to. Behind a proxy, also set `STET_BEHIND_PROXY=https`, or all knitters count as one address and share its 30 sign-ups an hour.
 
 ## An example
 
@@ -55,7 +55,7 @@ She can make S. M is a near miss by 12 m, as it takes 260 m of navy held double 
 | `GET /healthz` | Anyone | Says that the server is up |
 
 - The two match routes take `within_meters`, which sets how near a near miss is, and any number of `yarn_id`, to ask about only those yarns.
-- A `gauge_source` is `measured`, `estimated_from_swatch`, `label` or `estimated_from_label`. Only the first has been knitted, so swatch before trusting the others.
+- A `gauge_source` is `measured`, `estimated_from_swatch`, `label` or `estimated_from_label`. Only the first has been knitted, so swatch before trusting the others. `/matches` doesn't show it, and any of the four can give `can_make`.
 - Lists take `limit` and `after`, which is the last page's `next`. A page of `/matches` covers 50 patterns of the catalog, so go on while there's a `next`, even if a page is empty.
 - An error is `{"error": "…"}`, with a `field` if one is at fault.
 
@@ -72,7 +72,7 @@ She can make S. M is a near miss by 12 m, as it takes 260 m of navy held double 
 
 **Proved, given a check that's made on every call.** The solver's answer is checked, and the check is proved to be enough for these two. That the solver always passes it is only tested, and if it didn't the request would fail.
 - No yarn goes to two colors of a size. That needs a stash with no id in it twice, which every route is proved to pass.
-- No other use of the stash that keeps the rules lacks fewer meters, whichever yarns, strands and lots it takes. So if her yarn is enough for a size, it's `can_make`.
+- No other use of the stash that keeps the rules lacks fewer meters, whichever yarns, strands and lots it takes. So if she has enough of a different yarn for each color, the size is `can_make`.
 
 **Where the proofs stop.** They begin with a pattern and a stash in memory, and end before the JSON. They say nothing of a request that fails. Of the routes, it's also proved that both pass on `yarn_id` and `within_meters` unchanged, and that a pattern's entry in `/matches` has exactly its sizes that aren't `too_short`. Two smaller rules are proved only of the helpers that choose: a yarn is held single if that fits, and a color gets the shortest lot that's enough.
 
@@ -81,9 +81,9 @@ She can make S. M is a near miss by 12 m, as it takes 260 m of navy held double 
 **Only tested:**
 - That the pattern and the stash which get matched are what people last entered, and only the yarns that she named. src/model.tests makes generated changes on the server and on plain lists, and compares what each then shows and matches.
 - That no knitter sees or changes another's yarn, and that only the designer changes patterns. Every route is tried, and other people's replies are compared with and without a knitter's yarn. New ids do show how many yarns have been added in all.
-- Which assignment wins a tie, and that mixed lots go heaviest first.
+- Which assignment wins a tie, that mixed lots go heaviest first, and that a whole match keeps those two smaller rules.
 - That a replaced token stops working, even for a request that's still being sent.
-- Signing in, refusing bad input, paging, concurrent requests and restarts.
+- Signing in, refusing bad input, paging, concurrent requests, restarts and a database that's down.
 - Size and speed. test/largest.py runs the built server at all of its limits, where a page of matches takes about a second.
 
 NOTES.md has the open questions and the smaller rules.

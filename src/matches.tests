@@ -1,0 +1,120 @@
+// Asks the server about a pattern with one size and a few leftovers, each of one dye lot.
+import json
+import keys { KeyChecks }
+import server/scenarios { Reply, TestClient }
+import ./design { Color, Design, PatternSize }
+import ./main
+import ./measures { Gauge, Weight }
+import ./yarn { Label, NeedleSize, StitchCount, Strands, Swatch }
+
+with scenarios
+with Keys, KeyChecks = main.test_keys()
+
+// The meters in 100 g.
+table Kind | meters: Length {
+  sock     | 400
+  dk       | 200
+}
+
+type Shop { knitter: TestClient, pattern_id: Int }
+
+// The catalog has one pattern, whose tolerance is 1, and the knitter has no yarn yet.
+fn Shop.open(gauge: Gauge, lengths: [(Name, Length)]) -> Shop {
+  var meters = Map<Text, Length>()
+  for (color, length) in lengths { meters[color] = length }
+
+  colors = lengths.map(((name, _)) => Color { name })
+  entered = Design { name: "Hat", gauge, colors, sizes: [PatternSize { name: "S", meters }] }
+  pattern_id = main.designer().post("/patterns", json.encode(entered)).int_at("id")
+  Shop { knitter: main.sign_up("ann"), pattern_id }
+}
+
+fn Shop.stock(self, kind: Kind, grams: Weight, label_gauge: Gauge?, color: Name = "navy") -> Int {
+  label = Label { name: kind.name, color, ball_grams: 100, ball_meters: kind.meters, label_gauge }
+  id = @knitter.post("/yarns", json.encode(label)).int_at("id")
+  @weigh(id, grams)
+  id
+}
+
+fn Shop.weigh(self, yarn_id: Int, grams: Weight) {
+  body = json.object().put("grams", grams).finish()
+  expect @knitter.put("/yarns/{yarn_id}/lots/A", body).status() == 200
+}
+
+fn Shop.measure(
+  self,
+  yarn_id: Int,
+  strands: Strands,
+  stitches: StitchCount,
+  needle_mm: NeedleSize = 4,
+) {
+  swatch = Swatch { strands, needle_mm, stitches, width_cm: 10 }
+  expect @knitter.post("/yarns/{yarn_id}/swatches", json.encode(swatch)).status() == 200
+}
+
+fn Shop.report(self, query: Str = "") -> Reply {
+  @knitter.get("/patterns/{@pattern_id}/match?{query}")
+}
+
+// Sums up the size. The list has to say the same as the report, or leave it out if it's too short.
+fn Shop.outcome(self, query: Str = "") -> Text {
+  (report, list) = (@report(query), @knitter.get("/matches?{query}"))
+  outcome = summary(report, "sizes.0")
+  if report.text_at("sizes.0.verdict") == "too_short" {
+    expect list.int_at("items.size") == 0
+  } else {
+    expect summary(list, "items.0.sizes.0") == outcome
+  }
+
+  outcome
+}
+
+fn summary(reply: Reply, size: Str) -> Text {
+  "{reply.text_at("{size}.verdict")}, lacks {reply.json_at("{size}.short_meters")}"
+}
+
+// How the only yarn is to be knitted, which the list of yarns and the size have to agree on.
+fn Shop.fabric(self) -> Text {
+  report = @report()
+  expect report.json_at("yarns.0.fits") == "true"
+  expect report.json_at("yarns.0.fabric") == report.json_at("sizes.0.colors.0.yarn.fabric")
+  report.json_at("yarns.0.fabric")
+}
+
+// ## Swatches and estimates
+
+test "a yarn is offered the way that she swatched it, even if that leaves her short" {
+  main.with_server(() => {
+    shop = Shop.open(22, [("main", 100)])
+    sock = shop.stock(:sock, 30, 28)
+    shop.measure(sock, strands: 2, stitches: 22, needle_mm: 4)
+    shop.measure(sock, strands: 2, stitches: 15.5, needle_mm: 8)
+    expect shop.fabric() == `{"strands":2,"gauge":22.00,"gauge_source":"measured","needle_mm":4.00}`
+    expect shop.report().json_at("sizes.0.colors.0.needed_meters") == "200.00"
+    expect shop.outcome() == "too_short, lacks 80.00"
+
+    shop.weigh(sock, 50)
+    expect shop.outcome() == "can_make, lacks 0.00"
+  })
+}
+
+test "an estimate counts if no swatch fits" {
+  main.with_server(() => {
+    shop = Shop.open(22, [("main", 100)])
+    shop.measure(shop.stock(:sock, 30, 28), strands: 2, stitches: 15.5, needle_mm: 8)
+    expect shop.fabric() == `{"strands":1,"gauge":22.14,"gauge_source":"estimated_from_swatch"}`
+    expect shop.outcome() == "can_make, lacks 0.00"
+  })
+}
+
+test "a yarn is held single if swatches of both ways fit" {
+  main.with_server(() => {
+    shop = Shop.open(22, [("main", 100)])
+    sock = shop.stock(:sock, 30, 28)
+    shop.measure(sock, strands: 2, stitches: 22, needle_mm: 4)
+    shop.measure(sock, strands: 2, stitches: 15.5, needle_mm: 8)
+    shop.measure(sock, strands: 1, stitches: 23, needle_mm: 5)
+    expect shop.fabric() == `{"strands":1,"gauge":23.00,"gauge_source":"measured","needle_mm":5.00}`
+    expect shop.outcome() == "can_make, lacks 0.00"
+  })
+}

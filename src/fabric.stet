@@ -62,6 +62,20 @@ pub spec fn knits_to(yarn: Yarn, way: Fabric) -> Bool {
 // How far this is from the pattern's gauge, in hundredths.
 pub spec fn off_by(way: Fabric, gauge: Gauge) -> Int { (way.gauge.units - gauge.units).abs() }
 
+// Whether she has knitted the yarn to the target, held either way.
+pub spec fn is_swatched_to(yarn: Yarn, target: Target) -> Bool {
+  any swatch in yarn.swatches {
+    (swatch.gauge().units - target.gauge.units).abs() <= target.tolerance.units
+  }
+}
+
+// Whether the yarn may be offered this way. If any of its swatches fits, only those that fit may.
+pub spec fn may_offer(yarn: Yarn, way: Fabric, target: Target) -> Bool {
+  knits_to(yarn, way)
+    and off_by(way, target.gauge) <= target.tolerance.units
+    and (way.gauge_source == :measured or not is_swatched_to(yarn, target))
+}
+
 // ## Choosing
 
 // The knitters' rule of thumb is that two strands give 70% as many stitches as one.
@@ -114,27 +128,34 @@ pub fn nearest(yarn: Yarn, target: Target) -> Fabric? {
     yarn.swatches.any(swatch => swatch.strands == found.strands and swatch.gauge() == found.gauge)
   }
 
-  // A yarn that she has knitted to the pattern's gauge is never turned down.
+  // A yarn that she has knitted to the pattern's gauge is never turned down, or left to an estimate.
   claim every swatch in yarn.swatches {
-    if target.accepts(swatch.gauge()) { result is some(found) and target.accepts(found.gauge) }
+    if target.accepts(swatch.gauge()) {
+      result is some(found) and target.accepts(found.gauge) and found.gauge_source == :measured
+    }
   }
 
   claim if result is some(found) { knits_to(yarn, found) }
 
-  // If any way of knitting it fits, this one does, and takes no more strands.
+  // If any way of knitting it fits, this one may be offered.
   claim every way: Fabric {
     if knits_to(yarn, way) and off_by(way, target.gauge) <= target.tolerance.units {
-      result is some(found)
-        and off_by(found, target.gauge) <= target.tolerance.units
-        and found.strands <= way.strands
+      result is some(found) and may_offer(yarn, found, target)
     }
   }
 
-  // No other way is nearer, unless it's double and a single strand fits.
+  // No way that may be offered takes fewer strands.
+  claim every way: Fabric {
+    if may_offer(yarn, way, target) { result is some(found) and found.strands <= way.strands }
+  }
+
+  // No other way is nearer, unless it's double and a single strand fits, or it's an estimate and a
+  // swatch fits.
   claim every way: Fabric {
     if knits_to(yarn, way) and result is some(found) {
       off_by(found, target.gauge) <= off_by(way, target.gauge)
         or (found.strands < way.strands and off_by(found, target.gauge) <= target.tolerance.units)
+        or (way.gauge_source != :measured and is_swatched_to(yarn, target))
     }
   }
 

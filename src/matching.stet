@@ -4,7 +4,7 @@ part proofs/matching
 import json { Json }
 import ./allocation { Allotment, Candidate, Choice, Need }
 import ./design { Color, Design, PatternSize }
-import ./fabric { Fabric, Target, knits_to, off_by }
+import ./fabric { Fabric, Target, knits_to, may_offer, off_by }
 import ./measures { Amount, Length }
 import ./names { Name }
 import ./supply { Portion, Supply }
@@ -22,9 +22,9 @@ pub GaugeCheck is Json { writes_null = true }
 // ## The rules, for proofs
 // These are about the design and the stash as they were entered. Lengths are in centimeters.
 
-// Whether the yarn can be knitted this way, and is then within the designer's tolerance.
+// Whether the yarn may be offered this way, at the designer's gauge and tolerance.
 pub spec fn suits(yarn: Yarn, way: Fabric, design: Design) -> Bool {
-  knits_to(yarn, way) and off_by(way, design.gauge) <= design.gauge_tolerance.units
+  may_offer(yarn, way, Target { gauge: design.gauge, tolerance: design.gauge_tolerance })
 }
 
 pub spec fn entered_length(size: PatternSize, color: Color) -> Int {
@@ -125,7 +125,9 @@ pub fn check_gauge(design: Design, yarn: Yarn) -> GaugeCheck {
   claim if result.fabric is some(shown) { knits_to(yarn, shown) }
   claim result.fits == (result.fabric is some(shown) and suits(yarn, shown, design))
   claim every way: Fabric {
-    if suits(yarn, way, design) { result.fits }
+    if knits_to(yarn, way) and off_by(way, design.gauge) <= design.gauge_tolerance.units {
+      result.fits
+    }
   }
 
   target = target_of(design)
@@ -280,6 +282,19 @@ pub fn match_sizes(design: Design, stash: [Yarn], within: Length?) -> List<SizeM
       if color.yarn is some(choice) {
         (choice.fabric.gauge - design.gauge).abs() <= design.gauge_tolerance
           and any yarn in stash { yarn.id == choice.id and Supply.of(yarn).covers(color.lots) }
+      }
+    }
+  }
+
+  // She's never offered an estimate for a yarn that she has knitted to the pattern's gauge.
+  claim every size in result {
+    every color in size.colors {
+      if color.yarn is some(choice) and choice.fabric.gauge_source != :measured {
+        any yarn in stash {
+          yarn.id == choice.id and every swatch in yarn.swatches {
+            (swatch.gauge() - design.gauge).abs() > design.gauge_tolerance
+          }
+        }
       }
     }
   }

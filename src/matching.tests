@@ -19,18 +19,30 @@ table Stitches | count: Int {
 
 type Small = Int where 0 <= it <= 12
 
-data SmallYarn { label: Stitches?, single: Stitches?, double: Stitches?, grams: [Small; 3] }
+// Swatches with the same number of strands, on different needles.
+data Squares { first: Stitches, second: Stitches? }
+
+data SmallYarn { label: Stitches?, single: Squares?, double: Squares?, grams: [Small; 3] }
 data SmallColor { meters: Small, allows_mixing: Bool }
 
+fn SmallYarn.counts(self, strands: Int) -> List<Int> {
+  squares = (if strands == 1 { @single } else { @double }) else return []
+  [some(squares.first), squares.second].filter_map(square => square?.count)
+}
+
+fn SmallYarn.has_fitting_swatch(self, strands: Int) -> Bool {
+  @counts(strands).any(count => 20 <= count <= 22)
+}
+
 fn SmallYarn.fits(self, strands: Int) -> Bool {
-  (own, other) = if strands == 1 { (@single, @double) } else { (@double, @single) }
-  if own is some(measured) { return 20 <= measured.count <= 22 }
-  if other is some(measured) {
-    return if strands == 1 {
-      140 <= measured.count * 10 <= 154
-    } else {
-      200 <= measured.count * 7 <= 220
-    }
+  if @has_fitting_swatch(1) or @has_fitting_swatch(2) { return @has_fitting_swatch(strands) }
+  if not @counts(strands).is_empty() { return false }
+
+  other = @counts(3 - strands)
+  if not other.is_empty() {
+    return other.any(count => {
+      if strands == 1 { 140 <= count * 10 <= 154 } else { 200 <= count * 7 <= 220 }
+    })
   }
 
   printed = @label else return false
@@ -56,12 +68,12 @@ fn least_short(colors: [SmallColor], yarns: [SmallYarn], taken: [Int]) -> Int {
 
 fn SmallYarn.real(self, id: Int) -> Yarn {
   var swatches = List<Swatch>()
-  for at, measured in [@single, @double] {
-    if measured is some(stitches) {
+  for strands in 1..=2 {
+    for at, count in @counts(strands) {
       swatches.push(Swatch {
-        strands: at + 1,
-        needle_mm: 4,
-        stitches: yarn.Hundredths(stitches.count * 2),
+        strands,
+        needle_mm: yarn.Hundredths(4 + at),
+        stitches: yarn.Hundredths(count * 2),
         width_cm: 20,
       })
     }

@@ -5,7 +5,7 @@
 - **Does "no length is assigned twice" reach across patterns?** We take it to be about one garment. Each size of each pattern is matched against the whole stash, as an alternative to the others, and nothing is reserved. A knitter weighs her yarn again once she has used some.
 - **Which strands may be held together?** Two of the same yarn. Three strands, or two different yarns, aren't offered.
 - **What's the gauge of doubled yarn that has no test square?** Labels don't say. We use the rule of thumb of 70% of the single strand's stitches, and mark it as an estimate.
-- **Should an estimate be enough for `can_make`?** We say yes, and only a pattern's own report marks it. An estimated single strand that fits even beats a measured double that fits, so a knitter whose doubled squares gave 22 and 15.5 stitches is told that 100 m held single will do for 100 m at 22. The alternatives are to prefer the measured way, or to mark estimates in `/matches`.
+- **Should an estimate be enough for `can_make`?** We say yes, and only a pattern's own report marks it. The alternative is to mark estimates in `/matches`.
 - **How near is a near miss, and how close must a gauge be?** Within 10% of the size's length, and within 1 stitch per 10 cm. The knitter can change the first, and the designer the second.
 - **Is it private how many yarns have been recorded in all?** We say no. Yarns are numbered from one counter, and so are knitters, so a new id shows how many everyone has added. It doesn't show whose they are, or what. Hiding the count would take other ids.
 - **Should a knitter be able to get back in without her token?** We say no, even through the designer. So she loses her stash if the reply to `POST /me/token` never reaches her, or if a thief replaces her token first. The alternatives are a way for the designer to reissue one, or keeping the old token until the new one is first used.
@@ -15,15 +15,17 @@
 2. Yarn held double needs exactly twice the length.
 3. No length is assigned twice, and I'm never assigned more than I have.
 4. Once I've measured a yarn's gauge, its label's gauge doesn't count. I'm never offered a yarn that's off the pattern's gauge.
-5. If my yarn is enough for a size, I'm told so. If it isn't, I'm told the fewest meters that I lack.
+5. If my yarn is enough for a size, held in a way that rules 4 and 8 allow, I'm told so. If it isn't, I'm told the fewest meters that I lack.
 6. Nobody else sees or changes my yarn, and only the designer changes patterns.
 7. Once I've replaced my token, a request that the old one began and hadn't finished sending does nothing. If it's replaced twice at once, one of those is refused.
+8. If I've knitted a yarn to the pattern's gauge, I'm never offered an estimate for that yarn.
 
 ## Other rules
 - Numbers are exact, with up to two decimal places. A lot's length is its weight times the label's meters per gram, rounded down to a centimeter. A swatch's gauge, or an estimate, is rounded to the nearest hundredth before it's compared with the pattern's.
 - Mixing is allowed color by color, and only among one yarn's dye lots. Without it, both strands of a doubled yarn come from one lot.
 - A color takes the shortest lot that's enough, even if it may mix. If it has to mix, it takes the heaviest first.
-- A yarn is held single if that fits the gauge, and otherwise double. A yarn with no swatch and no gauge on its label fits nothing.
+- If any swatch of a yarn fits the gauge, the yarn is only offered the way that such a swatch was knitted, even if that leaves her short. It's held single if swatches of both ways fit. If none fits, it's held single if an estimate or the label says that fits, and otherwise double. A report's list of yarns follows the same rule.
+- A yarn with no swatch and no gauge on its label fits nothing.
 - A swatch replaces an earlier one with the same strands and needles. Swatches on other needles all count, and the nearest to the pattern's gauge is shown.
 - If a yarn was only measured single or only double, the other gauge is estimated from that, and not from the label.
 - Among assignments that lack the same, those with more trusted gauges win, in the order that README.md lists the sources.

@@ -117,9 +117,14 @@ fn fabrics(yarn: Yarn, strands: Strands) -> List<Fabric> {
   [Fabric { strands, gauge: doubled(printed), gauge_source: :estimated_from_label }]
 }
 
+fn Target.is_met_by_swatch(self, fabric: Fabric) -> Bool {
+  fabric.gauge_source == :measured and @accepts(fabric.gauge)
+}
+
 // Returns the way to knit this yarn that comes nearest to the target, which may still not accept
-// it. A single strand that's accepted wins, since it needs half the yarn. Returns none if the yarn
-// has no swatch, and no gauge on its label.
+// it. A swatch that's accepted wins over any estimate. After that a single strand that's accepted
+// wins, since it needs half the yarn. Returns none if the yarn has no swatch, and no gauge on its
+// label.
 pub fn nearest(yarn: Yarn, target: Target) -> Fabric? {
   claim (result is none) == (yarn.swatches.is_empty() and yarn.label.label_gauge is none)
 
@@ -128,7 +133,8 @@ pub fn nearest(yarn: Yarn, target: Target) -> Fabric? {
     yarn.swatches.any(swatch => swatch.strands == found.strands and swatch.gauge() == found.gauge)
   }
 
-  // A yarn that she has knitted to the pattern's gauge is never turned down, or left to an estimate.
+  // A yarn that she has knitted to the pattern's gauge is never turned down, or left to an
+  // estimate.
   claim every swatch in yarn.swatches {
     if target.accepts(swatch.gauge()) {
       result is some(found) and target.accepts(found.gauge) and found.gauge_source == :measured
@@ -160,9 +166,11 @@ pub fn nearest(yarn: Yarn, target: Target) -> Fabric? {
   }
 
   single = try fabrics(yarn, 1).min_by(fabric => target.distance_to(fabric.gauge))
-  if target.accepts(single.gauge) { return single }
+  if target.is_met_by_swatch(single) { return single }
 
   double = try fabrics(yarn, 2).min_by(fabric => target.distance_to(fabric.gauge))
+  if target.is_met_by_swatch(double) { return double }
+  if target.accepts(single.gauge) { return single }
   if target.distance_to(double.gauge) < target.distance_to(single.gauge) { double } else { single }
 }
 

@@ -44,3 +44,16 @@ test "the needles that come nearest are chosen" {
 test "a single strand that fits wins over a double that fits better" {
   expect nearest(yarn_with(none, [square(1, 23), square(2, 22)]), about(22))?.strands == 1
 }
+
+test "a swatch at the edge of the tolerance wins over an estimate that's exact" {
+  exact_if_single = square(2, 15.4, 8)
+  expect nearest(yarn_with(none, [square(2, each(21, 23)), exact_if_single]), about(22))?.strands
+    == 2
+  expect nearest(yarn_with(none, [square(2, each(20.99, 23.01)), exact_if_single]), about(22))
+    == Fabric { strands: 1, gauge: 22, gauge_source: :estimated_from_swatch }
+}
+
+test "a swatch wins over the estimate that's made from it, if the tolerance takes both" {
+  expect nearest(yarn_with(none, [square(2, 16)]), Target { gauge: 22, tolerance: 6 })
+    == Fabric { strands: 2, gauge: 16, gauge_source: :measured, needle_mm: 4 }
+}

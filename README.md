@@ -21,6 +21,8 @@ The designer enters a pattern. A gauge is stitches per 10 cm.
       "sizes": [{"name": "S", "meters": {"main": 100, "stripe": 30}},
                 {"name": "M", "meters": {"main": 130, "stripe": 40}}]}'
 
+One yarn never serves two colors. So she enters all the parts that are knitted in one yarn, such as a hat's ribbing and body, as one color.
+
 A knitter signs up, and records two yarns: their labels, the weight of each dye lot, and a test square knitted with the navy held double.
 
     token=$(curl -s $api/knitters --json '{"name": "Ann"}' | sed 's/.*"token":"\([^"]*\)".*/\1/')
@@ -56,6 +58,7 @@ She can make S. M is a near miss by 12 m, as it takes 260 m of navy held double 
 
 - The two match routes take `within_meters`, which sets how near a near miss is, and any number of `yarn_id`, to ask about only those yarns.
 - A `gauge_source` is `measured`, `estimated_from_swatch`, `label` or `estimated_from_label`. Only the first has been knitted, so swatch before trusting the others. `/matches` doesn't show it, and any of the four can give `can_make`.
+- Nobody can reissue a token, since that would let the designer into a knitter's stash. A knitter who loses hers, or loses the reply that replaces it, has to sign up again.
 - Lists take `limit` and `after`, which is the last page's `next`. A page of `/matches` covers 50 patterns of the catalog, so go on while there's a `next`, even if a page is empty.
 - An error is `{"error": "…"}`, with a `field` if one is at fault.
 
@@ -86,4 +89,4 @@ She can make S. M is a near miss by 12 m, as it takes 260 m of navy held double 
 - Signing in, refusing bad input, paging, concurrent requests, restarts and a database that's down.
 - Size and speed. test/largest.py runs the built server at all of its limits, where a page of matches takes about a second.
 
-NOTES.md has the open questions and the smaller rules.
+NOTES.md has the rules that must always hold, and the smaller ones.

@@ -52,12 +52,12 @@ She can make S. M is a near miss by 12 m, as it takes 260 m of navy held double 
 | `GET` or `POST /yarns`, `GET`, `PUT` or `DELETE /yarns/:id` | A knitter | Her yarns. `label_gauge` may be left out |
 | `PUT` or `DELETE /yarns/:id/lots/:dye_lot` | A knitter | The weight of all that she has of a dye lot |
 | `POST /yarns/:id/swatches`, `DELETE /yarns/:id/swatches/:strands/:needle_mm` | A knitter | Her test squares |
-| `GET /matches` | A knitter | Lists the sizes whose `verdict` is `can_make` or `near_miss`, with their `short_meters` |
+| `GET /matches` | A knitter | Lists the sizes whose `verdict` is `can_make` or `near_miss`, with their `short_meters` and `gauge_source` |
 | `GET /patterns/:id/match` | A knitter | Shows whether each yarn fits the gauge, and every size's yarns, lots and missing meters, even if it's `too_short` |
 | `GET /healthz` | Anyone | Says that the server is up |
 
 - The two match routes take `within_meters`, which sets how near a near miss is, and any number of `yarn_id`, to ask about only those yarns.
-- A `gauge_source` is `measured`, `estimated_from_swatch`, `label` or `estimated_from_label`. Only the first has been knitted, so swatch before trusting the others. `/matches` doesn't show it, and any of the four can give `can_make`.
+- A `gauge_source` is `measured`, `estimated_from_swatch`, `label` or `estimated_from_label`, from most trusted to least. Only the first has been knitted, so swatch before trusting the others. Any of the four can give `can_make`. In both match routes, each size has the least trusted source among its yarns, or `null` if it has no yarn.
 - Nobody can reissue a token, since that would let the designer into a knitter's stash. A knitter who loses hers, or loses the reply that replaces it, has to sign up again.
 - Lists take `limit` and `after`, which is the last page's `next`. A page of `/matches` covers 50 patterns of the catalog, so go on while there's a `next`, even if a page is empty.
 - An error is `{"error": "…"}`, with a `field` if one is at fault.

@@ -374,9 +374,9 @@ test "a knitter is shown the sizes that she can make, their yarn, and the near m
     expect found.int_at("items.size") == 1 and found.int_at("items.0.pattern_id") == id
     expect found.int_at("items.0.sizes.size") == 2
     expect found.json_at("items.0.sizes.0")
-      == `{"name":"S","verdict":"can_make","short_meters":0.00}`
+      == `{"name":"S","verdict":"can_make","short_meters":0.00,"gauge_source":"label"}`
     expect found.json_at("items.0.sizes.1")
-      == `{"name":"M","verdict":"near_miss","short_meters":10.00}`
+      == `{"name":"M","verdict":"near_miss","short_meters":10.00,"gauge_source":"label"}`
 
     report = ann.get("/patterns/{id}/match")
     expect report.int_at("sizes.0.colors.0.yarn.id") == navy

@@ -5,6 +5,7 @@ import server/http
 import server/verbs { Verbs }
 import ./access { Knitter, Login }
 import ./catalog { Paging, Pattern }
+import ./fabric { Source }
 import ./matching { GaugeCheck, SizeMatch, Verdict }
 import ./measures { Amount, Length }
 import ./names { Name }
@@ -25,7 +26,9 @@ pub fn add_routes(edit router: http.Router<Login>) {
 data Question is http.Query { yarn_id: List<Int> = [], within_meters: Length? = none }
 
 // A list leaves out each color's yarn and lots, which can come to megabytes for one pattern.
-data ListedSize is Json { name: Name, verdict: Verdict, short_meters: Amount }
+data ListedSize { name: Name, verdict: Verdict, short_meters: Amount, gauge_source: Source? }
+ListedSize is Json { writes_null = true }
+
 data Listed is Json { pattern_id: Int, name: Name, sizes: List<ListedSize> }
 
 // Returns the sizes that can be made or nearly can, or none if there aren't any.
@@ -35,10 +38,10 @@ fn listed(pattern: Pattern, yarns: [Yarn], within: Length?) -> Listed? {
       found.pattern_id == pattern.id
         and found.name == pattern.design.value.name
         and not found.sizes.is_empty()
-        and found.sizes.map(size => (size.name, size.verdict, size.short_meters))
+        and found.sizes.map(size => (size.name, size.verdict, size.short_meters, size.gauge_source))
           == sizes
             .filter(size => size.verdict is :can_make | :near_miss)
-            .map(size => (size.name, size.verdict, size.short_meters))
+            .map(size => (size.name, size.verdict, size.short_meters, size.gauge_source))
     } else {
       every size in sizes { size.verdict == :too_short }
     }
@@ -50,6 +53,7 @@ fn listed(pattern: Pattern, yarns: [Yarn], within: Length?) -> Listed? {
       name: size.name,
       verdict: size.verdict,
       short_meters: size.short_meters,
+      gauge_source: size.gauge_source,
     })
 
   if sizes.is_empty() { return none }

@@ -70,7 +70,17 @@ fn Shop.outcome(self, query: Str = "") -> Text {
 }
 
 fn summary(reply: Reply, size: Str) -> Text {
-  "{reply.text_at("{size}.verdict")}, lacks {reply.json_at("{size}.short_meters")}"
+  (verdict, short) = (reply.text_at("{size}.verdict"), reply.json_at("{size}.short_meters"))
+  "{verdict}, lacks {short}, {reply.json_at("{size}.gauge_source").replace(`"`, "")}"
+}
+
+// The id of each color's yarn.
+fn Shop.assigned(self) -> List<Int?> {
+  report = @report()
+  List.filled_by(report.int_at("sizes.0.colors.size"), at => {
+    path = "sizes.0.colors.{at}.yarn"
+    if report.json_at(path) == "null" { none } else { some(report.int_at("{path}.id")) }
+  })
 }
 
 // How the only yarn is to be knitted, which the list of yarns and the size have to agree on.
@@ -91,10 +101,10 @@ test "a yarn is offered the way that she swatched it, even if that leaves her sh
     shop.measure(sock, strands: 2, stitches: 15.5, needle_mm: 8)
     expect shop.fabric() == `{"strands":2,"gauge":22.00,"gauge_source":"measured","needle_mm":4.00}`
     expect shop.report().json_at("sizes.0.colors.0.needed_meters") == "200.00"
-    expect shop.outcome() == "too_short, lacks 80.00"
+    expect shop.outcome() == "too_short, lacks 80.00, measured"
 
     shop.weigh(sock, 50)
-    expect shop.outcome() == "can_make, lacks 0.00"
+    expect shop.outcome() == "can_make, lacks 0.00, measured"
   })
 }
 
@@ -103,7 +113,7 @@ test "an estimate counts if no swatch fits" {
     shop = Shop.open(22, [("main", 100)])
     shop.measure(shop.stock(:sock, 30, 28), strands: 2, stitches: 15.5, needle_mm: 8)
     expect shop.fabric() == `{"strands":1,"gauge":22.14,"gauge_source":"estimated_from_swatch"}`
-    expect shop.outcome() == "can_make, lacks 0.00"
+    expect shop.outcome() == "can_make, lacks 0.00, estimated_from_swatch"
   })
 }
 
@@ -115,6 +125,35 @@ test "a yarn is held single if swatches of both ways fit" {
     shop.measure(sock, strands: 2, stitches: 15.5, needle_mm: 8)
     shop.measure(sock, strands: 1, stitches: 23, needle_mm: 5)
     expect shop.fabric() == `{"strands":1,"gauge":23.00,"gauge_source":"measured","needle_mm":5.00}`
-    expect shop.outcome() == "can_make, lacks 0.00"
+    expect shop.outcome() == "can_make, lacks 0.00, measured"
+  })
+}
+
+// ## What a size rests on
+
+test "a size rests on its least trusted yarn, and not on one that wasn't assigned" {
+  main.with_server(() => {
+    shop = Shop.open(22, [("main", 100), ("trim", 20)])
+    (red, white) = (shop.stock(:dk, 100, 22, "red"), shop.stock(:dk, 20, none, "white"))
+    shop.measure(white, strands: 1, stitches: 22)
+    _ = shop.stock(:sock, 100, 31)
+    expect shop.assigned() == [red, white]
+    expect shop.outcome() == "can_make, lacks 0.00, label"
+
+    shop.measure(red, strands: 1, stitches: 22)
+    expect shop.outcome() == "can_make, lacks 0.00, measured"
+    expect shop.report().json_at("yarns.2.fits") == "true"
+    expect shop.report().text_at("yarns.2.fabric.gauge_source") == "estimated_from_label"
+  })
+}
+
+test "a color with no yarn doesn't count, and a size with no yarn at all rests on null" {
+  main.with_server(() => {
+    shop = Shop.open(22, [("main", 300), ("trim", 10)])
+    expect shop.outcome("within_meters=310") == "near_miss, lacks 310.00, null"
+
+    dk = shop.stock(:dk, 150, 22)
+    expect shop.assigned() == [dk, none]
+    expect shop.outcome() == "near_miss, lacks 10.00, label"
   })
 }

@@ -4,7 +4,7 @@ part proofs/matching
 import json { Json }
 import ./allocation { Allotment, Candidate, Choice, Need }
 import ./design { Color, Design, PatternSize }
-import ./fabric { Fabric, Target, knits_to, may_offer, off_by }
+import ./fabric { Fabric, Source, Target, knits_to, may_offer, off_by }
 import ./measures { Amount, Length }
 import ./names { Name }
 import ./supply { Portion, Supply }
@@ -12,8 +12,16 @@ import ./yarn { Yarn, are_distinct }
 
 pub type Verdict = can_make | near_miss | too_short
 
-pub data SizeMatch { name: Name, verdict: Verdict, short_meters: Amount, colors: List<Allotment> }
-pub SizeMatch is Json
+// `gauge_source` is the least trusted among the colors' yarns, or none if no color has a yarn.
+pub data SizeMatch {
+  name: Name,
+  verdict: Verdict,
+  short_meters: Amount,
+  gauge_source: Source?,
+  colors: List<Allotment>,
+}
+
+pub SizeMatch is Json { writes_null = true }
 
 // Whether a yarn suits a pattern's gauge, and how near it comes.
 pub data GaugeCheck { id: Int, name: Name, color: Name, fits: Bool, fabric: Fabric? }
@@ -40,6 +48,24 @@ pub spec fn used_colors(design: Design, size: PatternSize) -> [Color] {
 pub spec fn is_far(short: Amount, design: Design, size: PatternSize, within: Length?) -> Bool {
   if within is some(most) { return short > most }
   short.units * 10 > design.colors.sum(color => entered_length(size, color))
+}
+
+// The code goes by the order of Source's cases, so this spells the order out to check that too.
+pub spec fn trust(source: Source) -> Int {
+  match source {
+    :measured => 4
+    :estimated_from_swatch => 3
+    :label => 2
+    :estimated_from_label => 1
+  }
+}
+
+// Whether `shown` is the source of an assigned yarn, and no assigned yarn's is less trusted.
+pub spec fn is_least_trusted(shown: Source?, colors: [Allotment]) -> Bool {
+  source = shown else return every color in colors { color.yarn is none }
+  (any color in colors { color.yarn?.fabric.gauge_source == source }) and every color in colors {
+    if color.yarn is some(choice) { trust(source) <= trust(choice.fabric.gauge_source) }
+  }
 }
 
 // Whether each portion is within its dye lot, and no lot gives two.
@@ -204,10 +230,17 @@ fn verdict_for(short: Amount, length: Amount, within: Length?) -> Verdict {
   if is_near { :near_miss } else { :too_short }
 }
 
+fn least_trusted(colors: [Allotment]) -> Source? {
+  claim is_least_trusted(result, colors)
+
+  colors.filter_map(color => color.yarn?.fabric.gauge_source).max_by(source => Int(source))
+}
+
 fn match_size(name: Name, needs: [Need], candidates: [Candidate], within: Length?) -> SizeMatch {
   claim result.colors == allocation.allocate(needs, candidates)
   claim if allocation.are_different(candidates) { allocation.shares_no_yarn(result.colors) }
   claim result.short_meters == result.colors.sum(color => color.short_meters)
+  claim is_least_trusted(result.gauge_source, result.colors)
 
   // Nobody is told that she can make something and then runs out.
   claim (result.verdict == :can_make)
@@ -225,7 +258,7 @@ fn match_size(name: Name, needs: [Need], candidates: [Candidate], within: Length
   colors = allocation.allocate(needs, candidates)
   short_meters = colors.sum(color => color.short_meters)
   verdict = verdict_for(short_meters, needs.sum(need => need.meters), within)
-  SizeMatch { name, verdict, short_meters, colors }
+  SizeMatch { name, verdict, short_meters, gauge_source: least_trusted(colors), colors }
 }
 
 // The sizes are alternatives, so each may use the whole stash.
@@ -293,6 +326,22 @@ pub fn match_sizes(design: Design, stash: [Yarn], within: Length?) -> List<SizeM
         any yarn in stash {
           yarn.id == choice.id and every swatch in yarn.swatches {
             (swatch.gauge() - design.gauge).abs() > design.gauge_tolerance
+          }
+        }
+      }
+    }
+  }
+
+  claim every size in result { is_least_trusted(size.gauge_source, size.colors) }
+
+  // If a size says `measured`, she has knitted each of its yarns to the gauge, held as it says.
+  claim every size in result {
+    every color in size.colors {
+      if size.gauge_source == :measured and color.yarn is some(choice) {
+        any yarn in stash {
+          yarn.id == choice.id and any swatch in yarn.swatches {
+            swatch.strands == choice.fabric.strands
+              and (swatch.gauge() - design.gauge).abs() <= design.gauge_tolerance
           }
         }
       }

@@ -49,6 +49,13 @@ fn SmallYarn.fits(self, strands: Int) -> Bool {
   if strands == 1 { 20 <= printed.count <= 22 } else { 200 <= printed.count * 7 <= 220 }
 }
 
+// Where the gauge comes from, if the yarn is held this way.
+fn SmallYarn.source(self, strands: Int) -> Source {
+  if not @counts(strands).is_empty() { return :measured }
+  if not @counts(3 - strands).is_empty() { return :estimated_from_swatch }
+  if strands == 1 { :label } else { :estimated_from_label }
+}
+
 fn least_short(colors: [SmallColor], yarns: [SmallYarn], taken: [Int]) -> Int {
   color = colors.first() else return 0
   var least = color.meters + least_short(colors[1..], yarns, taken)
@@ -110,7 +117,7 @@ test "a match keeps the rules, and lacks as little as the model's best" (
   expect (found.verdict == :can_make) == (found.short_meters == 0)
   expect found.colors.size == colors.count(color => color.meters > 0)
 
-  var used = Set<(Int, Text)>()
+  var used = Set<(Int, Text)>(), sources = List<Source>()
   for allotment in found.colors {
     color = colors[allotment.color.to_int() else panic("it's a position")]
     strands = allotment.yarn?.fabric.strands else 1
@@ -125,6 +132,7 @@ test "a match keeps the rules, and lacks as little as the model's best" (
 
     own = yarns[choice.id]
     expect own.fits(strands) and (strands == 1 or not own.fits(1))
+    sources.push(own.source(strands))
 
     shortest_enough = own.grams.filter(grams => 2 * grams >= color.meters * strands).min()
     for portion in allotment.lots {
@@ -134,4 +142,7 @@ test "a match keeps the rules, and lacks as little as the model's best" (
       expect used.add((choice.id, portion.dye_lot))
     }
   }
+
+  least_first = [Source.estimated_from_label, :label, :estimated_from_swatch, :measured]
+  expect found.gauge_source == least_first.first_where(source => sources.has(source))
 }

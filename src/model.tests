@@ -5,6 +5,7 @@ import json { Json }
 import keys { KeyChecks }
 import server/scenarios { TestClient }
 import ./design { Color, Design, PatternSize }
+import ./fabric { Source }
 import ./main
 import ./matching
 import ./measures { Density, Grams, Length, Meters, Weight }
@@ -191,7 +192,15 @@ fn remove_swatch(edit own: Yarn, strands: Strands, needle: Needle) -> Bool {
 
 data ShownLot is Json { dye_lot: Name, grams: Weight }
 data ShownYarn is Json { id: Int, label: Flat<Label>, lots: List<ShownLot>, swatches: List<Swatch> }
-data ShownSize is Json { name: Name, verdict: matching.Verdict, short_meters: Meters }
+
+data ShownSize {
+  name: Name,
+  verdict: matching.Verdict,
+  short_meters: Meters,
+  gauge_source: Source?,
+}
+
+ShownSize is Json { writes_null = true }
 data ShownMatch is Json { pattern_id: Int, name: Name, sizes: List<ShownSize> }
 
 fn shown_stash(client: TestClient) -> List<Yarn> {
@@ -230,6 +239,7 @@ fn World.compare(self, member: Member, step: Step) {
       name: size.name,
       verdict: size.verdict,
       short_meters: size.short_meters,
+      gauge_source: size.gauge_source,
     })
 
     if not close.is_empty() {

@@ -56,7 +56,7 @@ She can make S. M is a near miss by 12 m, as it takes 260 m of navy held double 
 | `GET /patterns/:id/match` | A knitter | Shows whether each yarn fits the gauge, and every size's yarns, lots and missing meters, even if it's `too_short` |
 | `GET /healthz` | Anyone | Says that the server is up |
 
-- The two match routes take `within_meters`, which sets how near a near miss is, and any number of `yarn_id`, to ask about only those yarns.
+- The two match routes take `within_meters`, which sets how near a near miss is in place of a tenth of the meters needed, and any number of `yarn_id`, to ask about only those yarns.
 - A `gauge_source` is `measured`, `estimated_from_swatch`, `label` or `estimated_from_label`, from most trusted to least. Only the first has been knitted, so swatch before trusting the others. Any of the four can give `can_make`. In both match routes, each size has the least trusted source among its yarns, or `null` if it has no yarn.
 - Nobody can reissue a token, since that would let the designer into a knitter's stash. A knitter who loses hers, or loses the reply that replaces it, has to sign up again.
 - Lists take `limit` and `after`, which is the last page's `next`. A page of `/matches` covers 50 patterns of the catalog, so go on while there's a `next`, even if a page is empty.
@@ -71,7 +71,7 @@ She can make S. M is a near miss by 12 m, as it takes 260 m of navy held double 
 - A color doesn't draw on a dye lot twice, or take more than the lot's weight comes to.
 - A gauge that's shown is that yarn's own. It's one that she measured if she has a swatch with that many strands, and otherwise an estimate from a swatch, at 70%. The label only counts if the yarn has no swatch.
 - An assigned yarn is within the pattern's tolerance. A yarn is said to fit exactly if it does so held single or double.
-- A size is `can_make` exactly when nothing is lacking. Otherwise it's a `near_miss` exactly when it's within her limit, or if she gave none, a tenth of the designer's length.
+- A size is `can_make` exactly when nothing is lacking. Otherwise it's a `near_miss` exactly when it's within her limit, or if she gave none, a tenth of the sum of its colors' `needed_meters`.
 
 **Proved, given a check that's made on every call.** The solver's answer is checked, and the check is proved to be enough for these two. That the solver always passes it is only tested, and if it didn't the request would fail.
 - No yarn goes to two colors of a size. That needs a stash with no id in it twice, which every route is proved to pass.

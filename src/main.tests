@@ -493,17 +493,17 @@ test "both match routes use only the yarns that are named, and the knitter's own
 }
 
 // The smallest hat is 130 m as it was entered, and 230 m with its main color held double.
-test "a near miss is within a tenth of the designer's length, even for yarn held double" {
+test "a near miss is within a tenth of what's needed, counting both strands" {
   with_server(() => {
     (ann, id) = (sign_up("ann"), add_pattern(hat))
     navy = add_yarn(ann, "navy", gauge: 31)
     _ = stock(ann, "cream", [15])
 
-    _ = ann.put("/yarns/{navy}/lots/A", `{"grams":93.5}`)
-    expect ann.get("/patterns/{id}/match").json_at("sizes.0.short_meters") == "13.00"
+    _ = ann.put("/yarns/{navy}/lots/A", `{"grams":88.5}`)
+    expect ann.get("/patterns/{id}/match").json_at("sizes.0.short_meters") == "23.00"
     expect smallest_verdict(ann, id) == "near_miss"
 
-    _ = ann.put("/yarns/{navy}/lots/A", `{"grams":93.49}`)
+    _ = ann.put("/yarns/{navy}/lots/A", `{"grams":88.49}`)
     expect smallest_verdict(ann, id) == "too_short"
   })
 }

@@ -157,3 +157,66 @@ test "a color with no yarn doesn't count, and a size with no yarn at all rests o
     expect shop.outcome() == "near_miss, lacks 10.00, label"
   })
 }
+
+// ## Near misses
+
+test "a near miss is within a tenth of both strands, or within her own limit" {
+  main.with_server(() => {
+    shop = Shop.open(21, [("main", 100)])
+    sock = shop.stock(:sock, 47, 30)
+    expect shop.outcome() == "near_miss, lacks 12.00, estimated_from_label"
+    expect shop.outcome("within_meters=11") == "too_short, lacks 12.00, estimated_from_label"
+
+    shop.weigh(sock, 45)
+    expect shop.outcome() == "near_miss, lacks 20.00, estimated_from_label"
+    shop.weigh(sock, 44.99)
+    expect shop.outcome() == "too_short, lacks 20.04, estimated_from_label"
+  })
+}
+
+test "the tenth counts each color as it's held" {
+  main.with_server(() => {
+    shop = Shop.open(21, [("main", 100), ("trim", 40)])
+    (sock, dk) = (shop.stock(:sock, 44, 30), shop.stock(:dk, 20, none))
+    shop.measure(dk, strands: 1, stitches: 21)
+    expect shop.assigned() == [sock, dk]
+    expect shop.report().int_at("sizes.0.colors.0.yarn.fabric.strands") == 2
+    expect shop.outcome() == "near_miss, lacks 24.00, estimated_from_label"
+
+    shop.weigh(sock, 43.99)
+    expect shop.outcome() == "too_short, lacks 24.04, estimated_from_label"
+  })
+}
+
+test "the tenth counts a color with no yarn at the designer's length" {
+  main.with_server(() => {
+    shop = Shop.open(21, [("main", 100), ("trim", 20)])
+    sock = shop.stock(:sock, 49.5, 30)
+    expect shop.assigned() == [sock, none]
+    expect shop.outcome() == "near_miss, lacks 22.00, estimated_from_label"
+
+    shop.weigh(sock, 49.49)
+    expect shop.outcome() == "too_short, lacks 22.04, estimated_from_label"
+  })
+}
+
+test "only the assignment that lacks the fewest meters settles the verdict" {
+  main.with_server(() => {
+    shop = Shop.open(21, [("main", 100)])
+    (sock, dk) = (shop.stock(:sock, 45, 30), shop.stock(:dk, 42.5, 21))
+    expect shop.assigned() == [dk]
+    expect shop.outcome() == "too_short, lacks 15.00, label"
+    expect shop.outcome("yarn_id={sock}") == "near_miss, lacks 20.00, estimated_from_label"
+  })
+}
+
+test "of two yarns that lack the same, the more trusted settles the verdict" {
+  main.with_server(() => {
+    shop = Shop.open(21, [("main", 100)])
+    (sock, _) = (shop.stock(:sock, 45, 30), shop.stock(:dk, 40, 21))
+    expect shop.outcome() == "too_short, lacks 20.00, label"
+
+    shop.measure(sock, strands: 2, stitches: 21)
+    expect shop.outcome() == "near_miss, lacks 20.00, measured"
+  })
+}

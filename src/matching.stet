@@ -43,11 +43,11 @@ pub spec fn used_colors(design: Design, size: PatternSize) -> [Color] {
   design.colors.filter(color => entered_length(size, color) > 0)
 }
 
-// Whether a miss is past the knitter's own limit, or if she gave none, a tenth of the size's
-// length.
-pub spec fn is_far(short: Amount, design: Design, size: PatternSize, within: Length?) -> Bool {
-  if within is some(most) { return short > most }
-  short.units * 10 > design.colors.sum(color => entered_length(size, color))
+// Whether a miss is past the knitter's own limit, or if she gave none, a tenth of what the size is
+// said to need.
+pub spec fn is_far(size: SizeMatch, within: Length?) -> Bool {
+  if within is some(most) { return size.short_meters > most }
+  size.short_meters.units * 10 > size.colors.sum(color => color.needed_meters.units)
 }
 
 // The code goes by the order of Source's cases, so this spells the order out to check that too.
@@ -212,8 +212,6 @@ fn needs_of(design: Design, size: PatternSize) -> List<Need> {
   }
 
   claim are_needs_of(result, design, size)
-  claim result.sum(need => need.meters).units
-    == design.colors.sum(color => entered_length(size, color))
 
   design.colors.filter_map(color => {
     meters = size.meters.get(color.name) else panic("a design with a flaw is never saved")
@@ -222,11 +220,11 @@ fn needs_of(design: Design, size: PatternSize) -> List<Need> {
   })
 }
 
-// A miss is near if it's by at most `within`, or if that's none, a tenth of the size's length.
-fn verdict_for(short: Amount, length: Amount, within: Length?) -> Verdict {
+// A miss is near if it's by at most `within`, or if that's none, a tenth of what's needed.
+fn verdict_for(short: Amount, needed: Amount, within: Length?) -> Verdict {
   if short == 0 { return :can_make }
 
-  is_near = if within is some(most) { short <= most } else { short * 10 <= length }
+  is_near = if within is some(most) { short <= most } else { short * 10 <= needed }
   if is_near { :near_miss } else { :too_short }
 }
 
@@ -248,16 +246,11 @@ fn match_size(name: Name, needs: [Need], candidates: [Candidate], within: Length
 
   claim no_assignment_lacks_less(result.short_meters, needs, candidates)
   claim result.name == name and (result.verdict == :can_make) == (result.short_meters == 0)
-  claim (result.verdict == :too_short)
-    == if within is some(most) {
-      result.short_meters > most
-    } else {
-      result.short_meters.units * 10 > needs.sum(need => need.meters).units
-    }
+  claim (result.verdict == :too_short) == is_far(result, within)
 
   colors = allocation.allocate(needs, candidates)
   short_meters = colors.sum(color => color.short_meters)
-  verdict = verdict_for(short_meters, needs.sum(need => need.meters), within)
+  verdict = verdict_for(short_meters, colors.sum(color => color.needed_meters), within)
   SizeMatch { name, verdict, short_meters, gauge_source: least_trusted(colors), colors }
 }
 
@@ -284,8 +277,16 @@ pub fn match_sizes(design: Design, stash: [Yarn], within: Length?) -> List<SizeM
       }
   }
 
-  claim every at, size in design.sizes {
-    (result[at].verdict == :too_short) == is_far(result[at].short_meters, design, size, within)
+  claim every size in result { (size.verdict == :too_short) == is_far(size, within) }
+
+  // Unless she set a limit, she misses no size for which she's given nine tenths of the yarn, and
+  // is shown none for which she's given less.
+  claim every size in result {
+    if within is none {
+      (size.verdict != :too_short)
+        == (10 * size.colors.sum(color => color.lots.sum(portion => portion.meters).units)
+          >= 9 * size.colors.sum(color => color.needed_meters.units))
+    }
   }
 
   // Dye lots are only mixed where the designer allows it.
@@ -359,7 +360,6 @@ pub fn match_sizes(design: Design, stash: [Yarn], within: Length?) -> List<SizeM
     found = match_size(size.name, needs, candidates, within)
     proof sound_allotments_fill(found.colors, needs, candidates, size, design, stash)
     proof best_assignment_is_best_use(found.short_meters, needs, candidates, size, design, stash)
-    prove (found.verdict == :too_short) == is_far(found.short_meters, design, size, within)
     found
   })
 }

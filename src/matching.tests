@@ -117,10 +117,11 @@ test "a match keeps the rules, and lacks as little as the model's best" (
   expect (found.verdict == :can_make) == (found.short_meters == 0)
   expect found.colors.size == colors.count(color => color.meters > 0)
 
-  var used = Set<(Int, Text)>(), sources = List<Source>()
+  var used = Set<(Int, Text)>(), sources = List<Source>(), needed = 0
   for allotment in found.colors {
     color = colors[allotment.color.to_int() else panic("it's a position")]
     strands = allotment.yarn?.fabric.strands else 1
+    needed += 100 * color.meters * strands
     given = allotment.lots.sum(portion => portion.meters.units)
     expect given + allotment.short_meters.units == 100 * color.meters * strands
     expect color.allows_mixing or allotment.lots.size <= 1
@@ -142,6 +143,8 @@ test "a match keeps the rules, and lacks as little as the model's best" (
       expect used.add((choice.id, portion.dye_lot))
     }
   }
+
+  expect (found.verdict == :too_short) == (10 * found.short_meters.units > needed)
 
   least_first = [Source.estimated_from_label, :label, :estimated_from_swatch, :measured]
   expect found.gauge_source == least_first.first_where(source => sources.has(source))

@@ -8,7 +8,7 @@ import ./fabric { Fabric, Source, Target, knits_to, may_offer, off_by }
 import ./measures { Amount, Length }
 import ./names { Name }
 import ./supply { Portion, Supply }
-import ./yarn { Yarn, are_distinct }
+import ./yarn { Swatch, Yarn, are_distinct }
 
 pub type Verdict = can_make | near_miss | too_short
 
@@ -136,6 +136,43 @@ pub spec fn none_lacks_less(
   }
 }
 
+// Whether the lots come to at least nine tenths of what the colors need.
+pub spec fn gives_nine_tenths(colors: [Allotment]) -> Bool {
+  opaque
+  10 * colors.sum(color => color.lots.sum(portion => portion.meters).units)
+    >= 9 * colors.sum(color => color.needed_meters.units)
+}
+
+pub spec fn is_on_gauge(swatch: Swatch, design: Design) -> Bool {
+  (swatch.gauge().units - design.gauge.units).abs() <= design.gauge_tolerance.units
+}
+
+// Whether each yarn that's offered unmeasured has no swatch at the pattern's gauge.
+pub spec fn overlooks_no_swatch(colors: [Allotment], design: Design, stash: [Yarn]) -> Bool {
+  opaque
+  every color in colors {
+    if color.yarn is some(choice) and choice.fabric.gauge_source != :measured {
+      any yarn in stash {
+        yarn.id == choice.id and every swatch in yarn.swatches { not is_on_gauge(swatch, design) }
+      }
+    }
+  }
+}
+
+// Whether she has knitted each assigned yarn to the pattern's gauge, held as it's offered.
+pub spec fn are_all_swatched(colors: [Allotment], design: Design, stash: [Yarn]) -> Bool {
+  opaque
+  every color in colors {
+    if color.yarn is some(choice) {
+      any yarn in stash {
+        yarn.id == choice.id and any swatch in yarn.swatches {
+          swatch.strands == choice.fabric.strands and is_on_gauge(swatch, design)
+        }
+      }
+    }
+  }
+}
+
 // ## Matching
 
 fn target_of(design: Design) -> Target {
@@ -247,9 +284,13 @@ fn match_size(name: Name, needs: [Need], candidates: [Candidate], within: Length
   claim no_assignment_lacks_less(result.short_meters, needs, candidates)
   claim result.name == name and (result.verdict == :can_make) == (result.short_meters == 0)
   claim (result.verdict == :too_short) == is_far(result, within)
+  claim if within is none {
+    (result.verdict != :too_short) == gives_nine_tenths(result.colors)
+  }
 
   colors = allocation.allocate(needs, candidates)
   short_meters = colors.sum(color => color.short_meters)
+  proof given_and_short_add_up(colors)
   verdict = verdict_for(short_meters, colors.sum(color => color.needed_meters), within)
   SizeMatch { name, verdict, short_meters, gauge_source: least_trusted(colors), colors }
 }
@@ -283,9 +324,7 @@ pub fn match_sizes(design: Design, stash: [Yarn], within: Length?) -> List<SizeM
   // is shown none for which she's given less.
   claim every size in result {
     if within is none {
-      (size.verdict != :too_short)
-        == (10 * size.colors.sum(color => color.lots.sum(portion => portion.meters).units)
-          >= 9 * size.colors.sum(color => color.needed_meters.units))
+      (size.verdict != :too_short) == gives_nine_tenths(size.colors)
     }
   }
 
@@ -314,39 +353,19 @@ pub fn match_sizes(design: Design, stash: [Yarn], within: Length?) -> List<SizeM
   claim every size in result {
     every color in size.colors {
       if color.yarn is some(choice) {
-        (choice.fabric.gauge - design.gauge).abs() <= design.gauge_tolerance
+        off_by(choice.fabric, design.gauge) <= design.gauge_tolerance.units
           and any yarn in stash { yarn.id == choice.id and Supply.of(yarn).covers(color.lots) }
       }
     }
   }
 
   // She's never offered an estimate for a yarn that she has knitted to the pattern's gauge.
-  claim every size in result {
-    every color in size.colors {
-      if color.yarn is some(choice) and choice.fabric.gauge_source != :measured {
-        any yarn in stash {
-          yarn.id == choice.id and every swatch in yarn.swatches {
-            (swatch.gauge() - design.gauge).abs() > design.gauge_tolerance
-          }
-        }
-      }
-    }
-  }
+  claim every size in result { overlooks_no_swatch(size.colors, design, stash) }
 
+  // A size rests on its least trusted yarn, and never says `measured` of one she hasn't knitted.
   claim every size in result { is_least_trusted(size.gauge_source, size.colors) }
-
-  // If a size says `measured`, she has knitted each of its yarns to the gauge, held as it says.
   claim every size in result {
-    every color in size.colors {
-      if size.gauge_source == :measured and color.yarn is some(choice) {
-        any yarn in stash {
-          yarn.id == choice.id and any swatch in yarn.swatches {
-            swatch.strands == choice.fabric.strands
-              and (swatch.gauge() - design.gauge).abs() <= design.gauge_tolerance
-          }
-        }
-      }
-    }
+    if size.gauge_source == :measured { are_all_swatched(size.colors, design, stash) }
   }
 
   candidates = stash.filter_map(yarn => candidate_for(design, yarn))
@@ -359,6 +378,7 @@ pub fn match_sizes(design: Design, stash: [Yarn], within: Length?) -> List<SizeM
     needs = needs_of(design, size)
     found = match_size(size.name, needs, candidates, within)
     proof sound_allotments_fill(found.colors, needs, candidates, size, design, stash)
+    proof fills_follow_swatches(found.colors, found.gauge_source, size, design, stash)
     proof best_assignment_is_best_use(found.short_meters, needs, candidates, size, design, stash)
     found
   })

@@ -49,6 +49,35 @@ proof fn sound_allotments_fill(
   claim fills(allotments, size, design, stash)
 }
 
+proof fn fills_follow_swatches(
+  allotments: [Allotment],
+  shown: Source?,
+  size: PatternSize,
+  design: Design,
+  stash: [Yarn],
+) {
+  require fills(allotments, size, design, stash), is_least_trusted(shown, allotments)
+  claim overlooks_no_swatch(allotments, design, stash)
+  claim if shown == :measured { are_all_swatched(allotments, design, stash) }
+
+  prove every at, allotment in allotments {
+    is_allowed(allotment, used_colors(design, size)[at], size, design, stash)
+  }
+}
+
+proof fn given_and_short_add_up(allotments: [Allotment]) {
+  require every allotment in allotments {
+    allotment.lots.sum(portion => portion.meters) + allotment.short_meters
+      == allotment.needed_meters
+  }
+
+  claim allotments.sum(allotment => allotment.lots.sum(portion => portion.meters).units)
+      + allotments.sum(allotment => allotment.short_meters.units)
+    == allotments.sum(allotment => allotment.needed_meters.units)
+
+  if not allotments.is_empty() { given_and_short_add_up(allotments[..allotments.size - 1]) }
+}
+
 // ## Why no use of the stash lacks less
 // Each allowed allotment lacks at least what its yarn's candidate would, or else the color's whole
 // length. So any use of the stash is matched by an assignment, and `allocate` beats all of those.

@@ -371,6 +371,7 @@ pub fn match_sizes(design: Design, stash: [Yarn], within: Length?) -> List<SizeM
   candidates = stash.filter_map(yarn => candidate_for(design, yarn))
   prove if are_distinct(stash) { allocation.are_different(candidates) }
 
+  // Each candidate is a yarn held in a way that may be offered, and no better way is left out.
   prove come_from(candidates, design, stash)
   prove miss_nothing(candidates, design, stash)
 

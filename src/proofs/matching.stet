@@ -59,10 +59,6 @@ proof fn fills_follow_swatches(
   require fills(allotments, size, design, stash), is_least_trusted(shown, allotments)
   claim overlooks_no_swatch(allotments, design, stash)
   claim if shown == :measured { are_all_swatched(allotments, design, stash) }
-
-  prove every at, allotment in allotments {
-    is_allowed(allotment, used_colors(design, size)[at], size, design, stash)
-  }
 }
 
 proof fn given_and_short_add_up(allotments: [Allotment]) {

@@ -89,6 +89,7 @@ def check():
     expected = [least_short(size) for size in range(SIZES)]
     report = timed(f"/patterns/{patterns[0]['id']}/match", knitter)
     assert [size["short_meters"] for size in report["sizes"]] == expected
+    assert {size["gauge_source"] for size in report["sizes"]} == {"measured"}
     assert len({color["yarn"]["id"] for color in report["sizes"][0]["colors"]}) == COLORS
 
     with ThreadPoolExecutor(2) as pool:
@@ -96,6 +97,7 @@ def check():
             assert len(page["items"]) == PAGE
             for item in page["items"]:
                 assert [size["short_meters"] for size in item["sizes"]] == expected
+                assert {size["gauge_source"] for size in item["sizes"]} == {"measured"}
 
 
 server = subprocess.Popen([os.environ["PROGRAM"]], env={**os.environ, "DESIGNER_TOKEN": DESIGNER})

@@ -71,19 +71,22 @@ She can make S. M is a near miss by 12 m, as it takes 260 m of navy held double 
 - A color doesn't draw on a dye lot twice, or take more than the lot's weight comes to.
 - A gauge that's shown is that yarn's own. It's one that she measured if she has a swatch with that many strands, and otherwise an estimate from a swatch, at 70%. The label only counts if the yarn has no swatch.
 - An assigned yarn is within the pattern's tolerance. A yarn is said to fit exactly if it does so held single or double.
+- A yarn that she has knitted to the pattern's gauge is only offered the way that such a swatch was knitted, and never by an estimate. That goes for a report's list of yarns too.
+- A size's `gauge_source` is the least trusted among the yarns assigned to it, and is `null` exactly when it has none. If it's `measured`, she has knitted each of them to the gauge, held as it's offered.
 - A size is `can_make` exactly when nothing is lacking. Otherwise it's a `near_miss` exactly when it's within her limit, or if she gave none, a tenth of the sum of its colors' `needed_meters`.
 
 **Proved, given a check that's made on every call.** The solver's answer is checked, and the check is proved to be enough for these two. That the solver always passes it is only tested, and if it didn't the request would fail.
 - No yarn goes to two colors of a size. That needs a stash with no id in it twice, which every route is proved to pass.
-- No other use of the stash that keeps the rules lacks fewer meters, whichever yarns, strands and lots it takes. So if she has enough of a different yarn for each color, the size is `can_make`.
+- No other use of the stash that keeps the rules lacks fewer meters, whichever yarns, strands and lots it takes. So if she has enough of a different yarn for each color, held in a way that may be offered, the size is `can_make`.
 
-**Where the proofs stop.** They begin with a pattern and a stash in memory, and end before the JSON. They say nothing of a request that fails. Of the routes, it's also proved that both pass on `yarn_id` and `within_meters` unchanged, and that a pattern's entry in `/matches` has exactly its sizes that aren't `too_short`. Two smaller rules are proved only of the helpers that choose: a yarn is held single if that fits, and a color gets the shortest lot that's enough.
+**Where the proofs stop.** They begin with a pattern and a stash in memory, and end before the JSON. They say nothing of a request that fails. Of the routes, it's also proved that both pass on `yarn_id` and `within_meters` unchanged, and that a pattern's entry in `/matches` has exactly its sizes that aren't `too_short`, each with the verdict, missing meters and `gauge_source` that the matching gave it. Two smaller rules are proved only of the helpers that choose: a yarn is held single if it may be offered both ways, and a color gets the shortest lot that's enough.
 
 **Checked by the database at each write:** a yarn or a dye lot is only recorded once under one name, and a knitter stays within her quotas.
 
 **Only tested:**
 - That the pattern and the stash which get matched are what people last entered, and only the yarns that she named. src/model.tests makes generated changes on the server and on plain lists, and compares what each then shows and matches.
 - That no knitter sees or changes another's yarn, and that only the designer changes patterns. Every route is tried, and other people's replies are compared with and without a knitter's yarn. New ids do show how many yarns have been added in all.
+- That the two match routes' replies say the same of a size.
 - Which assignment wins a tie, that mixed lots go heaviest first, and that a whole match keeps those two smaller rules.
 - That a replaced token stops working, even for a request that's still being sent.
 - Signing in, refusing bad input, paging, concurrent requests, restarts and a database that's down.

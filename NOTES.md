@@ -8,22 +8,25 @@ There are none.
 2. Yarn held double needs exactly twice the length.
 3. No length is assigned twice, and I'm never assigned more than I have.
 4. Once I've measured a yarn's gauge, its label's gauge doesn't count. I'm never offered a yarn that's off the pattern's gauge.
-5. If my yarn is enough for a size, held in a way that rules 4 and 8 allow, I'm told so. If it isn't, I'm told the fewest meters that I lack.
-6. Nobody else sees or changes my yarn, and only the designer changes patterns.
+5. If my free yarn is enough for a size, held in a way that rules 4 and 8 allow and with any yarns that I chose on their colors, I'm told so. If it isn't, I'm told the fewest meters that I lack.
+6. Nobody else sees or changes my yarn or my projects, and only the designer changes patterns.
 7. Once I've replaced my token, a request that the old one began and hadn't finished sending does nothing. If it's replaced twice at once, one of those is refused.
 8. If I've knitted a yarn to the pattern's gauge, I'm never offered an estimate for that yarn.
 9. A size is never shown as more trusted than any yarn assigned to it, and both match routes say the same of it.
 10. Unless I set my own limit, a size is on my list exactly when I lack at most a tenth of the meters that it says I need.
+11. My projects together never hold more of a dye lot than I have, even if I send requests at the same moment, and I'm never offered meters that one holds.
+12. A yarn that I choose goes to that color, and choosing never gets around the rules on gauge, dye lots or strands.
+13. Giving up a project frees exactly what it held. Finishing one takes its yarn once, and never another project's.
 
 ## Other rules
 - Numbers are exact, with up to two decimal places. A lot's length is its weight times the label's meters per gram, rounded down to a centimeter. A swatch's gauge, or an estimate, is rounded to the nearest hundredth before it's compared with the pattern's.
 - One yarn never serves two colors of a size, even if she has enough of it or has two dye lots. Whether two different yarns contrast well is left to her.
-- "No length is assigned twice" is about one garment. Each size of each pattern is matched against the whole stash, and nothing is reserved. A knitter weighs her yarn again once she has used some.
+- A match sets nothing aside. Each size of each pattern is matched against all of her free meters, and only starting a project holds any.
 - Only two strands of the same yarn are held together. Three strands, or two different yarns, aren't offered.
 - A gauge fits if it's within the pattern's tolerance, which is 1 stitch per 10 cm unless the designer changes it.
 - Doubled yarn with no test square is taken to give 70% of the single strand's stitches, and is marked as an estimate. An estimate is enough for `can_make`.
 - Mixing is allowed color by color, and only among one yarn's dye lots. Without it, both strands of a doubled yarn come from one lot.
-- A color takes the shortest lot that's enough, even if it may mix. If it has to mix, it takes the heaviest first.
+- A color takes the lot with the fewest free meters that's enough, even if it may mix. If it has to mix, it takes the most free meters first. Ties go to the heavier lot, and then by name, which is the order that `/yarns` lists them in.
 - If any swatch of a yarn fits the gauge, the yarn is only offered the way that such a swatch was knitted, even if that leaves her short. It's held single if swatches of both ways fit. If none fits, it's held single if an estimate or the label says that fits, and otherwise double. A report's list of yarns follows the same rule.
 - A yarn with no swatch and no gauge on its label fits nothing.
 - A swatch replaces an earlier one with the same strands and needles. Swatches on other needles all count, and the nearest to the pattern's gauge is shown.
@@ -32,11 +35,16 @@ There are none.
 - A size's `gauge_source` is the least trusted among the yarns assigned to it. Colors with no yarn don't count, and it's `null` if no color has one.
 - Missing meters are meters of yarn, so they count both strands. So does the tenth for a near miss, which is of the sum of the size's `needed_meters`. A color with no yarn counts at the designer's length.
 - Only the assignment that lacks the fewest meters settles a size's verdict. So a size that lacks 15 m of 100 m held single is `too_short`, even if another yarn would lack 20 m of 200 m held double.
-- A color is given no yarn if none is left for it, or if finding all of its length would be less than topping up a doubled scrap. Its whole length is then missing.
+- Unless she chose its yarn, a color is given none if none is left for it, or if finding all of its length would be less than topping up a doubled scrap. Its whole length is then missing.
+- A choice is checked against the whole pattern, even in starting a size that doesn't use its color. A bad or repeated color or a repeated yarn (400) is reported before a yarn that isn't hers (404), and that before one that's off the gauge (409).
+- In a size that doesn't use a chosen yarn's color, that yarn can go to another color, unless `yarn_id` leaves it out. `/matches` takes no choices, and ignores `use`.
+- A color's name may have a colon in it, since `use` is split at its first.
+- Each `POST /projects` that works starts another project, so a client that loses the reply should read her list before it tries again.
+- A project holds meters and not grams, so a change of label changes what's free and what finishing leaves. It still holds a lot or a yarn that's renamed, and shows the old name.
 - A size gives a length for every color, and 0 for one that it doesn't use. It has to use at least one.
 - Names that differ only in case or in spaces at the ends are the same pattern, yarn or dye lot. Turkish ı and İ are the exception, so KIRMIZI and Kırmızı are two names. A second pattern of one name, or yarn of one name and color, gets 409. A size's `meters` has to spell each color as `colors` does, and may be read back in another order.
 - A leftover whose dye lot is unknown needs a made-up name of its own, and then counts as its own lot.
-- Yarns are numbered from one counter, and so are knitters, so a new id shows how many everyone has added. That isn't private. It doesn't show whose they are, or what.
+- Yarns are numbered from one counter, and so are projects and knitters, so a new id shows how many everyone has added. That isn't private. It doesn't show whose they are, or what.
 - Nobody can reissue a knitter's token, not even the designer. So she loses her stash if she loses the token, if the reply to `POST /me/token` never reaches her, or if a thief replaces it first.
 - The designer can keep yarn too. Her token only changes by its setting, and `POST /me/token` gives her one that's just for her yarn. That one outlasts a change of the setting, so after a leak she has to replace both.
-- A pattern has at most 24 colors and 20 sizes. A knitter has at most 500 yarns, each with 20 lots and 20 swatches. A name has 100 characters, and one address can sign up 30 times an hour.
+- A pattern has at most 24 colors and 20 sizes. A knitter has at most 500 yarns, each with 20 lots and 20 swatches, and 100 projects at once. A name has 100 characters, and one address can sign up 30 times an hour.

@@ -6,8 +6,8 @@ import ./measures { Amount, Length }
 import ./names { Name }
 import ./supply { Portion, Supply }
 
-// What one color of a size calls for, in a single strand.
-pub data Need { color: Name, meters: Length, allows_mixing: Bool }
+// What one color of a size calls for, in a single strand, and the yarn that she chose for it.
+pub data Need { color: Name, meters: Length, allows_mixing: Bool, chosen: Candidate? = none }
 
 // A yarn, and the way to knit it.
 pub data Choice { id: Int, name: Name, color: Name, fabric: Fabric }
@@ -82,17 +82,23 @@ fn needed(need: Need, candidate: Candidate) -> Amount {
   need.meters * candidate.choice.fabric.strands
 }
 
-// `pick` is a candidate's position, and any past the last stands for no yarn.
+// `pick` is a candidate's position, and any past the last stands for no yarn. A color whose yarn
+// was chosen gets that whatever its pick, so it never competes for a candidate.
+fn yarn_for(need: Need, candidates: [Candidate], pick: Size) -> read Candidate? {
+  if need.chosen is some(chosen) { return chosen }
+  candidates.get(pick)
+}
+
 fn shortfall(need: Need, candidates: [Candidate], pick: Size) -> Amount {
-  candidate = candidates.get(pick) else return need.meters
+  candidate = yarn_for(need, candidates, pick) else return need.meters
   max(needed(need, candidate) - candidate.supply.usable(need.allows_mixing), 0)
 }
 
 // Doubt only breaks ties, in favor of the gauges that are most trusted.
 const most_doubt = Source.all.size
 
-fn doubt(candidates: [Candidate], pick: Size) -> Int {
-  candidate = candidates.get(pick) else return most_doubt
+fn doubt(need: Need, candidates: [Candidate], pick: Size) -> Int {
+  candidate = yarn_for(need, candidates, pick) else return most_doubt
   Int(candidate.choice.fabric.gauge_source)
 }
 
@@ -111,7 +117,7 @@ fn best_picks(needs: [Need], candidates: [Candidate]) -> List<Size> {
   // One centimeter outweighs the doubts of all the colors together.
   weight = most_doubt * needs.size + 1
   costs = needs.map(need => List.filled_by(width, pick => {
-    shortfall(need, candidates, pick).units * weight + doubt(candidates, pick)
+    shortfall(need, candidates, pick).units * weight + doubt(need, candidates, pick)
   }))
 
   picks = assignment.cheapest(costs, width)
@@ -162,7 +168,7 @@ fn allot(need: Need, candidates: [Candidate], pick: Size) -> Allotment {
   claim result.yarn == candidates.get(pick)?.choice
 
   short_meters = shortfall(need, candidates, pick)
-  candidate = candidates.get(pick) else return Allotment {
+  candidate = yarn_for(need, candidates, pick) else return Allotment {
     color: need.color,
     yarn: none,
     needed_meters: need.meters,
@@ -175,8 +181,20 @@ fn allot(need: Need, candidates: [Candidate], pick: Size) -> Allotment {
   Allotment { color: need.color, yarn: candidate.choice, needed_meters, lots, short_meters }
 }
 
-// Returns an allotment for each need, in order.
+pub fn is_chosen(yarn_id: Int, needs: [Need]) -> Bool {
+  needs.any(need => need.chosen?.choice.id == yarn_id)
+}
+
+fn chooses_no_yarn_twice(needs: [Need]) -> Bool {
+  every at in 0..needs.size {
+    not (needs[at].chosen is some(chosen) and is_chosen(chosen.choice.id, needs[..at]))
+  }
+}
+
+// Returns an allotment for each need, in order. The candidates are for the colors whose yarn wasn't
+// chosen.
 pub fn allocate(needs: [Need], candidates: [Candidate]) -> List<Allotment> {
+  require chooses_no_yarn_twice(needs)
   claim result.size == needs.size
   claim every at, allotment in result { is_sound(allotment, needs[at], candidates) }
   claim if are_different(candidates) { shares_no_yarn(result) }

@@ -69,3 +69,11 @@ test "the more trusted of any two gauges wins a tie, whichever yarn is first" {
 test "a scrap isn't held double if other yarn would be less to find" {
   expect outcome([need(100)], [candidate(1, [10], strands: 2)]) == "no yarn lacks 100.00"
 }
+
+test "a chosen yarn goes to its color however short it is, and takes no other from the rest" {
+  scrap = Need { ..need(100), chosen: candidate(1, [each(0, 10)], strands: 2) }
+  others = [candidate(2, [500], 1, :measured), candidate(3, [500])]
+  found = allocate([scrap, need(100)], others)
+  expect found.map(allotment => allotment.yarn?.id) == [1, 2]
+  expect found[0].needed_meters == 200 and found[1].short_meters == 0
+}

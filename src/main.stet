@@ -18,7 +18,7 @@ import ./stash
 import ./yarn
 
 // No route matches a stash that has a yarn in it twice, which could then go to two colors.
-claim before matching.match_sizes(_, yarns, _) { yarn.are_distinct(yarns) }
+claim before matching.match_sizes(_, yarns, _, _) { yarn.are_distinct(yarns) }
 
 fn add_routes(edit router: http.Router<Login>) {
   // Yarns, patterns and the rest have unique keys, so a repeated write can't add one twice.

@@ -69,7 +69,7 @@ fn list_matches(
   paging: Paging,
 ) -> Page<Listed> {
   claim before stash.load_stash(_, _, only) { only == question.yarn_id }
-  claim before matching.match_sizes(_, _, within) { within == question.within_meters }
+  claim before matching.match_sizes(_, _, within, _) { within == question.within_meters }
 
   (patterns, yarns) = db.snapshot(tx => {
     (catalog.load_page(edit tx, paging), stash.load_stash(edit tx, me, question.yarn_id))
@@ -87,7 +87,7 @@ data Report is Json { pattern_id: Int, name: Name, yarns: List<GaugeCheck>, size
 // Shows every size however short it is, and every yarn's gauge, so that a "no" has its reason.
 fn show_match(me: Knitter, request: http.Request, id: Int, question: Question) -> Report {
   claim before stash.load_stash(_, _, only) { only == question.yarn_id }
-  claim before matching.match_sizes(_, _, within) { within == question.within_meters }
+  claim before matching.match_sizes(_, _, within, _) { within == question.within_meters }
 
   (pattern, yarns) = db.snapshot(tx => {
     (catalog.load_pattern(edit tx, id), stash.load_stash(edit tx, me, question.yarn_id))

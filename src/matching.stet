@@ -27,6 +27,12 @@ pub SizeMatch is Json { writes_null = true }
 pub data GaugeCheck { id: Int, name: Name, color: Name, fits: Bool, fabric: Fabric? }
 pub GaugeCheck is Json { writes_null = true }
 
+// Which yarns go where. `chosen` has a yarn's id for each color that she chose one for. The other
+// colors share the yarns in `only`, or the whole stash if that's empty.
+pub data Selection { chosen: Map<Text, Int> = Map(), only: List<Int> = [] }
+
+fn Selection.shares(self, yarn_id: Int) -> Bool { @only.is_empty() or @only.has(yarn_id) }
+
 // ## The rules, for proofs
 // These are about the design and the stash as they were entered. Lengths are in centimeters.
 
@@ -199,6 +205,21 @@ pub fn check_gauge(design: Design, yarn: Yarn) -> GaugeCheck {
   GaugeCheck { id: yarn.id, name: yarn.label.name, color: yarn.label.color, fits, fabric: nearest }
 }
 
+// Returns none if the yarn is off the pattern's gauge.
+fn fitting(design: Design, yarn: Yarn) -> Candidate? {
+  checked = check_gauge(design, yarn)
+  if not checked.fits { return none }
+
+  choice = Choice {
+    id: yarn.id,
+    name: checked.name,
+    color: checked.color,
+    fabric: try checked.fabric,
+  }
+
+  Candidate { choice, supply: Supply.of(yarn) }
+}
+
 // Returns none if the yarn is off the pattern's gauge, or is used up.
 fn candidate_for(design: Design, yarn: Yarn) -> Candidate? {
   claim if result is some(candidate) {
@@ -219,24 +240,19 @@ fn candidate_for(design: Design, yarn: Yarn) -> Candidate? {
     is_useless(yarn, design)
   }
 
-  checked = check_gauge(design, yarn)
-  if not checked.fits { return none }
+  candidate = try fitting(design, yarn)
+  if candidate.supply.total == 0 { return none }
+  candidate
+}
 
-  supply = Supply.of(yarn)
-  if supply.total == 0 { return none }
-
-  choice = Choice {
-    id: yarn.id,
-    name: checked.name,
-    color: checked.color,
-    fabric: try checked.fabric,
-  }
-
-  Candidate { choice, supply }
+// A yarn that she chose goes to its color even if it's used up.
+fn chosen_candidate(design: Design, stash: [Yarn], yarn_id: Int) -> Candidate {
+  own = stash.first_where(yarn => yarn.id == yarn_id) else panic("a chosen yarn is in the stash")
+  fitting(design, own) else panic("a chosen yarn that's off the gauge has been refused")
 }
 
 // Leaves out the colors that this size doesn't use.
-fn needs_of(design: Design, size: PatternSize) -> List<Need> {
+fn needs_of(design: Design, size: PatternSize, stash: [Yarn], selection: Selection) -> List<Need> {
   claim every need in result {
     size.meters.get(need.color) == need.meters
       and design.colors.any(
@@ -253,7 +269,8 @@ fn needs_of(design: Design, size: PatternSize) -> List<Need> {
   design.colors.filter_map(color => {
     meters = size.meters.get(color.name) else panic("a design with a flaw is never saved")
     if meters == 0 { return none }
-    Need { color: color.name, meters, allows_mixing: color.allows_mixing }
+    chosen = selection.chosen.get(color.name).map(id => chosen_candidate(design, stash, id))
+    Need { color: color.name, meters, allows_mixing: color.allows_mixing, chosen }
   })
 }
 
@@ -271,8 +288,17 @@ fn least_trusted(colors: [Allotment]) -> Source? {
   colors.filter_map(color => color.yarn?.fabric.gauge_source).max_by(source => Int(source))
 }
 
+// Leaves the yarns that were chosen for this size's colors out of what the others share.
+fn allocate_around_choices(needs: [Need], candidates: [Candidate]) -> List<Allotment> {
+  // Copying the candidates for each size would slow down a page of matches, which has no choices.
+  if needs.all(need => need.chosen is none) { return allocation.allocate(needs, candidates) }
+
+  others = candidates.filter(candidate => not allocation.is_chosen(candidate.choice.id, needs))
+  allocation.allocate(needs, others)
+}
+
 fn match_size(name: Name, needs: [Need], candidates: [Candidate], within: Length?) -> SizeMatch {
-  claim result.colors == allocation.allocate(needs, candidates)
+  claim result.colors == allocate_around_choices(needs, candidates)
   claim if allocation.are_different(candidates) { allocation.shares_no_yarn(result.colors) }
   claim result.short_meters == result.colors.sum(color => color.short_meters)
   claim is_least_trusted(result.gauge_source, result.colors)
@@ -288,15 +314,21 @@ fn match_size(name: Name, needs: [Need], candidates: [Candidate], within: Length
     (result.verdict != :too_short) == gives_nine_tenths(result.colors)
   }
 
-  colors = allocation.allocate(needs, candidates)
+  colors = allocate_around_choices(needs, candidates)
   short_meters = colors.sum(color => color.short_meters)
   proof given_and_short_add_up(colors)
   verdict = verdict_for(short_meters, colors.sum(color => color.needed_meters), within)
   SizeMatch { name, verdict, short_meters, gauge_source: least_trusted(colors), colors }
 }
 
-// The sizes are alternatives, so each may use the whole stash.
-pub fn match_sizes(design: Design, stash: [Yarn], within: Length?) -> List<SizeMatch> {
+// The sizes are alternatives, so each may use the whole stash. The chosen yarns have to be
+// different ones from the stash, which fit the gauge.
+pub fn match_sizes(
+  design: Design,
+  stash: [Yarn],
+  within: Length?,
+  selection: Selection = Selection {},
+) -> List<SizeMatch> {
   claim result.size == design.sizes.size
 
   // Every color of every size is in the answer, with a yarn and lots that the rules allow.
@@ -368,7 +400,10 @@ pub fn match_sizes(design: Design, stash: [Yarn], within: Length?) -> List<SizeM
     if size.gauge_source == :measured { are_all_swatched(size.colors, design, stash) }
   }
 
-  candidates = stash.filter_map(yarn => candidate_for(design, yarn))
+  candidates = stash.filter_map(yarn => {
+    if selection.shares(yarn.id) { candidate_for(design, yarn) } else { none }
+  })
+
   prove if are_distinct(stash) { allocation.are_different(candidates) }
 
   // Each candidate is a yarn held in a way that may be offered, and no better way is left out.
@@ -376,7 +411,7 @@ pub fn match_sizes(design: Design, stash: [Yarn], within: Length?) -> List<SizeM
   prove miss_nothing(candidates, design, stash)
 
   design.sizes.map(size => {
-    needs = needs_of(design, size)
+    needs = needs_of(design, size, stash, selection)
     found = match_size(size.name, needs, candidates, within)
     proof sound_allotments_fill(found.colors, needs, candidates, size, design, stash)
     proof fills_follow_swatches(found.colors, found.gauge_source, size, design, stash)

@@ -23,7 +23,11 @@ type Small = Int where 0 <= it <= 12
 data Squares { first: Stitches, second: Stitches? }
 
 data SmallYarn { label: Stitches?, single: Squares?, double: Squares?, grams: [Small; 3] }
-data SmallColor { meters: Small, allows_mixing: Bool }
+
+// A yarn's position in the stash.
+type Position = Int where 0 <= it <= 4
+
+data SmallColor { meters: Small, allows_mixing: Bool, chosen: Position? }
 
 fn SmallYarn.counts(self, strands: Int) -> List<Int> {
   squares = (if strands == 1 { @single } else { @double }) else return []
@@ -56,18 +60,28 @@ fn SmallYarn.source(self, strands: Int) -> Source {
   if strands == 1 { :label } else { :estimated_from_label }
 }
 
+// The least that the color lacks in this yarn, or none if the yarn doesn't fit.
+fn SmallYarn.short_for(self, color: SmallColor) -> Int? {
+  grams = if color.allows_mixing { @grams.sum() } else { @grams.max() else 0 }
+  [1, 2]
+    .filter(strands => @fits(strands))
+    .map(strands => max(color.meters * strands - grams * 2, 0))
+    .min()
+}
+
+// `taken` has the yarns that a color can't have unless she chose them for it.
 fn least_short(colors: [SmallColor], yarns: [SmallYarn], taken: [Int]) -> Int {
   color = colors.first() else return 0
+  if color.chosen is some(at) {
+    short = yarns[at].short_for(color) else panic("only yarns that fit are chosen")
+    return short + least_short(colors[1..], yarns, taken)
+  }
+
   var least = color.meters + least_short(colors[1..], yarns, taken)
   for at, yarn in yarns {
     if taken.has(at) { continue }
-    grams = if color.allows_mixing { yarn.grams.sum() } else { yarn.grams.max() else 0 }
-    rest = least_short(colors[1..], yarns, copy taken + [at])
-    for strands in 1..=2 {
-      if yarn.fits(strands) {
-        least = min(least, max(color.meters * strands - grams * 2, 0) + rest)
-      }
-    }
+    short = yarn.short_for(color) else continue
+    least = min(least, short + least_short(colors[1..], yarns, copy taken + [at]))
   }
 
   least
@@ -107,13 +121,22 @@ fn real_design(colors: [SmallColor]) -> Design {
   }
 }
 
-test "a match keeps the rules, and lacks as little as the model's best" (
-  colors: [SmallColor; 3],
-  yarns: [SmallYarn; 5],
-) {
+// Matches the colors to the yarns, and compares the answer with the model's.
+fn check_match(colors: [SmallColor], yarns: [SmallYarn], only: [Int]) {
+  var selection = Selection { only: copy only }, taken = List<Int>()
+  for at, color in colors {
+    id = color.chosen else continue
+    selection.chosen["{at}"] = id
+    if color.meters > 0 { taken.push(id) }
+  }
+
+  for id in 0..yarns.size {
+    if not only.is_empty() and not only.has(id) { taken.push(id) }
+  }
+
   stash = List.filled_by(yarns.size, id => yarns[id].real(id))
-  found = match_sizes(real_design(colors), stash, none)[0]
-  expect found.short_meters.units == 100 * least_short(colors, yarns, [])
+  found = match_sizes(real_design(colors), stash, none, selection)[0]
+  expect found.short_meters.units == 100 * least_short(colors, yarns, taken)
   expect (found.verdict == :can_make) == (found.short_meters == 0)
   expect found.colors.size == colors.count(color => color.meters > 0)
 
@@ -127,10 +150,11 @@ test "a match keeps the rules, and lacks as little as the model's best" (
     expect color.allows_mixing or allotment.lots.size <= 1
 
     choice = allotment.yarn else {
-      expect given == 0
+      expect given == 0 and color.chosen is none
       continue
     }
 
+    expect if color.chosen is some(id) { choice.id == id } else { not taken.has(choice.id) }
     own = yarns[choice.id]
     expect own.fits(strands) and (strands == 1 or not own.fits(1))
     sources.push(own.source(strands))
@@ -148,4 +172,28 @@ test "a match keeps the rules, and lacks as little as the model's best" (
 
   least_first = [Source.estimated_from_label, :label, :estimated_from_swatch, :measured]
   expect found.gauge_source == least_first.first_where(source => sources.has(source))
+}
+
+test "a match keeps the rules, and lacks as little as the model's best" (
+  colors: [SmallColor; 3],
+  yarns: [SmallYarn; 5],
+) {
+  check_match(colors.map(color => SmallColor { ..color, chosen: none }), yarns, only: [])
+}
+
+test "a match keeps her choices too, and the other colors lack as little as they can" (
+  colors: [SmallColor; 3],
+  yarns: [SmallYarn; 5],
+  only: List<Position>,
+) {
+  // The routes refuse a yarn that's off the gauge, or is chosen twice.
+  var accepted = List<SmallColor>()
+  for color in colors {
+    is_accepted = color.chosen is some(id)
+      and (yarns[id].fits(1) or yarns[id].fits(2))
+      and not accepted.any(earlier => earlier.chosen == id)
+    accepted.push(if is_accepted { color } else { SmallColor { ..color, chosen: none } })
+  }
+
+  check_match(accepted, yarns, only.map(id => Int(id)))
 }

@@ -554,6 +554,7 @@ fn set_up_knitter(name: Str) -> Customer {
     yarn_id = add_yarn(knitter, "{name}'s {color}")
     _ = weigh(knitter, yarn_id, "{name}-1", 100)
     _ = measure(knitter, yarn_id, 22)
+    _ = knitter.get("/patterns/1/match?use={yarn_id}:main")
   }
 
   _ = knitter.get("/yarns?after={knitter.get("/yarns?limit=1").text_at("next")}")
@@ -607,7 +608,10 @@ test "no reply to anyone else depends on what a knitter has" {
     for color in ["navy", "cream"] { _ = bo.put("/yarns/{own}", label(color)) }
     _ = bo.post("/yarns", label("navy"))
     _ = designer().put("/patterns/1", hat.replace("true", "false"))
-    worlds.also_get(["/matches?yarn_id={own}&yarn_id={secret}"])
+    worlds.also_get([
+      "/matches?yarn_id={own}&yarn_id={secret}",
+      "/patterns/1/match?use={secret}:main",
+    ])
   })
 }
 

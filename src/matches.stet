@@ -5,6 +5,7 @@ import server/http
 import server/verbs { Verbs }
 import ./access { Knitter, Login }
 import ./catalog { Paging, Pattern }
+import ./choices { Use }
 import ./fabric { Source }
 import ./matching { GaugeCheck, SizeMatch, Verdict }
 import ./measures { Amount, Length }
@@ -82,22 +83,31 @@ fn list_matches(
   Page { items, next: patterns.next }
 }
 
+data Chosen is http.Query { use: List<Use> = [] }
+
 data Report is Json { pattern_id: Int, name: Name, yarns: List<GaugeCheck>, sizes: List<SizeMatch> }
 
 // Shows every size however short it is, and every yarn's gauge, so that a "no" has its reason.
-fn show_match(me: Knitter, request: http.Request, id: Int, question: Question) -> Report {
-  claim before stash.load_stash(_, _, only) { only == question.yarn_id }
+fn show_match(
+  me: Knitter,
+  request: http.Request,
+  id: Int,
+  question: Question,
+  chosen: Chosen,
+) -> Report {
+  claim before matching.match_sizes(_, _, _, selection) { selection.only == question.yarn_id }
   claim before matching.match_sizes(_, _, within, _) { within == question.within_meters }
 
-  (pattern, yarns) = db.snapshot(tx => {
-    (catalog.load_pattern(edit tx, id), stash.load_stash(edit tx, me, question.yarn_id))
+  (design, selection, yarns) = db.snapshot(tx => {
+    found = catalog.load_pattern(edit tx, id).design.value
+    selected = choices.select(found, chosen.use, question.yarn_id, field: "use")
+    (found, selected, choices.load_yarns(edit tx, me, found, selected))
   })
 
-  design = pattern.design.value
   request.compute(() => Report {
     pattern_id: id,
     name: design.name,
     yarns: yarns.map(yarn => matching.check_gauge(design, yarn)),
-    sizes: matching.match_sizes(design, yarns, question.within_meters),
+    sizes: matching.match_sizes(design, yarns, question.within_meters, selection),
   })
 }

@@ -131,3 +131,12 @@ Swatches is tables.OfParent {
 pub fn own_swatches(me: Knitter) -> sql.Writable<Swatches, sql.Children> {
   Swatches.under(own_yarns(me).as_parents()).writable()
 }
+
+pub type Projects {}
+
+Projects is tables.OfMember {
+  name = "project"
+  member_column = "knitter_id"
+}
+
+pub fn own_projects(me: Knitter) -> sql.Writable<Projects> { Projects.writable(me.owner) }

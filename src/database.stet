@@ -91,5 +91,26 @@ pub Migrations is db.Schema {
       "(select count(*) from swatch where yarn_id = yarn.id) <= 20",
       message: "A yarn can have at most 20 swatches.",
     ),
+    // A project outlives its pattern, so pattern_id isn't a foreign key.
+    db.step(
+      "create_project",
+      """
+        create table project (
+          id bigserial primary key,
+          knitter_id bigint not null references knitter,
+          pattern_id bigint not null,
+          name text not null,
+          size text not null,
+          gauge_source text not null,
+          colors text not null);
+        create index project_by_knitter on project (knitter_id, id)
+        """,
+    ),
+    db_rules.always(
+      "project_quota",
+      "knitter",
+      "(select count(*) from project where knitter_id = knitter.id) <= 100",
+      message: "A knitter can have at most 100 projects at once.",
+    ),
   ]
 }

@@ -1,11 +1,13 @@
 // Which gauge a yarn knits to, and whether that suits a pattern.
 import json { Json }
+import sql { Row }
 import ./measures { Density, Gauge }
 import ./yarn { NeedleSize, Strands, Swatch, Yarn }
 
 // Where a gauge comes from, with the most trusted first. An estimate is made from the gauge for the
 // other number of strands.
 pub type Source = measured | estimated_from_swatch | label | estimated_from_label
+pub Source is Row
 
 // One way to knit a yarn. `needle_mm` is only known for one that was measured.
 pub data Fabric {

@@ -548,15 +548,29 @@ fn with_catalog(scene: fn()) {
   })
 }
 
+// The body that starts the hat's smallest size in these yarns.
+fn small_hat(main_id: Int, stripe_id: Int) -> Text {
+  yarns = json.object().put("main", main_id).put("stripe", stripe_id)
+  json.object().put("pattern_id", 1).put("size", "S").object("yarns", yarns).finish()
+}
+
 fn set_up_knitter(name: Str) -> Customer {
   knitter = sign_up(name)
-  for color in ["navy", "cream"] {
+  yarn_ids = ["navy", "cream"].map(color => {
     yarn_id = add_yarn(knitter, "{name}'s {color}")
-    _ = weigh(knitter, yarn_id, "{name}-1", 100)
+    _ = weigh(knitter, yarn_id, "{name}-1", 1_000)
     _ = measure(knitter, yarn_id, 22)
-    _ = knitter.get("/patterns/1/match?use={yarn_id}:main")
+    yarn_id
+  })
+
+  _ = measure(knitter, yarn_ids[0], 25, needle_mm: 3)
+  _ = knitter.delete("/yarns/{yarn_ids[0]}/swatches/1/3")
+  _ = knitter.get("/patterns/1/match?use={yarn_ids[0]}:main&use={yarn_ids[1]}:stripe")
+  for _ in 0..2 {
+    _ = knitter.post("/projects", small_hat(yarn_ids[0], yarn_ids[1]))
   }
 
+  _ = knitter.get("/projects?after={knitter.get("/projects?limit=1").text_at("next")}")
   _ = knitter.get("/yarns?after={knitter.get("/yarns?limit=1").text_at("next")}")
   Customer { people: [knitter] }
 }
@@ -583,6 +597,7 @@ test "each route keeps knitters apart" {
       :shared("/patterns"),
       :shared("/patterns/:id"),
       :shared_input("GET /patterns/:id/match", "id"),
+      :shared_input("POST /projects", "pattern_id"),
     ],
     read_rows: test_db.rows,
   )
@@ -621,7 +636,12 @@ test "a request that arrives in full after its token is replaced reads and chang
     ann = sign_up("ann")
     navy = "/yarns/{stock(ann, "navy", [100])}"
     square = `{"strands":1,"needle_mm":4,"stitches":22,"width_cm":10}`
-    before = ann.post("{navy}/swatches", square).body
+    _ = ann.post("{navy}/swatches", square)
+
+    // The project leaves the navy alone, so that it can still be weighed or deleted.
+    new_project = small_hat(stock(ann, "cream", [200]), stock(ann, "teal", [200]))
+    project = "/projects/{ann.post("/projects", new_project).int_at("id")}"
+    before = (ann.get("/yarns").body, ann.get("/projects").body)
 
     // Each has a body, since that's how a client holds a request back.
     (method, path, body): (Str, Text, Text) = each(
@@ -639,6 +659,10 @@ test "a request that arrives in full after its token is replaced reads and chang
       ("DELETE", "{navy}/lots/A", "\{}"),
       ("POST", "{navy}/swatches", square.replace("22", "30")),
       ("DELETE", "{navy}/swatches/1/4", "\{}"),
+      ("GET", "/projects", "\{}"),
+      ("POST", "/projects", new_project),
+      ("GET", project, "\{}"),
+      ("DELETE", project, "\{}"),
     )
 
     slow = ann.with_slow_body(500ms)
@@ -651,7 +675,7 @@ test "a request that arrives in full after its token is replaced reads and chang
     )
 
     expect late.status() == 401
-    expect renewed.get("/yarns").json_at("items") == "[{before}]"
+    expect (renewed.get("/yarns").body, renewed.get("/projects").body) == before
 
     // It was refused for its token, and not for being slow.
     expect renewed.with_slow_body(500ms).call(method, path, body).status() is 200 | 201 | 204

@@ -1,0 +1,81 @@
+// The routes for a knitter's projects, each of which is one size of a pattern that she has started.
+import error
+import json { AsText, Json, RawJson }
+import sql { Row }
+import server/db { Page, Tx }
+import server/http { Created }
+import server/owned
+import server/row
+import server/verbs { Verbs }
+import ./access { Knitter, Login }
+import ./catalog
+import ./choices { Use }
+import ./design { Design }
+import ./fabric { Source }
+import ./matching { SizeMatch }
+import ./names { Name }
+
+pub fn add_routes(edit router: http.Router<Login>) {
+  router.query("GET /projects", list_projects)
+  router.query("GET /projects/:id", show_project)
+  router.change("POST /projects", start_project)
+  router.change("DELETE /projects/:id", give_up_project)
+}
+
+// All of this is copied when she starts, so later changes to the pattern or her yarn don't show.
+// `colors` is the JSON that the report would have had.
+data Project is Json, Row {
+  id: Int,
+  pattern_id: Int,
+  name: Name,
+  size: Name,
+  gauge_source: Source,
+  colors: AsText<RawJson>,
+}
+
+fn list_projects(me: Knitter, edit tx: Tx, paging: owned.Wanted<100>) -> Page<Project> {
+  tx.page<Project>(access.own_projects(me), "id", paging.page())
+}
+
+fn show_project(me: Knitter, edit tx: Tx, id: Int) -> Project {
+  error.found(tx.find<Project>(access.own_projects(me), id))
+}
+
+// ## Starting
+
+// `yarns` has a yarn's id for each color that she chooses one for.
+data NewProject is Json { pattern_id: Int, size: Text, yarns: Map<Text, Int> = Map() }
+
+// Returns the size as the report would show it.
+fn match_wanted_size(edit tx: Tx, me: Knitter, design: Design, new: NewProject) -> SizeMatch {
+  named = design.sizes.find_where(size => size.name == new.size)
+  at = error.check_field("size", named, "must be one of the pattern's sizes")
+
+  uses = new.yarns.map((color, yarn_id) => Use { yarn_id, color })
+  selection = choices.select(design, uses, only: [], field: "yarns")
+  yarns = choices.load_yarns(edit tx, me, design, selection)
+  matching.match_sizes(Design { ..design, sizes: [design.sizes[at]] }, yarns, none, selection)[0]
+}
+
+fn start_project(me: Knitter, edit tx: Tx, new: NewProject) -> Created<Project> {
+  design = catalog.load_pattern(edit tx, new.pattern_id).design.value
+  size = match_wanted_size(edit tx, me, design, new)
+  if size.verdict != :can_make {
+    fail error.conflict("You lack {size.short_meters} m for that size.", code: "not_enough_yarn")
+  }
+
+  gauge_source = size.gauge_source else panic("every size uses a color, which has its yarn")
+  colors = AsText(json.encode_raw(size.colors))
+  project = row.required(tx.execute_one<Project>("""
+    insert into {access.own_projects(me)} (pattern_id, name, size, gauge_source, colors)
+    values ({new.pattern_id}, {design.name}, {size.name}, {gauge_source}, {colors})
+    returning *
+    """))
+  Created(project)
+}
+
+// ## Ending
+
+fn give_up_project(me: Knitter, edit tx: Tx, id: Int) {
+  tx.must_change("delete from {access.own_projects(me)} where id = {id}")
+}

@@ -140,3 +140,15 @@ Projects is tables.OfMember {
 }
 
 pub fn own_projects(me: Knitter) -> sql.Writable<Projects> { Projects.writable(me.owner) }
+
+pub type Holds {}
+
+Holds is tables.OfParent {
+  Parent = Projects
+  name = "hold"
+  parent_column = "project_id"
+}
+
+pub fn own_holds(me: Knitter) -> sql.Writable<Holds, sql.Children> {
+  Holds.under(own_projects(me).as_parents()).writable()
+}

@@ -112,5 +112,37 @@ pub Migrations is db.Schema {
       "(select count(*) from project where knitter_id = knitter.id) <= 100",
       message: "A knitter can have at most 100 projects at once.",
     ),
+    // What a project has set aside of one dye lot. The rule below stands in for a foreign key to
+    // the lot, so that the refusal can give its reason.
+    db.step(
+      "create_hold",
+      """
+        create table hold (
+          project_id bigint not null references project on delete cascade,
+          yarn_id bigint not null,
+          dye_lot_key text not null,
+          meters numeric(8, 2) not null check (meters > 0),
+          primary key (project_id, yarn_id, dye_lot_key));
+        create index hold_by_lot on hold (yarn_id, dye_lot_key)
+        """,
+    ),
+    db_rules.always(
+      "held_lot_exists",
+      "hold",
+      "exists (select 1 from lot where yarn_id = hold.yarn_id and dye_lot_key = hold.dye_lot_key)",
+      message: "One of your projects draws on that yarn. Finish it or give it up first.",
+    ),
+    // This multiplies in place of dividing by the ball's weight, so nothing is rounded.
+    db_rules.always(
+      "lot_covers_holds",
+      "lot",
+      """
+        (select coalesce(sum(meters), 0) from hold
+            where yarn_id = lot.yarn_id and dye_lot_key = lot.dye_lot_key)
+          * (select ball_grams from yarn where id = lot.yarn_id)
+        <= grams * (select ball_meters from yarn where id = lot.yarn_id)
+        """,
+      message: "That would leave a dye lot with fewer meters than your projects hold.",
+    ),
   ]
 }

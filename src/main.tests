@@ -312,7 +312,7 @@ test "correcting a label replaces all of it, and the lots' lengths follow" {
       == `{"id":`
         + "{navy}"
         + `,"name":"Sock","color":"teal","ball_grams":100.00,`
-        + `"ball_meters":420.50,"lots":[{"dye_lot":"A","grams":30.00,"meters":126.15}],"swatches":[]}`
+        + `"ball_meters":420.50,"lots":[{"dye_lot":"A","grams":30.00,"meters":126.15,"free_meters":126.15}],"swatches":[]}`
     expect ann.get("/yarns/{cream}").body == before
 
     // Its new name and color are taken together, and its old ones are free.
@@ -353,7 +353,8 @@ test "deleting a dye lot or a swatch leaves the yarn's others, and other yarns' 
     }
 
     left = ann.get("/yarns/{navy}")
-    expect left.json_at("lots") == `[{"dye_lot":"B","grams":20.00,"meters":40.00}]`
+    expect left.json_at("lots")
+      == `[{"dye_lot":"B","grams":20.00,"meters":40.00,"free_meters":40.00}]`
     expect left.int_at("swatches.size") == 2
     expect left.json_at("swatches.0.gauge") == "21.00" and left.int_at("swatches.1.strands") == 2
     expect ann.get("/yarns/{cream}").body == before
@@ -556,6 +557,10 @@ fn small_hat(main_id: Int, stripe_id: Int) -> Text {
 
 fn set_up_knitter(name: Str) -> Customer {
   knitter = sign_up(name)
+
+  // No project draws on this one, so it can be deleted.
+  _ = weigh(knitter, add_yarn(knitter, "{name}'s red"), "{name}-0", 1)
+
   yarn_ids = ["navy", "cream"].map(color => {
     yarn_id = add_yarn(knitter, "{name}'s {color}")
     _ = weigh(knitter, yarn_id, "{name}-1", 1_000)
@@ -759,6 +764,7 @@ test "a retry after a lost reply doesn't add yarn twice, and the yarn outlasts a
     start([])
     yarns = ann.get("/yarns")
     expect yarns.int_at("items.size") == 1
-    expect yarns.json_at("items.0.lots") == `[{"dye_lot":"A","grams":50.00,"meters":100.00}]`
+    expect yarns.json_at("items.0.lots")
+      == `[{"dye_lot":"A","grams":50.00,"meters":100.00,"free_meters":100.00}]`
   })
 }

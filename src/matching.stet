@@ -74,12 +74,14 @@ pub spec fn is_least_trusted(shown: Source?, colors: [Allotment]) -> Bool {
   }
 }
 
-// Whether each portion is within its dye lot, and no lot gives two.
+// Whether each portion is within its dye lot, beside what her projects hold of that, and no lot
+// gives two.
 pub spec fn has_portions(yarn: Yarn, portions: [Portion]) -> Bool {
   (every portion in portions {
     portion.at < yarn.lots.size
       and portion.dye_lot == yarn.lots[portion.at].dye_lot
-      and portion.meters <= yarn.label.length_of(yarn.lots[portion.at].grams)
+      and portion.meters + yarn.lots[portion.at].held
+        <= yarn.label.length_of(yarn.lots[portion.at].grams)
   })
     and every b in 0..portions.size {
       every a in 0..b { portions[a].at < portions[b].at }

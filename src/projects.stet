@@ -2,17 +2,20 @@
 import error
 import json { AsText, Json, RawJson }
 import sql { Row }
+import unicode
 import server/db { Page, Tx }
 import server/http { Created }
 import server/owned
 import server/row
 import server/verbs { Verbs }
 import ./access { Knitter, Login }
+import ./allocation { Allotment }
 import ./catalog
 import ./choices { Use }
 import ./design { Design }
 import ./fabric { Source }
 import ./matching { SizeMatch }
+import ./measures { Amount }
 import ./names { Name }
 
 pub fn add_routes(edit router: http.Router<Login>) {
@@ -57,6 +60,17 @@ fn match_wanted_size(edit tx: Tx, me: Knitter, design: Design, new: NewProject) 
   matching.match_sizes(Design { ..design, sizes: [design.sizes[at]] }, yarns, none, selection)[0]
 }
 
+data Hold is Row { yarn_id: Int, dye_lot_key: Text, meters: Amount }
+
+// A project holds just what it shows.
+fn holds_for(colors: [Allotment]) -> List<Hold> {
+  colors.flat_map(color => color.lots.map(portion => Hold {
+    yarn_id: color.yarn?.id else panic("a color only draws on its yarn"),
+    dye_lot_key: unicode.name_key(portion.dye_lot),
+    meters: portion.meters,
+  }))
+}
+
 fn start_project(me: Knitter, edit tx: Tx, new: NewProject) -> Created<Project> {
   design = catalog.load_pattern(edit tx, new.pattern_id).design.value
   size = match_wanted_size(edit tx, me, design, new)
@@ -71,11 +85,13 @@ fn start_project(me: Knitter, edit tx: Tx, new: NewProject) -> Created<Project> 
     values ({new.pattern_id}, {design.name}, {size.name}, {gauge_source}, {colors})
     returning *
     """))
+  _ = tx.insert_all(access.own_holds(me).under_parent(project.id), holds_for(size.colors))
   Created(project)
 }
 
 // ## Ending
 
+// Its holds are deleted with it.
 fn give_up_project(me: Knitter, edit tx: Tx, id: Int) {
   tx.must_change("delete from {access.own_projects(me)} where id = {id}")
 }

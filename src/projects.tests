@@ -21,6 +21,27 @@ fn start(knitter: TestClient, size: Str, yarns: [(Str, Int)] = []) -> Reply {
 
 fn path_of(project: Reply) -> Text { "/projects/{project.int_at("id")}" }
 
+// Sums up a yarn's lots, as `/yarns` shows them.
+fn lots(knitter: TestClient, yarn_id: Int) -> Text {
+  shown = knitter.get("/yarns/{yarn_id}")
+  List
+    .filled_by(shown.int_at("lots.size"), at => {
+      (grams, free) = (shown.json_at("lots.{at}.grams"), shown.json_at("lots.{at}.free_meters"))
+      "{shown.text_at("lots.{at}.dye_lot")} {grams} g, {free} m free"
+    })
+    .join("; ")
+}
+
+// Sums up what a project's first color takes.
+fn drawn(project: Reply) -> Text {
+  List
+    .filled_by(project.int_at("colors.0.lots.size"), at => {
+      path = "colors.0.lots.{at}"
+      "{project.json_at("{path}.meters")} of {project.text_at("{path}.dye_lot")}"
+    })
+    .join(", ")
+}
+
 // ## Starting
 
 test "a project starts as the report showed it, unless her choice leaves her short" {
@@ -36,6 +57,8 @@ test "a project starts as the report showed it, unless her choice leaves her sho
       == `{"id":1,"pattern_id":1,"name":"Hat","size":"M","gauge_source":"label",`
         + "\"colors\":{shown}}"
     expect ann.get("/projects").json_at("items") == "[{started.body}]"
+    expect lots(ann, navy) == "A 100.00 g, 80.00 m free"
+    expect lots(ann, cream) == "A 30.00 g, 20.00 m free"
   })
 }
 
@@ -108,10 +131,129 @@ test "a project reads as it did when it was started, and only to her" {
     kill()
     scenarios.start([])
     expect ann.get(path).body == started.body
+    expect lots(ann, navy) == "A 100.00 g, 50.00 m free"
 
     for other in [main.sign_up("bo"), main.designer()] {
       expect other.get("/projects").int_at("items.size") == 0
       expect other.get(path).status() == 404 and other.delete(path).status() == 404
+    }
+  })
+}
+
+// ## Setting aside
+
+test "matches and new projects only see free meters, until she gives a project up" {
+  with_hat(ann => {
+    navy = add_dk(ann, "navy", [100, 80])
+    (first, second) = (start(ann, "Plain"), start(ann, "Plain"))
+    expect drawn(first) == "150.00 of B" and drawn(second) == "150.00 of A"
+    expect ann.get("/yarns").json_at("items.0.lots")
+      == `[{"dye_lot":"A","grams":100.00,"meters":200.00,"free_meters":50.00},`
+        + `{"dye_lot":"B","grams":80.00,"meters":160.00,"free_meters":10.00}]`
+
+    expect start(ann, "Plain").status() == 409
+    expect outcome(report(ann), :plain) == "too_short in navy, lacks 100.00"
+    expect ann.get("/matches").int_at("items.size") == 0
+
+    expect ann.delete(path_of(first)).status() == 204
+    expect lots(ann, navy) == "A 100.00 g, 50.00 m free; B 80.00 g, 160.00 m free"
+    expect outcome(report(ann), :plain) == "can_make in navy, lacks 0.00"
+    expect report(ann).text_at("sizes.1.colors.0.lots.0.dye_lot") == "B"
+    expect ann.get(path_of(first)).status() == 404 and ann.delete(path_of(first)).status() == 404
+  })
+}
+
+test "lots are chosen by their free meters, and a tie goes to the heavier" {
+  with_hat(ann => {
+    _ = add_dk(ann, "navy", [60, 135])
+    expect drawn(start(ann, "Plain")) == "150.00 of B"
+    expect drawn(start(ann, "Band")) == "100.00 of B"
+
+    cream = add_dk(ann, "cream", [30, 105, 35])
+    expect drawn(start(ann, "Plain", [("main", cream)])) == "150.00 of B"
+    expect drawn(start(ann, "Band", [("stripe", cream)])) == "70.00 of C, 30.00 of B"
+  })
+}
+
+test "a yarn that's all held is only offered if she chooses it" {
+  with_hat(ann => {
+    navy = add_dk(ann, "navy", [75])
+    expect start(ann, "Plain").status() == 201
+    expect outcome(report(ann), :band) == "too_short in no yarn, lacks 100.00"
+
+    chosen = report(ann, "use={navy}:stripe")
+    expect outcome(chosen, :band) == "too_short in navy, lacks 100.00"
+    expect chosen.json_at("sizes.2.colors.0.lots") == "[]"
+  })
+}
+
+test "no change to a yarn leaves a lot with less than her projects hold" {
+  with_hat(ann => {
+    navy = add_dk(ann, "navy", [100, 5])
+    _ = start(ann, "Plain")
+    expect weigh(ann, navy, "A", 75).json_at("lots.0.free_meters") == "0.00"
+
+    path = "/yarns/{navy}"
+    before = ann.get(path).body
+    for refused in [
+      weigh(ann, navy, "A", 74.99),
+      weigh(ann, navy, "a", 74.99),
+      ann.put(path, label("navy", 199)),
+      ann.delete("{path}/lots/A"),
+      ann.delete(path),
+    ] {
+      expect refused.status() == 409 and refused.text_at("error").contains("your projects")
+    }
+
+    expect ann.get(path).body == before
+    expect ann.delete("{path}/lots/B").status() == 204
+    expect ann.put(path, label("navy", 240)).json_at("lots.0.free_meters") == "30.00"
+  })
+}
+
+test "a lot is still held when its name is spelled another way" {
+  with_hat(ann => {
+    navy = add_dk(ann, "navy", [])
+    _ = weigh(ann, navy, "%20%C3%89t%C3%A9", 100)
+    started = start(ann, "Plain")
+    expect weigh(ann, navy, "%C3%A9T%C3%89", 90).json_at("lots.0.free_meters") == "30.00"
+
+    expect ann.delete(path_of(started)).status() == 204
+    expect ann.delete("/yarns/{navy}").status() == 204
+  })
+}
+
+test "of ten starts at once, only the one that there's yarn for works" {
+  with_hat(ann => {
+    navy = add_dk(ann, "navy", [100])
+    statuses = simulate(only: [], () => tasks.map_index(10, _ => start(ann, "Plain").status()))
+    expect statuses.sorted() == [201] + List.filled(9, 409)
+    expect lots(ann, navy) == "A 100.00 g, 50.00 m free"
+  })
+}
+
+test "of a start and a change that takes its yarn away at once, exactly one works" {
+  with_hat(ann => {
+    navy = add_dk(ann, "navy", [100])
+    way = each(0..4)
+    (started, changed) = simulate(
+      only: [],
+      () => tasks.all(
+        () => start(ann, "Plain"),
+        () => match way {
+          0 => weigh(ann, navy, "A", 10)
+          1 => ann.put("/yarns/{navy}", label("navy", 20))
+          2 => ann.delete("/yarns/{navy}/lots/A")
+          else => ann.delete("/yarns/{navy}")
+        },
+      ),
+    )
+
+    if started.status() == 201 {
+      expect changed.status() == 409 and lots(ann, navy) == "A 100.00 g, 50.00 m free"
+    } else {
+      expect started.status() == 409 and changed.status() is 200 | 204
+      expect ann.get("/projects").int_at("items.size") == 0
     }
   })
 }

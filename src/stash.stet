@@ -10,7 +10,7 @@ import server/owned
 import server/row
 import server/verbs { Verbs }
 import ./access { Knitter, Login }
-import ./measures { Amount, Density, Weight }
+import ./measures { Amount, Density, Meters, Weight }
 import ./names { Name }
 import ./yarn { Label, Lot, NeedleSize, Strands, Swatch, Yarn }
 
@@ -29,7 +29,8 @@ pub fn add_routes(edit router: http.Router<Login>) {
 // ## Loading
 
 data YarnRow is Row { id: Int, label: Label }
-data LotRow is Row { yarn_id: Int, lot: Lot }
+data LotRow is Row { yarn_id: Int, dye_lot_key: Text, lot: Lot }
+data HeldRow is Row { yarn_id: Int, dye_lot_key: Text, meters: Amount }
 data SwatchRow is Row { yarn_id: Int, swatch: Swatch }
 
 // Adds what's recorded under each of these yarns.
@@ -39,13 +40,21 @@ fn load_details(edit tx: Tx, me: Knitter, rows: [YarnRow]) -> List<Yarn> {
   var yarns = Map.of(rows, each => (each.id, Yarn { id: each.id, label: each.label }))
   ids = yarns.keys()
 
-  // Heaviest first, which is the order that mixed lots are used in.
+  totals = tx.all<HeldRow>("""
+    select yarn_id, dye_lot_key, sum(meters) as meters from {access.own_holds(me)}
+    where yarn_id = any({ids}) group by yarn_id, dye_lot_key
+    """)
+  held = Map.of(totals, total => ((total.yarn_id, total.dye_lot_key), total.meters))
+
   lots = tx.all<LotRow>("""
     select * from {access.own_lots(me)} where yarn_id = any({ids}) order by grams desc, dye_lot_key
     """)
   for stored in lots {
     edit owner = yarns.get(stored.yarn_id) else panic("only these yarns' lots were selected")
-    owner.lots.push(stored.lot)
+    owner.lots.push(Lot {
+      ..stored.lot,
+      held: held.get((stored.yarn_id, stored.dye_lot_key)) else 0,
+    })
   }
 
   swatches = tx.all<SwatchRow>("""
@@ -73,12 +82,16 @@ pub fn load_stash(edit tx: Tx, me: Knitter, only: [Int]) -> List<Yarn> {
     select * from {access.own_yarns(me)} where {only.is_empty()} or id = any({only}) order by id
     """)
   if rows.size < Set.of(only).size { fail error.not_found("One of those yarns wasn't found.") }
-  load_details(edit tx, me, rows)
+  var yarns = load_details(edit tx, me, rows)
+
+  // Mixed lots are used in this order. The sort is stable, so ties stay heaviest first.
+  for edit own in yarns { own.lots.sort_by(lot => -own.label.free_length(lot).units) }
+  yarns
 }
 
 // ## Replies
 
-data LotView is Json { dye_lot: Name, grams: Weight, meters: Amount }
+data LotView is Json { dye_lot: Name, grams: Weight, meters: Amount, free_meters: Meters }
 data SwatchView is Json { swatch: Flat<Swatch>, gauge: Density }
 
 data YarnView is Json {
@@ -96,6 +109,7 @@ fn view(yarn: Yarn) -> YarnView {
       dye_lot: lot.dye_lot,
       grams: lot.grams,
       meters: yarn.label.length_of(lot.grams),
+      free_meters: yarn.label.free_length(lot),
     }),
     swatches: yarn.swatches.map(swatch => SwatchView {
       swatch: Flat(swatch),

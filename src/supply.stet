@@ -6,7 +6,7 @@ import ./yarn { Yarn }
 
 pub data DyeLot { name: Name, meters: Amount }
 
-// A yarn's lengths. The total and the longest are asked for by every color of every size.
+// A yarn's free lengths. The total and the longest are asked for by every color of every size.
 pub type Supply {
   pub readonly lots: List<DyeLot>,
   pub readonly total: Amount,
@@ -35,11 +35,10 @@ pub spec fn Supply.covers(self, portions: [Portion]) -> Bool {
 pub fn Supply.of(yarn: Yarn) -> Supply {
   claim result.lots.size == yarn.lots.size
   claim every at, lot in yarn.lots {
-    result.lots[at].name == lot.dye_lot
-      and result.lots[at].meters == yarn.label.length_of(lot.grams)
+    result.lots[at].name == lot.dye_lot and result.lots[at].meters == yarn.label.free_length(lot)
   }
 
-  lots = yarn.lots.map(lot => DyeLot { name: lot.dye_lot, meters: yarn.label.length_of(lot.grams) })
+  lots = yarn.lots.map(lot => DyeLot { name: lot.dye_lot, meters: yarn.label.free_length(lot) })
   total = lots.sum(lot => lot.meters)
   longest = lots.max_by(lot => lot.meters)?.meters else 0
   Supply { lots, total, longest }

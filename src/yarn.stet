@@ -19,9 +19,10 @@ pub data Label {
 pub Label is Json
 pub Label is Row
 
-// All that she has of one dye lot, however many balls it's in.
-pub data Lot { dye_lot: Name, grams: Weight }
-pub Lot is Row
+// All that she has of one dye lot, however many balls it's in. The weight includes the length
+// that's `held` by her projects.
+pub data Lot { dye_lot: Name, grams: Weight, held: Amount = 0 }
+pub Lot is Row { skip held }
 
 // Yarn is held single or double.
 pub type Strands = Int where 1 <= it <= 2
@@ -50,6 +51,13 @@ pub fn Label.length_of(self, grams: Weight) -> Amount {
   claim (result.units + 1) * @ball_grams.units > grams.units * @ball_meters.units
 
   Meters.units(grams.units * @ball_meters.units / @ball_grams.units)
+}
+
+// This is only below 0 during a change that the database is about to refuse.
+pub fn Label.free_length(self, lot: Lot) -> Meters {
+  claim result + lot.held == @length_of(lot.grams)
+
+  @length_of(lot.grams) - lot.held
 }
 
 // Stitches per ten centimeters, to the nearest hundredth.

@@ -11,7 +11,7 @@ spec fn stands_for(candidate: Candidate, yarn: Yarn, design: Design) -> Bool {
     and candidate.supply.lots.size == yarn.lots.size
     and every at, lot in yarn.lots {
       candidate.supply.lots[at].name == lot.dye_lot
-        and candidate.supply.lots[at].meters == yarn.label.length_of(lot.grams)
+        and candidate.supply.lots[at].meters == yarn.label.free_length(lot)
     }
 }
 
@@ -79,7 +79,7 @@ proof fn given_and_short_add_up(allotments: [Allotment]) {
 // length. So any use of the stash is matched by an assignment, and `allocate` beats all of those.
 
 spec fn is_used_up(yarn: Yarn) -> Bool {
-  every lot in yarn.lots { yarn.label.length_of(lot.grams) == 0 }
+  every lot in yarn.lots { yarn.label.free_length(lot) == 0 }
 }
 
 spec fn is_best_of(candidate: Candidate, yarn: Yarn, design: Design) -> Bool {

@@ -668,6 +668,7 @@ test "a request that arrives in full after its token is replaced reads and chang
       ("POST", "/projects", new_project),
       ("GET", project, "\{}"),
       ("DELETE", project, "\{}"),
+      ("POST", "{project}/finish", "\{}"),
     )
 
     slow = ann.with_slow_body(500ms)

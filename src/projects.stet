@@ -15,14 +15,16 @@ import ./choices { Use }
 import ./design { Design }
 import ./fabric { Source }
 import ./matching { SizeMatch }
-import ./measures { Amount }
+import ./measures { Amount, Weight }
 import ./names { Name }
+import ./yarn { Label }
 
 pub fn add_routes(edit router: http.Router<Login>) {
   router.query("GET /projects", list_projects)
   router.query("GET /projects/:id", show_project)
   router.change("POST /projects", start_project)
   router.change("DELETE /projects/:id", give_up_project)
+  router.change("POST /projects/:id/finish", finish_project)
 }
 
 // All of this is copied when she starts, so later changes to the pattern or her yarn don't show.
@@ -94,4 +96,23 @@ fn start_project(me: Knitter, edit tx: Tx, new: NewProject) -> Created<Project> 
 // Its holds are deleted with it.
 fn give_up_project(me: Knitter, edit tx: Tx, id: Int) {
   tx.must_change("delete from {access.own_projects(me)} where id = {id}")
+}
+
+data HeldLot is Row { hold: Hold, grams: Weight, label: Label }
+
+fn finish_project(me: Knitter, edit tx: Tx, id: Int) {
+  lots = tx.all<HeldLot>("""
+    select * from {access.own_holds(me)}
+    join {access.own_lots(me)} using (yarn_id, dye_lot_key)
+    join {access.own_yarns(me)} on yarn.id = yarn_id
+    where project_id = {id}
+    """)
+  for lot in lots {
+    tx.must_change("""
+      update {access.own_lots(me)} set grams = {lot.label.weight_after(lot.grams, lot.hold.meters)}
+      where yarn_id = {lot.hold.yarn_id} and dye_lot_key = {lot.hold.dye_lot_key}
+      """)
+  }
+
+  give_up_project(me, edit tx, id)
 }

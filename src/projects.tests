@@ -21,6 +21,10 @@ fn start(knitter: TestClient, size: Str, yarns: [(Str, Int)] = []) -> Reply {
 
 fn path_of(project: Reply) -> Text { "/projects/{project.int_at("id")}" }
 
+fn finish(knitter: TestClient, project: Reply) -> Int {
+  knitter.post("{path_of(project)}/finish", "").status()
+}
+
 // Sums up a yarn's lots, as `/yarns` shows them.
 fn lots(knitter: TestClient, yarn_id: Int) -> Text {
   shown = knitter.get("/yarns/{yarn_id}")
@@ -136,7 +140,10 @@ test "a project reads as it did when it was started, and only to her" {
     for other in [main.sign_up("bo"), main.designer()] {
       expect other.get("/projects").int_at("items.size") == 0
       expect other.get(path).status() == 404 and other.delete(path).status() == 404
+      expect finish(other, started) == 404
     }
+
+    expect finish(ann, started) == 204 and lots(ann, navy) == "A 25.00 g, 50.00 m free"
   })
 }
 
@@ -190,7 +197,7 @@ test "a yarn that's all held is only offered if she chooses it" {
 test "no change to a yarn leaves a lot with less than her projects hold" {
   with_hat(ann => {
     navy = add_dk(ann, "navy", [100, 5])
-    _ = start(ann, "Plain")
+    started = start(ann, "Plain")
     expect weigh(ann, navy, "A", 75).json_at("lots.0.free_meters") == "0.00"
 
     path = "/yarns/{navy}"
@@ -208,6 +215,7 @@ test "no change to a yarn leaves a lot with less than her projects hold" {
     expect ann.get(path).body == before
     expect ann.delete("{path}/lots/B").status() == 204
     expect ann.put(path, label("navy", 240)).json_at("lots.0.free_meters") == "30.00"
+    expect finish(ann, started) == 204 and lots(ann, navy) == "A 12.50 g, 30.00 m free"
   })
 }
 
@@ -218,7 +226,7 @@ test "a lot is still held when its name is spelled another way" {
     started = start(ann, "Plain")
     expect weigh(ann, navy, "%C3%A9T%C3%89", 90).json_at("lots.0.free_meters") == "30.00"
 
-    expect ann.delete(path_of(started)).status() == 204
+    expect finish(ann, started) == 204 and lots(ann, navy) == "éTÉ 15.00 g, 30.00 m free"
     expect ann.delete("/yarns/{navy}").status() == 204
   })
 }
@@ -255,5 +263,83 @@ test "of a start and a change that takes its yarn away at once, exactly one work
       expect started.status() == 409 and changed.status() is 200 | 204
       expect ann.get("/projects").int_at("items.size") == 0
     }
+  })
+}
+
+// ## Finishing
+
+test "finishing takes a project's yarn from each of its lots, and leaves another project's" {
+  with_hat(ann => {
+    cream = add_dk(ann, "cream", [90, 40, 25])
+    expect drawn(start(ann, "Plain")) == "150.00 of A"
+    band = start(ann, "Band")
+    expect drawn(band) == "80.00 of B, 20.00 of C"
+
+    expect finish(ann, band) == 204
+    expect lots(ann, cream)
+      == "A 90.00 g, 30.00 m free; C 15.00 g, 30.00 m free; B 0.00 g, 0.00 m free"
+    expect ann.get("/projects").int_at("items.size") == 1
+  })
+}
+
+test "finishing rounds the weight up, counts both strands, and only happens once" {
+  with_hat(ann => {
+    navy = add_dk(ann, "navy", [100], meters_in_100_g: 300)
+    bands = List.filled_by(3, _ => start(ann, "Band"))
+    expect bands.all(band => band.status() == 201)
+    expect finish(ann, bands[0]) == 204 and lots(ann, navy) == "A 66.67 g, 0.01 m free"
+    expect ann.get("/yarns/{navy}").json_at("lots.0.meters") == "200.01"
+
+    path = path_of(bands[0])
+    expect finish(ann, bands[0]) == 404
+    expect ann.get(path).status() == 404 and ann.delete(path).status() == 404
+    expect lots(ann, navy) == "A 66.67 g, 0.01 m free"
+
+    sock = add_sock(ann, 80)
+    plain = start(ann, "Plain")
+    expect drawn(plain) == "300.00 of A" and plain.text_at("gauge_source") == "measured"
+    expect finish(ann, plain) == 204 and lots(ann, sock) == "A 5.00 g, 20.00 m free"
+  })
+}
+
+test "a project that's ended twice at once is only ended once" {
+  with_hat(ann => {
+    navy = add_dk(ann, "navy", [100])
+    (started, gives_up) = (start(ann, "Plain"), each(false, true))
+    (first, second) = simulate(
+      only: [],
+      () => tasks.all(
+        () => finish(ann, started),
+        () => if gives_up { ann.delete(path_of(started)).status() } else { finish(ann, started) },
+      ),
+    )
+
+    expect [first, second].sorted() == [204, 404]
+    expect lots(ann, navy)
+      == if gives_up and second == 204 {
+        "A 100.00 g, 200.00 m free"
+      } else {
+        "A 25.00 g, 50.00 m free"
+      }
+  })
+}
+
+test "two projects of one lot that are finished at once each take their yarn" {
+  with_hat(ann => {
+    navy = add_dk(ann, "navy", [130])
+    started = [start(ann, "Plain"), start(ann, "Band")]
+    expect simulate(only: [], () => tasks.map_index(2, at => finish(ann, started[at])))
+      == [204, 204]
+    expect lots(ann, navy) == "A 5.00 g, 10.00 m free"
+  })
+}
+
+test "a retry after a lost reply doesn't take the yarn twice" {
+  with_hat(ann => {
+    navy = add_dk(ann, "navy", [200])
+    path = "{path_of(start(ann, "Plain"))}/finish"
+    _ = simulate(only: [:lost_reply], () => ann.post(path, ""))
+    _ = ann.post(path, "")
+    expect lots(ann, navy) == "A 125.00 g, 250.00 m free"
   })
 }

@@ -1,7 +1,7 @@
 // What a knitter records about her yarn.
 import json { Json }
 import sql { Row }
-import ./measures { Amount, Density, Gauge, Length, Meters, Weight }
+import ./measures { Amount, Density, Gauge, Grams, Length, Meters, Weight }
 import ./names { Name }
 
 type BallWeight = Weight where it > 0
@@ -58,6 +58,25 @@ pub fn Label.free_length(self, lot: Lot) -> Meters {
   claim result + lot.held == @length_of(lot.grams)
 
   @length_of(lot.grams) - lot.held
+}
+
+// What a lot weighs once `used` is taken out of it. Rounding up keeps all of the rest.
+pub fn Label.weight_after(self, grams: Weight, used: Amount) -> Weight {
+  require used <= @length_of(grams)
+
+  // It's the least weight that gives the lot's length less what was used.
+  claim every other: Weight {
+    (@length_of(other) >= @length_of(grams) - used) == (other >= result)
+  }
+
+  // The lot never gains weight, and still covers whatever else was held of it.
+  claim result <= grams
+  claim every others: Amount {
+    if used + others <= @length_of(grams) { others <= @length_of(result) }
+  }
+
+  left = @length_of(grams) - used
+  Grams.units((left.units * @ball_grams.units).ceil_div(@ball_meters.units))
 }
 
 // Stitches per ten centimeters, to the nearest hundredth.

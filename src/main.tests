@@ -608,12 +608,15 @@ test "each route keeps knitters apart" {
   )
 }
 
-// Ann adds a yarn in both worlds and deletes it in one, since ids come from one counter (NOTES.md).
+// Ann adds a yarn and a project in both worlds and removes them in one, since ids come from one
+// counter (NOTES.md).
 test "no reply to anyone else depends on what a knitter has" {
   set_time_limit(10m)
   two_worlds.run(with_catalog, worlds => {
     (ann, bo) = (sign_up("ann"), sign_up("bo"))
     (own, secret) = (stock(bo, "cream", [100]), add_yarn(ann, "navy"))
+    new_project = small_hat(stock(ann, "cream", [100]), stock(ann, "teal", [100]))
+    project = "/projects/{ann.post("/projects", new_project).int_at("id")}"
     _ = worlds.secretly_either(
       owner: ann,
       outsiders: [bo, designer()],
@@ -621,12 +624,17 @@ test "no reply to anyone else depends on what a knitter has" {
         _ = weigh(ann, secret, "A", 100)
         measure(ann, secret, 22)
       },
-      () => ann.delete("/yarns/{secret}"),
+      () => {
+        expect ann.post("{project}/finish", "").status() == 204
+        ann.delete("/yarns/{secret}")
+      },
     )
 
     // Bo takes the same name and color, first for a yarn that he has and then for a new one.
     for color in ["navy", "cream"] { _ = bo.put("/yarns/{own}", label(color)) }
     _ = bo.post("/yarns", label("navy"))
+    _ = bo.post("/projects", small_hat(own, secret))
+    _ = bo.post("/projects", small_hat(own, stock(bo, "teal", [100])))
     _ = designer().put("/patterns/1", hat.replace("true", "false"))
     worlds.also_get([
       "/matches?yarn_id={own}&yarn_id={secret}",

@@ -7,7 +7,7 @@ import server/scenarios { TestClient }
 import ./design { Color, Design, PatternSize }
 import ./fabric { Source }
 import ./main
-import ./matching
+import ./matching { Selection }
 import ./measures { Density, Grams, Length, Meters, Weight }
 import ./names { Name }
 import ./yarn { Hundredths, Label, Lot, Strands, Swatch, Yarn }
@@ -39,6 +39,13 @@ type YarnChange =
   | delete_swatch(Strands, Needle)
   | delete
 
+type SizeAt = Int where 0 <= it <= 1
+
+// The yarns that she chooses for the colors, among her own.
+data SmallChoices { main: Pick?, trim: Pick? }
+
+type Ending = give_up | finish
+
 type Change =
   | add_yarn(Member, SmallLabel)
   | as_owner(Pick, YarnChange)
@@ -46,9 +53,12 @@ type Change =
   | add_pattern(SmallDesign)
   | replace_pattern(Pick, SmallDesign)
   | delete_pattern(Pick)
+  | start(Member, Pick, SizeAt, SmallChoices)
+  | end(Member, Pick, Ending)
 
-// After a change, each knitter asks about all of her yarn, or all but the first.
-data Step { change: Change, skips_first: Bool, within: Small? }
+// After a change, each knitter asks about all of her yarn, or all but the first, and then asks
+// again with choices.
+data Step { change: Change, skips_first: Bool, within: Small?, choices: SmallChoices }
 
 // A fine yarn has to be held double.
 fn SmallLabel.real(self, color: Name) -> Label {
@@ -84,11 +94,67 @@ fn SmallDesign.real(self, name: Name) -> Design {
 data OwnedYarn { owner: Member, yarn: Yarn }
 data Entry is Json { id: Int, design: Flat<Design> }
 
+data Held { yarn_id: Int, dye_lot: Name, meters: Meters }
+data Project { owner: Member, id: Int, reply: Text, holds: List<Held> }
+
 type World {
   clients: [TestClient; 2],
   yarns: List<OwnedYarn> = [],
   patterns: List<Entry> = [],
+  projects: List<Project> = [],
   names_used: Int = 0,
+}
+
+fn World.held(self, yarn_id: Int, dye_lot: Str) -> Meters {
+  @projects
+    .flat_map(project => project.holds)
+    .filter(held => held.yarn_id == yarn_id and held.dye_lot == dye_lot)
+    .sum(held => held.meters)
+}
+
+// Whether the yarn would still have every lot that's held, and enough of each.
+fn World.covers_holds(self, changed: Yarn) -> Bool {
+  Dye.all.all(dye => {
+    grams: Weight = changed.lots.first_where(lot => lot.dye_lot == dye.name)?.grams else 0
+    @held(changed.id, dye.name) <= changed.label.length_of(grams)
+  })
+}
+
+// Her yarns, with what's held of each lot.
+fn World.stash_of(self, member: Member) -> List<Yarn> {
+  @yarns.filter(each => each.owner == member).map(each => Yarn {
+    ..each.yarn,
+    lots: each.yarn.lots.map(lot => Lot { ..lot, held: @held(each.yarn.id, lot.dye_lot) }),
+  })
+}
+
+// Puts the lots in the order that they're mixed in.
+fn most_free_first(stash: [Yarn]) -> List<Yarn> {
+  stash.map(own => Yarn {
+    ..own,
+    lots: own.lots.sorted_by(lot => {
+      ((lot.held - own.label.length_of(lot.grams)).units, -lot.grams.units, lot.dye_lot[..])
+    }),
+  })
+}
+
+fn SmallChoices.real(self, stash: [Yarn]) -> Map<Text, Int> {
+  var chosen = Map<Text, Int>()
+  if stash.is_empty() { return chosen }
+  if @main is some(pick) { chosen["main"] = stash[pick % stash.size].id }
+  if @trim is some(pick) { chosen["trim"] = stash[pick % stash.size].id }
+  chosen
+}
+
+// The status that these choices are refused with, if they are.
+fn refusal(chosen: Map<Text, Int>, entered: Design, stash: [Yarn]) -> Int? {
+  ids = chosen.values()
+  if Set.of(ids).size < ids.size { return 400 }
+  if stash.any(own => ids.has(own.id) and not matching.check_gauge(entered, own).fits) {
+    return 409
+  }
+
+  none
 }
 
 fn World.new_name(edit self) -> Name {
@@ -120,7 +186,66 @@ fn World.apply(edit self, change: Change) {
       entry = @patterns.remove(pick % @patterns.size)
       expect main.designer().delete("/patterns/{entry.id}").status() == 204
     }
+    :start(owner, pick, size_at, choices) => if not @patterns.is_empty() {
+      @start(owner, @patterns[pick % @patterns.size], size_at, choices)
+    }
+    :end(member, pick, ending) => if not @projects.is_empty() {
+      @end(member, pick % @projects.size, ending)
+    }
   }
+}
+
+fn World.start(edit self, owner: Member, entry: Entry, size_at: SizeAt, choices: SmallChoices) {
+  (entered, stash) = (entry.design.value, most_free_first(@stash_of(owner)))
+  chosen = choices.real(stash)
+  body = json.object().put("pattern_id", entry.id).put("size", "{size_at}").put("yarns", chosen)
+  reply = @clients[Int(owner)].post("/projects", body.finish())
+  if refusal(chosen, entered, stash) is some(status) {
+    expect reply.status() == status
+    return
+  }
+
+  size = matching.match_sizes(entered, stash, none, Selection { chosen })[size_at]
+  if size.short_meters > 0 {
+    expect reply.status() == 409 and reply.text_at("error").contains(" {size.short_meters} m")
+    return
+  }
+
+  expect reply.status() == 201 and reply.json_at("colors") == json.encode(size.colors)
+  expect size.gauge_source is some(source) and reply.text_at("gauge_source") == source.name
+  holds = size.colors.flat_map(color => color.lots.map(portion => Held {
+    yarn_id: color.yarn?.id else panic("a size that she can make has its yarns"),
+    dye_lot: portion.dye_lot,
+    meters: portion.meters,
+  }))
+
+  @projects.push(Project { owner, id: reply.int_at("id"), reply: reply.body, holds })
+}
+
+fn World.end(edit self, member: Member, at: Size, ending: Ending) {
+  (client, path) = (@clients[Int(member)], "/projects/{@projects[at].id}")
+  reply = if ending is :finish { client.post("{path}/finish", "") } else { client.delete(path) }
+  if member != @projects[at].owner {
+    expect reply.status() == 404
+    return
+  }
+
+  expect reply.status() == 204
+  ended = @projects.remove(at)
+  if ending is :give_up { return }
+  for held in ended.holds {
+    edit owned = @yarns.first_where(each => each.yarn.id == held.yarn_id) else panic("it was held")
+    use_up(edit owned.yarn, held)
+  }
+}
+
+// Tries each weight, from nothing upward.
+fn use_up(edit own: Yarn, held: Held) {
+  edit lot = own.lots.first_where(each => each.dye_lot == held.dye_lot) else panic("it was held")
+  left = own.label.length_of(lot.grams) - held.meters
+  lot.grams = 0
+  while own.label.length_of(lot.grams) < left { lot.grams += 0.01 }
+  own.lots.sort_by(each => (-each.grams.units, each.dye_lot[..]))
 }
 
 fn World.change_yarn(edit self, pick: Pick, change: YarnChange, is_owner: Bool) {
@@ -131,8 +256,9 @@ fn World.change_yarn(edit self, pick: Pick, change: YarnChange, is_owner: Bool) 
 
   var changed = copy @yarns[at].yarn
   (status, expected) = send(client, edit changed, change, @new_name())
-  expect status == if is_owner { expected } else { 404 }
-  if not is_owner { return }
+  is_covered = @covers_holds(changed)
+  expect status == if not is_owner { 404 } else if is_covered { expected } else { 409 }
+  if not is_owner or not is_covered { return }
 
   if change is :delete { _ = @yarns.remove(at) } else { @yarns[at].yarn = changed }
 }
@@ -178,7 +304,10 @@ fn send(client: TestClient, edit own: Yarn, change: YarnChange, color: Name) -> 
       expected = if remove_swatch(edit own, strands, needle) { 204 } else { 404 }
       (client.delete("{path}/swatches/{strands}/{needle}").status(), expected)
     }
-    :delete => (client.delete(path).status(), 204)
+    :delete => {
+      own.lots.clear()
+      (client.delete(path).status(), 204)
+    }
   }
 }
 
@@ -190,7 +319,7 @@ fn remove_swatch(edit own: Yarn, strands: Strands, needle: Needle) -> Bool {
 
 // ## Comparing
 
-data ShownLot is Json { dye_lot: Name, grams: Weight }
+data ShownLot is Json { dye_lot: Name, grams: Weight, meters: Meters, free_meters: Meters }
 data ShownYarn is Json { id: Int, label: Flat<Label>, lots: List<ShownLot>, swatches: List<Swatch> }
 
 data ShownSize {
@@ -207,23 +336,35 @@ fn shown_stash(client: TestClient) -> List<Yarn> {
   json.decode<List<ShownYarn>>(client.get("/yarns").json_at("items")).map(shown => Yarn {
     id: shown.id,
     label: shown.label.value,
-    lots: shown.lots.map(lot => Lot { dye_lot: lot.dye_lot, grams: lot.grams }),
+    lots: shown.lots.map(lot => Lot {
+      dye_lot: lot.dye_lot,
+      grams: lot.grams,
+      held: lot.meters - lot.free_meters,
+    }),
     swatches: shown.swatches,
   })
 }
 
 fn World.compare(self, member: Member, step: Step) {
   client = @clients[Int(member)]
-  var stash = @yarns.filter(each => each.owner == member).map(each => each.yarn)
-  expect shown_stash(client) == stash
+  expect shown_stash(client) == @stash_of(member)
+  replies = @projects.filter(project => project.owner == member).map(project => project.reply)
+  expect client.get("/projects").json_at("items") == "[{replies.join(",")}]"
   expect client.get("/patterns").json_at("items") == json.encode(@patterns)
 
-  var query = List<Text>()
+  whole = most_free_first(@stash_of(member))
+  var stash = copy whole, query = List<Text>(), only = List<Int>()
   within: Length? = step.within.map(meters => Meters(meters))
   if within is some(meters) { query.push("within_meters={meters}") }
   if step.skips_first and stash.size > 1 {
     _ = stash.remove(0)
-    for each in stash { query.push("yarn_id={each.id}") }
+    only = stash.map(each => each.id)
+    for id in only { query.push("yarn_id={id}") }
+  }
+
+  selection = Selection { chosen: step.choices.real(whole), only }
+  if @patterns.first() is some(entry) and not selection.chosen.is_empty() {
+    compare_chosen(client, entry, whole, selection, within, query)
   }
 
   var listed = List<ShownMatch>()
@@ -250,7 +391,32 @@ fn World.compare(self, member: Member, step: Step) {
   expect client.get("/matches?{query.join("&")}").json_at("items") == json.encode(listed)
 }
 
+// `query` already has the selection's `only`, and `within`.
+fn compare_chosen(
+  client: TestClient,
+  entry: Entry,
+  whole: [Yarn],
+  selection: Selection,
+  within: Length?,
+  query: [Text],
+) {
+  (entered, uses) = (entry.design.value, selection.chosen.map((color, id) => "use={id}:{color}"))
+  report = client.get("/patterns/{entry.id}/match?{(uses + query).join("&")}")
+  if refusal(selection.chosen, entered, whole) is some(status) {
+    expect report.status() == status
+    return
+  }
+
+  expect report.json_at("sizes")
+    == json.encode(matching.match_sizes(entered, whole, within, selection))
+  named = selection.only + selection.chosen.values()
+  listed = whole.filter(own => selection.only.is_empty() or named.has(own.id))
+  expect report.json_at("yarns")
+    == json.encode(listed.map(own => matching.check_gauge(entered, own)))
+}
+
 // There's a pattern, and Ann has two yarns and Bo has one, each with two lots. Two have a swatch.
+// Ann has started a project.
 fn stocked_world() -> World {
   var world = World { clients: [main.sign_up("ann"), main.sign_up("bo")] }
   hat = SmallDesign { gauge: 22, tolerance: 1, mixes: [false, true], meters: [[0, 10], [25, 40]] }
@@ -263,10 +429,12 @@ fn stocked_world() -> World {
     if at > 0 { world.apply(:as_owner(at, :measure(1, 3, 21, 0))) }
   }
 
+  world.apply(:start(:ann, 0, 0, SmallChoices { main: 1, trim: none }))
+  expect world.projects.size == 1
   world
 }
 
-test "the server agrees with plain lists of patterns and yarns" (steps: [Step; 8]) {
+test "the server agrees with plain lists of patterns, yarns and projects" (steps: [Step; 10]) {
   set_time_limit(5m)
   main.with_server(() => {
     var world = stocked_world()

@@ -44,7 +44,14 @@ fn main() {
     fail config.invalid("DESIGNER_TOKEN", "it's under 16 bytes, so it could be guessed")
   }
 
-  http_config = http.Config { max_body: 65_536, staff_role: Int(Role.designer) }
+  // A report's address can have a choice for each of 24 colors, whose names take up to 1,200 bytes
+  // each in a URL, and then 500 yarns' ids.
+  http_config = http.Config {
+    max_body: 65_536,
+    max_path_bytes: 49_152,
+    max_header_bytes: 65_536,
+    staff_role: Int(Role.designer),
+  }
 
   // Check the settings first, since a migration can't be undone.
   http_config.validate(host)

@@ -1,5 +1,5 @@
 #!/usr/bin/env python3
-"""Runs the built server on the largest stash and patterns that its limits allow."""
+"""Runs the built server on the largest stash, patterns and projects that its limits allow."""
 import http.client
 import json
 import os
@@ -9,9 +9,10 @@ from concurrent.futures import ThreadPoolExecutor
 from urllib.parse import quote
 
 DESIGNER = "the-designer-token-for-this-script"
-YARNS, LOTS, SWATCHES, COLORS, SIZES, PAGE = 500, 20, 20, 24, 20, 50
+YARNS, LOTS, SWATCHES, COLORS, SIZES, PAGE, PROJECTS = 500, 20, 20, 24, 20, 50, 100
 
 
+# Returns the reply's body, or if `status` is None, its status.
 def call(method, path, token=None, body=None, status=200):
     connection = http.client.HTTPConnection("127.0.0.1", int(os.environ["PORT"]), timeout=120)
     headers = {"content-type": "application/json"}
@@ -21,15 +22,17 @@ def call(method, path, token=None, body=None, status=200):
     reply = connection.getresponse()
     text = reply.read()
     connection.close()
+    if status is None:
+        return reply.status
     assert reply.status == status, (method, path[:40], reply.status, text[:300])
     return text
 
 
-def timed(path, token):
+def timed(path, token, method="GET", body=None, status=200):
     began = time.monotonic()
-    text = call("GET", path, token)
-    print(f"GET {path}: {len(text):,} bytes in {time.monotonic() - began:.2f} s")
-    return json.loads(text)
+    text = call(method, path, token, body, status)
+    print(f"{method} {path[:40]}: {len(text):,} bytes in {time.monotonic() - began:.2f} s")
+    return text and json.loads(text)
 
 
 def long_name(number):
@@ -69,6 +72,63 @@ def least_short(size):
     return needed - sum(LOTS * (YARNS - rank) for rank in range(COLORS))
 
 
+def free_meters(knitter):
+    total, after = 0, ""
+    while after is not None:
+        page = json.loads(call("GET", f"/yarns?after={after}", knitter))
+        total += sum(lot["free_meters"] for yarn in page["items"] for lot in yarn["lots"])
+        after = page.get("next")
+    return total
+
+
+def check_choices(knitter, ids, pattern_id):
+    uses = [f"use={ids[color]}:{quote(long_name(color))}" for color in range(COLORS)]
+    query = "&".join(uses + [f"yarn_id={yarn_id}" for yarn_id in ids])
+    for size in timed(f"/patterns/{pattern_id}/match?{query}", knitter)["sizes"]:
+        assert [color["yarn"]["id"] for color in size["colors"]] == ids[:COLORS]
+
+
+# Each size but the last takes every lot of 24 yarns. The last takes a meter of each color.
+def check_projects(knitter, ids):
+    design = pattern(PAGE)
+    for at, size in enumerate(design["sizes"]):
+        for color in range(COLORS):
+            whole_yarn = LOTS * (at * COLORS + color + 1)
+            size["meters"][long_name(color)] = whole_yarn if at < SIZES - 1 else 1
+    pattern_id = json.loads(call("POST", "/patterns", DESIGNER, design, 201))["id"]
+
+    def new_project(size):
+        chosen = {long_name(color): ids[size * COLORS + color] for color in range(COLORS)}
+        return {"pattern_id": pattern_id, "size": long_name(size), "yarns": chosen}
+
+    def start(body):
+        return call("POST", "/projects", knitter, body, None)
+
+    small = {"pattern_id": pattern_id, "size": long_name(SIZES - 1)}
+    before = free_meters(knitter)
+    with ThreadPoolExecutor(10) as pool:
+        assert sorted(pool.map(start, [new_project(0)] * 10)) == [201] + [409] * 9
+        assert set(pool.map(start, map(new_project, range(1, SIZES - 2)))) == {201}
+    large = timed("/projects", knitter, "POST", new_project(SIZES - 2), 201)
+    assert sum(len(color["lots"]) for color in large["colors"]) == COLORS * LOTS
+    for _ in range(PROJECTS - SIZES):
+        assert start(small) == 201
+    timed("/projects", knitter, "POST", small, 201)
+    assert start(small) == 409
+
+    projects = timed("/projects", knitter)["items"]
+    assert len(projects) == PROJECTS and large in projects
+    held = sum(color["needed_meters"] for project in projects for color in project["colors"])
+    assert free_meters(knitter) == before - held
+    timed("/yarns", knitter)
+    timed("/matches", knitter)
+
+    timed(f"/projects/{large['id']}/finish", knitter, "POST", status=204)
+    timed(f"/projects/{projects[0]['id']}", knitter, "DELETE", status=204)
+    freed = sum(color["needed_meters"] for color in projects[0]["colors"])
+    assert free_meters(knitter) == before - held + freed
+
+
 def check():
     call("POST", "/patterns", DESIGNER, pattern(0, colors=COLORS + 1), 400)
     call("POST", "/patterns", DESIGNER, pattern(0, sizes=SIZES + 1), 400)
@@ -98,6 +158,10 @@ def check():
             for item in page["items"]:
                 assert [size["short_meters"] for size in item["sizes"]] == expected
                 assert {size["gauge_source"] for size in item["sizes"]} == {"measured"}
+
+    ids = [int(path.removeprefix("/yarns/")) for path in paths]
+    check_choices(knitter, ids, patterns[0]["id"])
+    check_projects(knitter, ids)
 
 
 server = subprocess.Popen([os.environ["PROGRAM"]], env={**os.environ, "DESIGNER_TOKEN": DESIGNER})

@@ -1,8 +1,11 @@
 // Starts and ends projects of the Hat in choices.tests.
 import keys { KeyChecks }
 import tasks
+import server/db { Schema }
 import server/scenarios { Reply, TestClient, kill }
+import server/test_db
 import ./choices { add_dk, add_sock, hat, label, measure, outcome, report, weigh, with_hat }
+import ./database
 import ./main
 
 with scenarios
@@ -228,6 +231,21 @@ test "a lot is still held when its name is spelled another way" {
 
     expect finish(ann, started) == 204 and lots(ann, navy) == "éTÉ 15.00 g, 30.00 m free"
     expect ann.delete("/yarns/{navy}").status() == 204
+  })
+}
+
+test "a stash from before there were projects is kept, and is all free" {
+  old_stash: Sql = """
+    insert into yarn (knitter_id, name, name_key, color, color_key, ball_grams, ball_meters, label_gauge)
+      values (1, 'DK', 'dk', 'navy', 'navy', 100, 200, 22);
+    insert into lot values (1, 'A', 'a', 100)
+    """
+  test_db.run(main.main, database.Migrations.steps[..9], inserts: [old_stash], scene: () => {
+    designer = main.designer()
+    expect lots(designer, 1) == "A 100.00 g, 200.00 m free"
+    expect designer.post("/patterns", hat).status() == 201
+    expect start(designer, "Plain").status() == 201
+    expect lots(designer, 1) == "A 100.00 g, 50.00 m free"
   })
 }
 

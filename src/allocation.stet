@@ -38,11 +38,15 @@ pub spec fn is_sound(allotment: Allotment, need: Need, candidates: [Candidate]) 
     and if allotment.yarn is some(choice) {
       allotment.needed_meters
           == (if choice.fabric.strands == 2 { need.meters + need.meters } else { need.meters })
-        and any candidate in candidates {
-          candidate.choice == choice and candidate.supply.covers(allotment.lots)
+        and if need.chosen is some(chosen) {
+          chosen.choice == choice and chosen.supply.covers(allotment.lots)
+        } else {
+          any candidate in candidates {
+            candidate.choice == choice and candidate.supply.covers(allotment.lots)
+          }
         }
     } else {
-      allotment.needed_meters == need.meters and allotment.lots.is_empty()
+      need.chosen is none and allotment.needed_meters == need.meters and allotment.lots.is_empty()
     }
 }
 
@@ -50,6 +54,14 @@ pub spec fn are_different(candidates: [Candidate]) -> Bool {
   every b in 0..candidates.size {
     every a in 0..b { candidates[a].choice.id != candidates[b].choice.id }
   }
+}
+
+pub spec fn is_taken(yarn_id: Int, needs: [Need]) -> Bool {
+  any need in needs { need.chosen?.choice.id == yarn_id }
+}
+
+pub spec fn are_unchosen(candidates: [Candidate], needs: [Need]) -> Bool {
+  every candidate in candidates { not is_taken(candidate.choice.id, needs) }
 }
 
 pub spec fn shares_no_yarn(allotments: [Allotment]) -> Bool {
@@ -62,11 +74,17 @@ pub spec fn shares_no_yarn(allotments: [Allotment]) -> Bool {
   }
 }
 
-// The centimeters that a color would lack with this pick.
-pub spec fn lacking(need: Need, candidates: [Candidate], pick: Int) -> Int {
-  candidate = candidates.get(pick) else return need.meters.units
+// The centimeters that a color would lack in this yarn.
+pub spec fn lacking_in(need: Need, candidate: Candidate) -> Int {
   has = if need.allows_mixing { candidate.supply.total } else { candidate.supply.longest }
   max(need.meters.units * candidate.choice.fabric.strands - has.units, 0)
+}
+
+// The same with this pick.
+pub spec fn lacking(need: Need, candidates: [Candidate], pick: Int) -> Int {
+  if need.chosen is some(chosen) { return lacking_in(need, chosen) }
+  candidate = candidates.get(pick) else return need.meters.units
+  lacking_in(need, candidate)
 }
 
 // The same for the first `count` colors together.
@@ -165,7 +183,7 @@ proof fn cost_follows_lack(
 fn allot(need: Need, candidates: [Candidate], pick: Size) -> Allotment {
   claim is_sound(result, need, candidates)
   claim result.short_meters.units == lacking(need, candidates, pick)
-  claim result.yarn == candidates.get(pick)?.choice
+  claim result.yarn == (need.chosen?.choice else candidates.get(pick)?.choice)
 
   short_meters = shortfall(need, candidates, pick)
   candidate = yarn_for(need, candidates, pick) else return Allotment {
@@ -182,6 +200,8 @@ fn allot(need: Need, candidates: [Candidate], pick: Size) -> Allotment {
 }
 
 pub fn is_chosen(yarn_id: Int, needs: [Need]) -> Bool {
+  claim result == is_taken(yarn_id, needs)
+
   needs.any(need => need.chosen?.choice.id == yarn_id)
 }
 
@@ -197,7 +217,7 @@ pub fn allocate(needs: [Need], candidates: [Candidate]) -> List<Allotment> {
   require chooses_no_yarn_twice(needs)
   claim result.size == needs.size
   claim every at, allotment in result { is_sound(allotment, needs[at], candidates) }
-  claim if are_different(candidates) { shares_no_yarn(result) }
+  claim if are_different(candidates) and are_unchosen(candidates, needs) { shares_no_yarn(result) }
 
   // No other way of handing out these yarns would lack less.
   claim every other: List<Size> {
@@ -213,7 +233,7 @@ pub fn allocate(needs: [Need], candidates: [Candidate]) -> List<Allotment> {
     invariant allotments.size == at
     invariant every done, allotment in allotments {
       is_sound(allotment, needs[done], candidates)
-        and allotment.yarn == candidates.get(picks[done])?.choice
+        and allotment.yarn == (needs[done].chosen?.choice else candidates.get(picks[done])?.choice)
     }
 
     invariant allotments.sum(allotment => allotment.short_meters.units)

@@ -25,6 +25,11 @@ pub Use is FromText {
 // Checks her choices against the pattern, which she sent in `field`. The other colors share the
 // yarns in `only`.
 pub fn select(design: Design, choices: [Use], only: [Int], field: Str) -> Selection {
+  claim if succeeds { result.only == only }
+  claim if succeeds {
+    every choice in choices { result.chosen.get(choice.color) == choice.yarn_id }
+  }
+
   var chosen = Map<Text, Int>()
   for choice in choices {
     if not design.colors.any(color => color.name == choice.color) {

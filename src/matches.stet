@@ -95,7 +95,11 @@ fn show_match(
   question: Question,
   chosen: Chosen,
 ) -> Report {
-  claim before matching.match_sizes(_, _, _, selection) { selection.only == question.yarn_id }
+  claim before matching.match_sizes(_, _, _, selection) {
+    selection.only == question.yarn_id
+      and every choice in chosen.use { selection.chosen.get(choice.color) == choice.yarn_id }
+  }
+
   claim before matching.match_sizes(_, _, within, _) { within == question.within_meters }
 
   (design, selection, yarns) = db.snapshot(tx => {

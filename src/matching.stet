@@ -129,16 +129,32 @@ pub spec fn fills(
     }
 }
 
-// Whether every use of the stash that the rules allow lacks at least this much.
+// Whether the color has the yarn that she chose for it, or if she chose none, no yarn that she left
+// out.
+pub spec fn is_as_selected(allotment: Allotment, selection: Selection) -> Bool {
+  if selection.chosen.get(allotment.color) is some(id) { return allotment.yarn?.id == id }
+  choice = allotment.yarn else return true
+  selection.only.is_empty() or selection.only.has(choice.id)
+}
+
+pub spec fn are_as_selected(allotments: [Allotment], selection: Selection) -> Bool {
+  opaque
+  every allotment in allotments { is_as_selected(allotment, selection) }
+}
+
+// Whether every use of the stash that the rules and her selection allow lacks at least this much.
 pub spec fn none_lacks_less(
   short: Amount,
   size: PatternSize,
   design: Design,
   stash: [Yarn],
+  selection: Selection,
 ) -> Bool {
   opaque
   every other: List<Allotment> {
-    if fills(other, size, design, stash) and allocation.shares_no_yarn(other) {
+    if fills(other, size, design, stash)
+        and are_as_selected(other, selection)
+        and allocation.shares_no_yarn(other) {
       short.units <= other.sum(allotment => allotment.short_meters.units)
     }
   }
@@ -181,6 +197,22 @@ pub spec fn are_all_swatched(colors: [Allotment], design: Design, stash: [Yarn])
   }
 }
 
+// Whether each lot that's drawn on would still have all that her projects hold of it.
+pub spec fn leaves_held_meters(colors: [Allotment], stash: [Yarn]) -> Bool {
+  opaque
+  every color in colors {
+    every portion in color.lots {
+      any yarn in stash {
+        color.yarn?.id == yarn.id and any lot in yarn.lots {
+          lot.dye_lot == portion.dye_lot
+            and (portion.meters.units + lot.held.units) * yarn.label.ball_grams.units
+              <= lot.grams.units * yarn.label.ball_meters.units
+        }
+      }
+    }
+  }
+}
+
 // ## Matching
 
 fn target_of(design: Design) -> Target {
@@ -209,6 +241,10 @@ pub fn check_gauge(design: Design, yarn: Yarn) -> GaugeCheck {
 
 // Returns none if the yarn is off the pattern's gauge.
 fn fitting(design: Design, yarn: Yarn) -> Candidate? {
+  claim if result is some(candidate) {
+    is_best_of(candidate, yarn, design) and candidate.supply == Supply.of(yarn)
+  }
+
   checked = check_gauge(design, yarn)
   if not checked.fits { return none }
 
@@ -249,6 +285,11 @@ fn candidate_for(design: Design, yarn: Yarn) -> Candidate? {
 
 // A yarn that she chose goes to its color even if it's used up.
 fn chosen_candidate(design: Design, stash: [Yarn], yarn_id: Int) -> Candidate {
+  claim is_candidate_of(result, yarn_id, design, stash)
+  claim any yarn in stash {
+    yarn.id == result.choice.id and result.supply == Supply.of(yarn)
+  }
+
   own = stash.first_where(yarn => yarn.id == yarn_id) else panic("a chosen yarn is in the stash")
   fitting(design, own) else panic("a chosen yarn that's off the gauge has been refused")
 }
@@ -267,6 +308,14 @@ fn needs_of(design: Design, size: PatternSize, stash: [Yarn], selection: Selecti
   }
 
   claim are_needs_of(result, design, size)
+  claim carry_choices(result, design, stash, selection)
+  claim every need in result {
+    if need.chosen is some(chosen) {
+      any yarn in stash {
+        yarn.id == chosen.choice.id and chosen.supply == Supply.of(yarn)
+      }
+    }
+  }
 
   design.colors.filter_map(color => {
     meters = size.meters.get(color.name) else panic("a design with a flaw is never saved")
@@ -292,6 +341,8 @@ fn least_trusted(colors: [Allotment]) -> Source? {
 
 // Leaves the yarns that were chosen for this size's colors out of what the others share.
 fn allocate_around_choices(needs: [Need], candidates: [Candidate]) -> List<Allotment> {
+  claim result == allocation.allocate(needs, unchosen(candidates, needs))
+
   // Copying the candidates for each size would slow down a page of matches, which has no choices.
   if needs.all(need => need.chosen is none) { return allocation.allocate(needs, candidates) }
 
@@ -300,7 +351,7 @@ fn allocate_around_choices(needs: [Need], candidates: [Candidate]) -> List<Allot
 }
 
 fn match_size(name: Name, needs: [Need], candidates: [Candidate], within: Length?) -> SizeMatch {
-  claim result.colors == allocate_around_choices(needs, candidates)
+  claim result.colors == allocation.allocate(needs, unchosen(candidates, needs))
   claim if allocation.are_different(candidates) { allocation.shares_no_yarn(result.colors) }
   claim result.short_meters == result.colors.sum(color => color.short_meters)
   claim is_least_trusted(result.gauge_source, result.colors)
@@ -309,7 +360,7 @@ fn match_size(name: Name, needs: [Need], candidates: [Candidate], within: Length
   claim (result.verdict == :can_make)
     == result.colors.all(color => color.lots.sum(portion => portion.meters) == color.needed_meters)
 
-  claim no_assignment_lacks_less(result.short_meters, needs, candidates)
+  claim no_assignment_lacks_less(result.short_meters, needs, unchosen(candidates, needs))
   claim result.name == name and (result.verdict == :can_make) == (result.short_meters == 0)
   claim (result.verdict == :too_short) == is_far(result, within)
   claim if within is none {
@@ -338,9 +389,15 @@ pub fn match_sizes(
     result[at].name == size.name and fills(result[at].colors, size, design, stash)
   }
 
-  // She's told the fewest meters that she lacks, so if her yarn is enough, she's told so.
+  // A yarn that she chose goes to that color, and the others only get yarns that she asked about.
+  claim every size in result { are_as_selected(size.colors, selection) }
+
+  // She's told the fewest meters that she lacks, so if her yarn is enough, she's told so. A choice
+  // is by id, so it only means one yarn if the ids differ.
   claim every at, size in design.sizes {
-    none_lacks_less(result[at].short_meters, size, design, stash)
+    if selection.chosen.is_empty() or are_distinct(stash) {
+      none_lacks_less(result[at].short_meters, size, design, stash, selection)
+    }
   }
 
   // She can make a size exactly if nothing is lacking.
@@ -393,6 +450,9 @@ pub fn match_sizes(
     }
   }
 
+  // She's never offered meters that a project holds.
+  claim every size in result { leaves_held_meters(size.colors, stash) }
+
   // She's never offered an estimate for a yarn that she has knitted to the pattern's gauge.
   claim every size in result { overlooks_no_swatch(size.colors, design, stash) }
 
@@ -409,15 +469,29 @@ pub fn match_sizes(
   prove if are_distinct(stash) { allocation.are_different(candidates) }
 
   // Each candidate is a yarn held in a way that may be offered, and no better way is left out.
-  prove come_from(candidates, design, stash)
-  prove miss_nothing(candidates, design, stash)
+  prove come_from(candidates, design, stash, selection)
+  prove miss_nothing(candidates, [], design, stash, selection)
 
   design.sizes.map(size => {
     needs = needs_of(design, size, stash, selection)
     found = match_size(size.name, needs, candidates, within)
-    proof sound_allotments_fill(found.colors, needs, candidates, size, design, stash)
+    spec others = unchosen(candidates, needs)
+    proof unchosen_miss_nothing(candidates, needs, design, stash, selection)
+    proof sound_allotments_fill(found.colors, needs, others, size, design, stash, selection)
+    prove every color in found.colors {
+      if color.yarn is some(choice) {
+        any yarn in stash { yarn.id == choice.id and Supply.of(yarn).covers(color.lots) }
+      }
+    }
+
+    proof fills_leave_held_meters(found.colors, size, design, stash)
     proof fills_follow_swatches(found.colors, found.gauge_source, size, design, stash)
-    proof best_assignment_is_best_use(found.short_meters, needs, candidates, size, design, stash)
+    prove if selection.chosen.is_empty() or are_distinct(stash) {
+      none_lacks_less(found.short_meters, size, design, stash, selection)
+    } by {
+      best_assignment_is_best_use(found.short_meters, needs, others, size, design, stash, selection)
+    }
+
     found
   })
 }

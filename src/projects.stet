@@ -53,6 +53,11 @@ data NewProject is Json { pattern_id: Int, size: Text, yarns: Map<Text, Int> = M
 
 // Returns the size as the report would show it.
 fn match_wanted_size(edit tx: Tx, me: Knitter, design: Design, new: NewProject) -> SizeMatch {
+  claim before matching.match_sizes(_, _, _, selection) {
+    selection.only.is_empty()
+      and every color, yarn_id in new.yarns { selection.chosen.get(color) == yarn_id }
+  }
+
   named = design.sizes.find_where(size => size.name == new.size)
   at = error.check_field("size", named, "must be one of the pattern's sizes")
 
@@ -74,6 +79,13 @@ fn holds_for(colors: [Allotment]) -> List<Hold> {
 }
 
 fn start_project(me: Knitter, edit tx: Tx, new: NewProject) -> Created<Project> {
+  // Nobody casts on and then runs out.
+  claim before holds_for(colors) {
+    every color in colors {
+      color.lots.sum(portion => portion.meters) == color.needed_meters
+    }
+  }
+
   design = catalog.load_pattern(edit tx, new.pattern_id).design.value
   size = match_wanted_size(edit tx, me, design, new)
   if size.verdict != :can_make {

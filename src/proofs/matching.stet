@@ -15,10 +15,37 @@ spec fn stands_for(candidate: Candidate, yarn: Yarn, design: Design) -> Bool {
     }
 }
 
-spec fn come_from(candidates: [Candidate], design: Design, stash: [Yarn]) -> Bool {
+spec fn is_shared(yarn_id: Int, selection: Selection) -> Bool {
+  selection.only.is_empty() or selection.only.has(yarn_id)
+}
+
+spec fn come_from(
+  candidates: [Candidate],
+  design: Design,
+  stash: [Yarn],
+  selection: Selection,
+) -> Bool {
   every candidate in candidates {
-    any yarn in stash { stands_for(candidate, yarn, design) }
+    is_shared(candidate.choice.id, selection)
+      and any yarn in stash { stands_for(candidate, yarn, design) }
   }
+}
+
+spec fn unchosen(candidates: [Candidate], needs: [Need]) -> [Candidate] {
+  candidates.filter(candidate => not allocation.is_taken(candidate.choice.id, needs))
+}
+
+spec fn is_candidate_of(candidate: Candidate, yarn_id: Int, design: Design, stash: [Yarn]) -> Bool {
+  candidate.choice.id == yarn_id and any yarn in stash { is_best_of(candidate, yarn, design) }
+}
+
+spec fn carries_choice(need: Need, design: Design, stash: [Yarn], selection: Selection) -> Bool {
+  id = selection.chosen.get(need.color) else return need.chosen is none
+  need.chosen is some(chosen) and is_candidate_of(chosen, id, design, stash)
+}
+
+spec fn carry_choices(needs: [Need], design: Design, stash: [Yarn], selection: Selection) -> Bool {
+  every need in needs { carries_choice(need, design, stash, selection) }
 }
 
 spec fn asks_for(need: Need, color: Color, size: PatternSize) -> Bool {
@@ -39,14 +66,27 @@ proof fn sound_allotments_fill(
   size: PatternSize,
   design: Design,
   stash: [Yarn],
+  selection: Selection,
 ) {
-  require are_needs_of(needs, design, size), come_from(candidates, design, stash)
+  require are_needs_of(needs, design, size), come_from(candidates, design, stash, selection)
+  require carry_choices(needs, design, stash, selection)
   require allotments.size == needs.size
   require every at, allotment in allotments {
     allocation.is_sound(allotment, needs[at], candidates)
   }
 
   claim fills(allotments, size, design, stash)
+  claim are_as_selected(allotments, selection)
+}
+
+proof fn fills_leave_held_meters(
+  allotments: [Allotment],
+  size: PatternSize,
+  design: Design,
+  stash: [Yarn],
+) {
+  require fills(allotments, size, design, stash)
+  claim leaves_held_meters(allotments, stash)
 }
 
 proof fn fills_follow_swatches(
@@ -92,18 +132,43 @@ spec fn is_useless(yarn: Yarn, design: Design) -> Bool {
   is_used_up(yarn) or every way: Fabric { not suits(yarn, way, design) }
 }
 
-spec fn miss_nothing(candidates: [Candidate], design: Design, stash: [Yarn]) -> Bool {
+// Whether there's a candidate for each yarn that the colors may share, once `needs` have their
+// chosen ones.
+spec fn miss_nothing(
+  candidates: [Candidate],
+  needs: [Need],
+  design: Design,
+  stash: [Yarn],
+  selection: Selection,
+) -> Bool {
   every yarn in stash {
-    is_useless(yarn, design) or any candidate in candidates { is_best_of(candidate, yarn, design) }
+    not is_shared(yarn.id, selection)
+      or allocation.is_taken(yarn.id, needs)
+      or is_useless(yarn, design)
+      or any candidate in candidates { is_best_of(candidate, yarn, design) }
   }
+}
+
+proof fn unchosen_miss_nothing(
+  candidates: [Candidate],
+  needs: [Need],
+  design: Design,
+  stash: [Yarn],
+  selection: Selection,
+) {
+  require come_from(candidates, design, stash, selection)
+  require miss_nothing(candidates, [], design, stash, selection)
+  claim come_from(unchosen(candidates, needs), design, stash, selection)
+  claim miss_nothing(unchosen(candidates, needs), needs, design, stash, selection)
 }
 
 spec fn does_as_well(candidate: Candidate, allotment: Allotment, need: Need) -> Bool {
   allotment.yarn?.id == candidate.choice.id
-    and allocation.lacking(need, [candidate], 0) <= allotment.short_meters.units
+    and allocation.lacking_in(need, candidate) <= allotment.short_meters.units
 }
 
 spec fn is_matched(allotment: Allotment, need: Need, candidates: [Candidate]) -> Bool {
+  if need.chosen is some(chosen) { return does_as_well(chosen, allotment, need) }
   need.meters <= allotment.short_meters
     or any candidate in candidates { does_as_well(candidate, allotment, need) }
 }
@@ -124,17 +189,44 @@ proof fn portions_are_within(lots: [supply.DyeLot], portions: [Portion]) {
   }
 }
 
+proof fn best_does_as_well(
+  candidate: Candidate,
+  yarn: Yarn,
+  allotment: Allotment,
+  need: Need,
+  design: Design,
+) {
+  require is_best_of(candidate, yarn, design), has_portions(yarn, allotment.lots)
+  require need.allows_mixing or allotment.lots.size <= 1
+  require allotment.yarn is some(choice)
+    and choice.id == yarn.id
+    and suits(yarn, choice.fabric, design)
+    and allotment.lots.sum(portion => portion.meters).units + allotment.short_meters.units
+      == need.meters.units * choice.fabric.strands
+  claim does_as_well(candidate, allotment, need)
+
+  portions_are_within(candidate.supply.lots, allotment.lots)
+}
+
 proof fn allowed_is_matched(
   allotment: Allotment,
   need: Need,
+  needs: [Need],
   candidates: [Candidate],
   color: Color,
   size: PatternSize,
   design: Design,
   stash: [Yarn],
+  selection: Selection,
 ) {
   require is_allowed(allotment, color, size, design, stash), asks_for(need, color, size)
-  require miss_nothing(candidates, design, stash)
+  require miss_nothing(candidates, needs, design, stash, selection)
+  require is_as_selected(allotment, selection), carries_choice(need, design, stash, selection)
+  require selection.chosen.is_empty() or are_distinct(stash)
+  require if need.chosen is none and allotment.yarn is some(choice) {
+    not allocation.is_taken(choice.id, needs)
+  }
+
   claim is_matched(allotment, need, candidates)
 
   if allotment.yarn is some(choice) {
@@ -143,10 +235,11 @@ proof fn allowed_is_matched(
         and suits(yarn, choice.fabric, design)
         and has_portions(yarn, allotment.lots)
     ) is some(yarn) {
-      if candidates.first_where(candidate => is_best_of(candidate, yarn, design))
+      if need.chosen is some(chosen) {
+        best_does_as_well(chosen, yarn, allotment, need, design)
+      } else if candidates.first_where(candidate => is_best_of(candidate, yarn, design))
           is some(candidate) {
-        portions_are_within(candidate.supply.lots, allotment.lots)
-        prove does_as_well(candidate, allotment, need)
+        best_does_as_well(candidate, yarn, allotment, need, design)
       } else {
         prove is_used_up(yarn)
         prove every portion in allotment.lots { portion.meters == 0 }
@@ -208,22 +301,35 @@ proof fn use_lacks_no_less(
   size: PatternSize,
   design: Design,
   stash: [Yarn],
+  selection: Selection,
 ) {
   require needs.size <= 1 << 48, candidates.size <= 1 << 48
-  require are_needs_of(needs, design, size), miss_nothing(candidates, design, stash)
-  require fills(other, size, design, stash), allocation.shares_no_yarn(other)
+  require are_needs_of(needs, design, size),
+    miss_nothing(candidates, needs, design, stash, selection)
+  require carry_choices(needs, design, stash, selection)
+  require selection.chosen.is_empty() or are_distinct(stash)
+  require fills(other, size, design, stash),
+    are_as_selected(other, selection),
+    allocation.shares_no_yarn(other)
   require no_assignment_lacks_less(least, needs, candidates)
   claim least.units <= other.sum(allotment => allotment.short_meters.units)
+
+  // A chosen yarn is on its own color, so no other has it.
+  prove every at, need in needs {
+    if need.chosen is some(chosen) { other[at].yarn?.id == chosen.choice.id }
+  }
 
   prove every at, need in needs { is_matched(other[at], need, candidates) } by {
     allowed_is_matched(
       other[at],
       need,
+      needs,
       candidates,
       used_colors(design, size)[at],
       size,
       design,
       stash,
+      selection,
     )
   }
 
@@ -239,19 +345,27 @@ proof fn best_assignment_is_best_use(
   size: PatternSize,
   design: Design,
   stash: [Yarn],
+  selection: Selection,
 ) {
   require needs.size <= 1 << 48, candidates.size <= 1 << 48
-  require are_needs_of(needs, design, size), miss_nothing(candidates, design, stash)
+  require are_needs_of(needs, design, size),
+    miss_nothing(candidates, needs, design, stash, selection)
+  require carry_choices(needs, design, stash, selection)
   require no_assignment_lacks_less(least, needs, candidates)
-  claim none_lacks_less(least, size, design, stash)
+  require selection.chosen.is_empty() or are_distinct(stash)
+  claim none_lacks_less(least, size, design, stash, selection)
 
   prove every other: List<Allotment> {
-    if fills(other, size, design, stash) and allocation.shares_no_yarn(other) {
+    if fills(other, size, design, stash)
+        and are_as_selected(other, selection)
+        and allocation.shares_no_yarn(other) {
       least.units <= other.sum(allotment => allotment.short_meters.units)
     }
   } by {
-    if fills(other, size, design, stash) and allocation.shares_no_yarn(other) {
-      use_lacks_no_less(least, other, needs, candidates, size, design, stash)
+    if fills(other, size, design, stash)
+        and are_as_selected(other, selection)
+        and allocation.shares_no_yarn(other) {
+      use_lacks_no_less(least, other, needs, candidates, size, design, stash, selection)
     }
   }
 }

@@ -468,8 +468,10 @@ pub fn match_sizes(
 
   prove if are_distinct(stash) { allocation.are_different(candidates) }
 
-  // Each candidate is a yarn held in a way that may be offered, and no better way is left out.
+  // Each candidate is a yarn held in a way that may be offered.
   prove come_from(candidates, design, stash, selection)
+
+  // No yarn that the colors may share is left out, and nor is a better way of holding it.
   prove miss_nothing(candidates, [], design, stash, selection)
 
   design.sizes.map(size => {

@@ -239,6 +239,7 @@ proof fn allowed_is_matched(
         best_does_as_well(chosen, yarn, allotment, need, design)
       } else if candidates.first_where(candidate => is_best_of(candidate, yarn, design))
           is some(candidate) {
+        // The yarn is one that the colors share, so it has a candidate unless it's used up.
         best_does_as_well(candidate, yarn, allotment, need, design)
       } else {
         prove is_used_up(yarn)

@@ -47,4 +47,4 @@ There are none.
 - Yarns are numbered from one counter, and so are projects and knitters, so a new id shows how many everyone has added. That isn't private. It doesn't show whose they are, or what.
 - Nobody can reissue a knitter's token, not even the designer. So she loses her stash if she loses the token, if the reply to `POST /me/token` never reaches her, or if a thief replaces it first.
 - The designer can keep yarn too. Her token only changes by its setting, and `POST /me/token` gives her one that's just for her yarn. That one outlasts a change of the setting, so after a leak she has to replace both.
-- A pattern has at most 24 colors and 20 sizes. A knitter has at most 500 yarns, each with 20 lots and 20 swatches, and 100 projects at once. A name has 100 characters, and one address can sign up 30 times an hour.
+- A pattern has at most 24 colors and 20 sizes. A knitter has at most 500 yarns, each with 20 lots and 20 swatches, and 100 projects at once. A name has 100 characters, and one address can sign up 30 times an hour. A URL can be 48 KiB, which is room for a choice for every color.

@@ -1,6 +1,6 @@
 # Patterns for Your Yarn
 
-An HTTP service, on Postgres, that matches knitters' leftover yarn to a designer's patterns. It says which sizes a knitter can make, which yarn and dye lots go to each color, and how many meters she lacks for the rest.
+An HTTP service, on Postgres, that matches knitters' leftover yarn to a designer's patterns. It says which sizes a knitter can make, which yarn and dye lots go to each color, and how many meters she lacks for the rest. When she starts a project, it sets that yarn aside.
 
 ## Running it
 
@@ -41,6 +41,14 @@ She asks what she can make, and then which yarn goes where.
 
 She can make S. M is a near miss by 12 m, as it takes 260 m of navy held double and she has 248.
 
+She can say which yarn goes to a color, both in a report and in starting a project. Starting S holds 200 m of the navy and 30 m of the cream, and finishing takes them out of her stash.
+
+    $ann "$api/patterns/1/match?use=2:stripe"
+    $ann $api/projects --json '{"pattern_id": 1, "size": "S", "yarns": {"stripe": 2}}'
+    $ann $api/projects/1/finish -X POST
+
+**A lot's weight includes what your projects hold, knitted or not.** So if you weigh a lot while a project is on the needles, count the yarn that's already in the knitting. Finishing takes it off for you.
+
 ## Routes
 
 | Route | Who | What it does |
@@ -50,13 +58,20 @@ She can make S. M is a near miss by 12 m, as it takes 260 m of navy held double 
 | `GET /patterns`, `GET /patterns/:id` | A knitter | Reads the catalog |
 | `POST /patterns`, `PUT` or `DELETE /patterns/:id` | The designer | Changes it. `gauge_tolerance` is 1 unless she gives one |
 | `GET` or `POST /yarns`, `GET`, `PUT` or `DELETE /yarns/:id` | A knitter | Her yarns. `label_gauge` may be left out |
-| `PUT` or `DELETE /yarns/:id/lots/:dye_lot` | A knitter | The weight of all that she has of a dye lot |
+| `PUT` or `DELETE /yarns/:id/lots/:dye_lot` | A knitter | The weight of all that she has of a dye lot, including what her projects hold |
 | `POST /yarns/:id/swatches`, `DELETE /yarns/:id/swatches/:strands/:needle_mm` | A knitter | Her test squares |
 | `GET /matches` | A knitter | Lists the sizes whose `verdict` is `can_make` or `near_miss`, with their `short_meters` and `gauge_source` |
 | `GET /patterns/:id/match` | A knitter | Shows whether each yarn fits the gauge, and every size's yarns, lots and missing meters, even if it's `too_short` |
+| `POST /projects` | A knitter | Starts a size that's `can_make`, given its `pattern_id`, its `size` and any chosen `yarns`. Otherwise it's a 409 that says how many meters she lacks |
+| `GET /projects`, `GET /projects/:id` | A knitter | Her projects, oldest first, each as it was when she started it |
+| `DELETE /projects/:id` | A knitter | Gives a project up, and frees its yarn |
+| `POST /projects/:id/finish` | A knitter | Ends a project, and takes its meters out of her stash |
 | `GET /healthz` | Anyone | Says that the server is up |
 
 - The two match routes take `within_meters`, which sets how near a near miss is in place of a tenth of the meters needed, and any number of `yarn_id`, to ask about only those yarns.
+- The report also takes any number of `use=YARN_ID:COLOR`. That color gets that yarn, however short that leaves her, and `yarn_id` only limits the other colors. A size that doesn't use the color ignores the choice. A malformed choice, a color that's spelled differently, or a color or yarn that's chosen twice gets 400. A yarn that isn't hers gets 404, and one that doesn't fit the gauge gets 409.
+- Each lot has `free_meters`, which is its `meters` less what her projects hold. Matches and new projects only see those. A weighing, a change of label or a deletion that would take away meters that are held gets 409.
+- Finishing leaves each of the project's lots at the least weight that, by its current label, gives its `meters` less the project's. An emptied lot stays, at 0 g.
 - A `gauge_source` is `measured`, `estimated_from_swatch`, `label` or `estimated_from_label`, from most trusted to least. Only the first has been knitted, so swatch before trusting the others. Any of the four can give `can_make`. In both match routes, each size has the least trusted source among its yarns, or `null` if it has no yarn.
 - Nobody can reissue a token, since that would let the designer into a knitter's stash. A knitter who loses hers, or loses the reply that replaces it, has to sign up again.
 - Lists take `limit` and `after`, which is the last page's `next`. A page of `/matches` covers 50 patterns of the catalog, so go on while there's a `next`, even if a page is empty.
@@ -64,32 +79,36 @@ She can make S. M is a near miss by 12 m, as it takes 260 m of navy held double 
 
 ## What's proved, and what's tested
 
-**Proved** of the matching that both match routes call, for any pattern and any stash:
+**Proved** of the matching that both match routes and new projects call, for any pattern, any stash and any choices:
 - The answer has every size, and every color that the size uses. What a color is given and what it lacks add up to what it needs.
 - A color has at most one dye lot, unless the designer allows mixing for it.
 - Yarn held double needs exactly twice the length.
-- A color doesn't draw on a dye lot twice, or take more than the lot's weight comes to.
+- A color doesn't draw on a dye lot twice, or take more than the lot's weight comes to, less what her projects hold.
+- A yarn that she chose goes to that color, in every size that uses it, and all of these rules still hold. The other colors only get yarns that `yarn_id` allows.
 - A gauge that's shown is that yarn's own. It's one that she measured if she has a swatch with that many strands, and otherwise an estimate from a swatch, at 70%. The label only counts if the yarn has no swatch.
 - An assigned yarn is within the pattern's tolerance. A yarn is said to fit exactly if it does so held single or double.
 - A yarn that she has knitted to the pattern's gauge is only offered the way that such a swatch was knitted, and never by an estimate. That goes for a report's list of yarns too.
 - A size's `gauge_source` is the least trusted among the yarns assigned to it, and is `null` exactly when it has none. If it's `measured`, she has knitted each of them to the gauge, held as it's offered.
 - A size is `can_make` exactly when nothing is lacking. Otherwise it's a `near_miss` exactly when it's within her limit, or if she gave none, a tenth of the sum of its colors' `needed_meters`.
 
-**Proved, given a check that's made on every call.** The solver's answer is checked, and the check is proved to be enough for these two. That the solver always passes it is only tested, and if it didn't the request would fail.
+**Proved** of the arithmetic for finishing: a lot's new weight is the least that gives its meters less the project's. It's never more than before, and still covers whatever else is held of the lot.
+
+**Proved, given checks that are made on every call.** The solver's answer is checked, and so is that no yarn was chosen twice. The checks are proved to be enough for these two. That they always pass is only tested, and if one didn't the request would fail.
 - No yarn goes to two colors of a size. That needs a stash with no id in it twice, which every route is proved to pass.
-- No other use of the stash that keeps the rules lacks fewer meters, whichever yarns, strands and lots it takes. So if she has enough of a different yarn for each color, held in a way that may be offered, the size is `can_make`.
+- No other use of the stash that keeps the rules and her choices lacks fewer meters, whichever yarns, strands and lots it takes. So if she has enough free meters of a different yarn for each color, as chosen and held in a way that may be offered, the size is `can_make`.
 
-**Where the proofs stop.** They begin with a pattern and a stash in memory, and end before the JSON. They say nothing of a request that fails. Of the routes, it's also proved that both pass on `yarn_id` and `within_meters` unchanged, and that a pattern's entry in `/matches` has exactly its sizes that aren't `too_short`, each with the verdict, missing meters and `gauge_source` that the matching gave it. Two smaller rules are proved only of the helpers that choose: a yarn is held single if it may be offered both ways, and a color gets the shortest lot that's enough.
+**Where the proofs stop.** They begin with a pattern and a stash in memory, and end before the JSON. They say nothing of a request that fails. Of the routes, it's also proved that both match routes pass on `yarn_id` and `within_meters` unchanged, that the report and a new project pass on each choice, that a project is only started with all the meters that each color needs, and that a pattern's entry in `/matches` has exactly its sizes that aren't `too_short`, each with the verdict, missing meters and `gauge_source` that the matching gave it. Two smaller rules are proved only of the helpers that choose: a yarn is held single if it may be offered both ways, and a color gets the lot with the fewest free meters that's enough.
 
-**Checked by the database at each write:** a yarn or a dye lot is only recorded once under one name, and a knitter stays within her quotas.
+**Checked by the database at each write:** a yarn or a dye lot is only recorded once under one name, a knitter stays within her quotas, and her projects together never hold more of a dye lot than she has, or a lot that's gone.
 
 **Only tested:**
-- That the pattern and the stash which get matched are what people last entered, and only the yarns that she named. src/model.tests makes generated changes on the server and on plain lists, and compares what each then shows and matches.
-- That no knitter sees or changes another's yarn, and that only the designer changes patterns. Every route is tried, and other people's replies are compared with and without a knitter's yarn. New ids do show how many yarns have been added in all.
+- That the pattern and the stash which get matched are what people last entered, with what her projects hold, and only the yarns that she named. src/model.tests makes generated changes on the server and on plain lists, and compares what each then shows and matches.
+- That a project holds just what it shows and reads as it did when started, that giving it up frees that, and that finishing takes it once, from those lots.
+- That no knitter sees or changes another's yarn or projects, and that only the designer changes patterns. Every route is tried, and other people's replies are compared with and without a knitter's yarn and project. New ids do show how many yarns and projects have been added in all.
 - That the two match routes' replies say the same of a size.
-- Which assignment wins a tie, that mixed lots go heaviest first, and that a whole match keeps those two smaller rules.
+- Which assignment wins a tie, that mixing takes the most free meters first, and that a whole match keeps those two smaller rules.
 - That a replaced token stops working, even for a request that's still being sent.
-- Signing in, refusing bad input, paging, concurrent requests, restarts and a database that's down.
+- Signing in, refusing bad input and bad choices, paging, concurrent requests, restarts and a database that's down.
 - Size and speed. test/largest.py runs the built server at all of its limits, where a page of matches takes about a second.
 
 NOTES.md has the rules that must always hold, and the smaller ones.

@@ -1,10 +1,11 @@
 # Notes
 
 ## Open questions about the spec
-There are none.
+- **May a longer color take a second dye lot where the designer doesn't allow mixing?** The ticket on lengths says that the rest comes from the yarn's other lots, and doesn't mention mixing. Rule 1 and SPEC.md forbid that, so they're kept. Such a color only grows within its own lot, and past that she gets 409 with the meters that this lot lacks, even if another lot could give the whole length.
+- **Should a project follow the designer if she later allows or withdraws mixing?** It doesn't. It goes by the pattern as it was when she started, as it does for everything else.
 
 ## Rules that must always hold
-1. A color never comes from two dye lots, unless the designer allows mixing for it.
+1. A color never comes from two dye lots, unless the designer allows mixing for it. That goes for a color that I make longer too.
 2. Yarn held double needs exactly twice the length.
 3. No length is assigned twice, and I'm never assigned more than I have.
 4. Once I've measured a yarn's gauge, its label's gauge doesn't count. I'm never offered a yarn that's off the pattern's gauge.
@@ -17,11 +18,13 @@ There are none.
 11. My projects together never hold more of a dye lot than I have, even if I send requests at the same moment, and I'm never offered meters that one holds.
 12. A yarn that I choose goes to that color, and choosing never gets around the rules on gauge, dye lots or strands.
 13. Giving up a project frees exactly what it held. Finishing one takes its yarn once, and never another project's.
+14. A project holds exactly the meters that it shows, and a color's lots add up to its `needed_meters`.
+15. Changing one project never takes or frees meters that another holds, even if I send requests at the same moment.
 
 ## Other rules
 - Numbers are exact, with up to two decimal places. A lot's length is its weight times the label's meters per gram, rounded down to a centimeter. A swatch's gauge, or an estimate, is rounded to the nearest hundredth before it's compared with the pattern's.
 - One yarn never serves two colors of a size, even if she has enough of it or has two dye lots. Whether two different yarns contrast well is left to her.
-- A match sets nothing aside. Each size of each pattern is matched against all of her free meters, and only starting a project holds any.
+- A match sets nothing aside. Each size of each pattern is matched against all of her free meters, and only a project holds any.
 - Only two strands of the same yarn are held together. Three strands, or two different yarns, aren't offered.
 - A gauge fits if it's within the pattern's tolerance, which is 1 stitch per 10 cm unless the designer changes it.
 - Doubled yarn with no test square is taken to give 70% of the single strand's stitches, and is marked as an estimate. An estimate is enough for `can_make`.
@@ -40,7 +43,8 @@ There are none.
 - In a size that doesn't use a chosen yarn's color, that yarn can go to another color, unless `yarn_id` leaves it out. `/matches` takes no choices, and ignores `use`.
 - A color's name may have a colon in it, since `use` is split at its first.
 - Each `POST /projects` that works starts another project, so a client that loses the reply should read her list before it tries again.
-- A project holds meters and not grams, so a change of label changes what's free and what finishing leaves. It still holds a lot or a yarn that's renamed, and shows the old name.
+- A project holds meters and not grams, so a change of label changes what's free and what finishing leaves. It still holds a lot or a yarn that's renamed, and shows the old name. A lot that a longer color adds has the name that it has then.
+- A project from before lengths could be changed didn't record which colors may mix. It takes that from its pattern as it was at the upgrade, and a color that already had several lots may mix too. No other may, so if the pattern was gone by then, a color with one lot stays in it.
 - A size gives a length for every color, and 0 for one that it doesn't use. It has to use at least one.
 - Names that differ only in case or in spaces at the ends are the same pattern, yarn or dye lot. Turkish ı and İ are the exception, so KIRMIZI and Kırmızı are two names. A second pattern of one name, or yarn of one name and color, gets 409. A size's `meters` has to spell each color as `colors` does, and may be read back in another order.
 - A leftover whose dye lot is unknown needs a made-up name of its own, and then counts as its own lot.

@@ -45,7 +45,7 @@ pub fn measure(knitter: TestClient, yarn_id: Int, strands: Strands, stitches: St
   expect knitter.post("/yarns/{yarn_id}/swatches", json.encode(swatch)).status() == 200
 }
 
-// Adds a yarn that's labeled 22, with a lot for each weight, which are named A, B and C.
+// Adds a yarn that's labeled 22, with a lot for each weight, which are named A to D.
 pub fn add_dk(
   knitter: TestClient,
   color: Name,
@@ -54,7 +54,7 @@ pub fn add_dk(
 ) -> Int {
   id = knitter.post("/yarns", label(color, meters_in_100_g)).int_at("id")
   for at, weight in grams {
-    expect weigh(knitter, id, "ABC"[at..at + 1], weight).status() == 200
+    expect weigh(knitter, id, "ABCD"[at..at + 1], weight).status() == 200
   }
 
   id

@@ -144,5 +144,10 @@ pub Migrations is db.Schema {
         """,
       message: "That would leave a dye lot with fewer meters than your projects hold.",
     ),
+    // The colors whose dye lots the designer allowed to be mixed, when the project was started.
+    db.step(
+      "add_mixing_colors",
+      "alter table project add column mixing_colors text[] not null default array[]::text[]",
+    ),
   ]
 }

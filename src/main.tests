@@ -1,6 +1,7 @@
 // These tests run the real server beside an empty database, on a simulated network and clock.
 import json
 import keys { FakeKeys }
+import sql
 import tasks
 import server/access_test { Customer }
 import server/db { Schema }
@@ -555,6 +556,8 @@ fn small_hat(main_id: Int, stripe_id: Int) -> Text {
   json.object().put("pattern_id", 1).put("size", "S").object("yarns", yarns).finish()
 }
 
+const longer_main: Str = `{"color":"main","meters":110}`
+
 fn set_up_knitter(name: Str) -> Customer {
   knitter = sign_up(name)
 
@@ -572,7 +575,8 @@ fn set_up_knitter(name: Str) -> Customer {
   _ = knitter.delete("/yarns/{yarn_ids[0]}/swatches/1/3")
   _ = knitter.get("/patterns/1/match?use={yarn_ids[0]}:main&use={yarn_ids[1]}:stripe")
   for _ in 0..2 {
-    _ = knitter.post("/projects", small_hat(yarn_ids[0], yarn_ids[1]))
+    project_id = knitter.post("/projects", small_hat(yarn_ids[0], yarn_ids[1])).int_at("id")
+    _ = knitter.put("/projects/{project_id}/length", longer_main)
   }
 
   _ = knitter.get("/projects?after={knitter.get("/projects?limit=1").text_at("next")}")
@@ -591,12 +595,21 @@ fn set_up_reader(name: Str) -> Customer {
   Customer { people, staff: [designer()], never_changes: [(people, "select * from pattern")] }
 }
 
+// Otherwise one knitter's project has the same number as another's yarn, and is taken for hers.
+fn with_distinct_project_ids(scene: fn()) {
+  skip_ids: Sql = "alter sequence project_id_seq restart with 5000"
+  test_db.run(main, database.Migrations.steps, inserts: [skip_ids], scene: () => {
+    _ = add_pattern(hat)
+    scene()
+  })
+}
+
 // This finds each route by itself, and fails if one knitter can see or change another's data, or
 // can change a pattern.
 test "each route keeps knitters apart" {
   set_time_limit(5m)
   access_test.run(
-    with_catalog,
+    with_distinct_project_ids,
     set_up_reader,
     [
       :shared("/patterns"),
@@ -635,6 +648,7 @@ test "no reply to anyone else depends on what a knitter has" {
     _ = bo.post("/yarns", label("navy"))
     _ = bo.post("/projects", small_hat(own, secret))
     _ = bo.post("/projects", small_hat(own, stock(bo, "teal", [100])))
+    _ = bo.put("{project}/length", longer_main)
     _ = designer().put("/patterns/1", hat.replace("true", "false"))
     worlds.also_get([
       "/matches?yarn_id={own}&yarn_id={secret}",
@@ -675,6 +689,7 @@ test "a request that arrives in full after its token is replaced reads and chang
       ("GET", "/projects", "\{}"),
       ("POST", "/projects", new_project),
       ("GET", project, "\{}"),
+      ("PUT", "{project}/length", longer_main),
       ("DELETE", project, "\{}"),
       ("POST", "{project}/finish", "\{}"),
     )

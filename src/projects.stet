@@ -15,20 +15,24 @@ import ./choices { Use }
 import ./design { Design }
 import ./fabric { Source }
 import ./matching { SizeMatch }
-import ./measures { Amount, Weight }
+import ./measures { Amount, Length, Weight }
 import ./names { Name }
+import ./resizing
+import ./stash
+import ./supply { Supply }
 import ./yarn { Label }
 
 pub fn add_routes(edit router: http.Router<Login>) {
   router.query("GET /projects", list_projects)
   router.query("GET /projects/:id", show_project)
   router.change("POST /projects", start_project)
+  router.change("PUT /projects/:id/length", change_length)
   router.change("DELETE /projects/:id", give_up_project)
   router.change("POST /projects/:id/finish", finish_project)
 }
 
 // All of this is copied when she starts, so later changes to the pattern or her yarn don't show.
-// `colors` is the JSON that the report would have had.
+// `colors` is the JSON that the report would have had, with any lengths that she has changed.
 data Project is Json, Row {
   id: Int,
   pattern_id: Int,
@@ -94,13 +98,54 @@ fn start_project(me: Knitter, edit tx: Tx, new: NewProject) -> Created<Project> 
 
   gauge_source = size.gauge_source else panic("every size uses a color, which has its yarn")
   colors = AsText(json.encode_raw(size.colors))
+  mixing = design.colors.filter(color => color.allows_mixing).map(color => color.name)
   project = row.required(tx.execute_one<Project>("""
-    insert into {access.own_projects(me)} (pattern_id, name, size, gauge_source, colors)
-    values ({new.pattern_id}, {design.name}, {size.name}, {gauge_source}, {colors})
+    insert into {access.own_projects(me)} (pattern_id, name, size, gauge_source, colors, mixing_colors)
+    values ({new.pattern_id}, {design.name}, {size.name}, {gauge_source}, {colors}, {mixing}::text[])
     returning *
     """))
   _ = tx.insert_all(access.own_holds(me).under_parent(project.id), holds_for(size.colors))
   Created(project)
+}
+
+// ## Changing a length
+
+type PositiveLength = Length where it > 0
+data NewLength is Json { color: Text, meters: PositiveLength }
+
+// What a change needs of a project. `colors` may have been written by an earlier release, so
+// Allotment has to go on reading that JSON.
+data Plan is Row { id: Int, colors: Text, mixing_colors: List<Text> }
+
+fn change_length(me: Knitter, edit tx: Tx, id: Int, new: NewLength) -> Project {
+  plan = error.found(tx.find<Plan>(access.own_projects(me), id))
+  var colors = json.try_decode<List<Allotment>>(plan.colors) else panic("it was saved as that type")
+  named = colors.find_where(each => each.color == new.color)
+  at = error.check_field("color", named, "must be one of the project's colors")
+
+  yarn_id = colors[at].yarn?.id else panic("a project's color has its yarn")
+  supply = Supply.of(stash.load_stash(edit tx, me, [yarn_id])[0])
+  allows_mixing = plan.mixing_colors.has(new.color)
+  changed = resizing.resize(colors[at], new.meters, supply, allows_mixing)
+  if changed.short_meters > 0 {
+    source: Literal = if allows_mixing {
+      "that yarn"
+    } else {
+      "that dye lot, and the color can't mix lots"
+    }
+
+    fail error.conflict("You lack {changed.short_meters} m of {source}.", code: "not_enough_yarn")
+  }
+
+  // No other color has this yarn, so its holds are this color's.
+  tx.execute("delete from {access.own_holds(me)} where project_id = {id} and yarn_id = {yarn_id}")
+  _ = tx.insert_all(access.own_holds(me).under_parent(id), holds_for([changed]))
+
+  colors[at] = changed
+  row.required(tx.execute_one<Project>("""
+    update {access.own_projects(me)} set colors = {AsText(json.encode_raw(colors))}
+    where id = {id} returning *
+    """))
 }
 
 // ## Ending

@@ -1,4 +1,4 @@
-// Starts and ends projects of the Hat in choices.tests.
+// Starts, changes and ends projects of the Hat in choices.tests.
 import keys { KeyChecks }
 import tasks
 import server/db { Schema }
@@ -7,6 +7,7 @@ import server/test_db
 import ./choices { add_dk, add_sock, hat, label, measure, outcome, report, weigh, with_hat }
 import ./database
 import ./main
+import ./measures { Meters }
 
 with scenarios
 with Keys, KeyChecks = main.test_keys()
@@ -281,6 +282,191 @@ test "of a start and a change that takes its yarn away at once, exactly one work
       expect started.status() == 409 and changed.status() is 200 | 204
       expect ann.get("/projects").int_at("items.size") == 0
     }
+  })
+}
+
+// ## Changing a length
+
+fn set_length(knitter: TestClient, project: Reply, color: Str, meters: Meters) -> Reply {
+  body = json.object().put("color", color).put("meters", meters).finish()
+  knitter.put("{path_of(project)}/length", body)
+}
+
+fn lacks(refused: Reply, meters: Meters) -> Bool {
+  refused.status() == 409 and refused.text_at("error").starts_with("You lack {meters} m")
+}
+
+test "a color gets longer, up to what's free, and the rest of the project stays as it was" {
+  with_hat(ann => {
+    (navy, cream) = (add_dk(ann, "navy", [100]), add_dk(ann, "cream", [30]))
+    started = start(ann, "M")
+    changed = set_length(ann, started, "main", 150)
+    expect changed.status() == 200 and drawn(changed) == "150.00 of A"
+    expect changed.body == started.body.replace("120.00", "150.00")
+    expect set_length(ann, started, "main", 150).body == changed.body
+    expect ann.get(path_of(started)).body == changed.body
+    expect lots(ann, navy) == "A 100.00 g, 50.00 m free"
+    expect lots(ann, cream) == "A 30.00 g, 20.00 m free"
+
+    longest = set_length(ann, started, "main", 200)
+    expect lacks(set_length(ann, started, "main", 200.01), 0.01)
+    expect drawn(longest) == "200.00 of A" and ann.get(path_of(started)).body == longest.body
+    expect lots(ann, navy) == "A 100.00 g, 0.00 m free"
+  })
+}
+
+test "what a shorter color frees is offered again, and finishing doesn't take it" {
+  with_hat(ann => {
+    navy = add_dk(ann, "navy", [100])
+    plain = start(ann, "Plain")
+    expect outcome(report(ann), :band) == "too_short in navy, lacks 50.00"
+
+    expect set_length(ann, plain, "main", 90).status() == 200
+    expect lots(ann, navy) == "A 100.00 g, 110.00 m free"
+    expect outcome(report(ann), :band) == "can_make in navy, lacks 0.00"
+    expect finish(ann, plain) == 204 and lots(ann, navy) == "A 55.00 g, 110.00 m free"
+  })
+}
+
+test "yarn held double takes twice the new length" {
+  with_hat(ann => {
+    sock = add_sock(ann, 100)
+    plain = start(ann, "Plain")
+    expect drawn(plain) == "300.00 of A"
+    expect set_length(ann, plain, "main", 180).json_at("colors.0.needed_meters") == "360.00"
+    expect lots(ann, sock) == "A 100.00 g, 40.00 m free"
+    expect lacks(set_length(ann, plain, "main", 210), 20)
+    expect finish(ann, plain) == 204 and lots(ann, sock) == "A 10.00 g, 40.00 m free"
+  })
+}
+
+test "a color that may mix adds lots at the end, and frees those first" {
+  with_hat(ann => {
+    cream = add_dk(ann, "cream", [40, 25, 10, 15])
+    band = start(ann, "Band")
+    expect drawn(band) == "80.00 of A, 20.00 of B"
+
+    expect drawn(set_length(ann, band, "stripe", 170))
+      == "80.00 of A, 50.00 of B, 30.00 of D, 10.00 of C"
+    expect ann.delete("/yarns/{cream}/lots/D").status() == 409
+    expect lacks(set_length(ann, band, "stripe", 187), 7)
+
+    expect set_length(ann, band, "stripe", 100).body == band.body
+    expect ann.delete("/yarns/{cream}/lots/D").status() == 204
+    expect drawn(set_length(ann, band, "stripe", 60)) == "60.00 of A"
+    expect lots(ann, cream)
+      == "A 40.00 g, 20.00 m free; B 25.00 g, 50.00 m free; C 10.00 g, 20.00 m free"
+  })
+}
+
+test "other lots are added by their free meters, and a tie goes to the heavier and then by name" {
+  with_hat(ann => {
+    cream = add_dk(ann, "cream", [50, 10, 85, 10])
+    (plain, band) = (start(ann, "Plain"), start(ann, "Band"))
+    expect drawn(plain) == "150.00 of C" and drawn(band) == "100.00 of A"
+    expect weigh(ann, cream, "E", 15).status() == 200
+    expect drawn(set_length(ann, band, "stripe", 175))
+      == "100.00 of A, 30.00 of E, 20.00 of C, 20.00 of B, 5.00 of D"
+  })
+}
+
+test "a color that may not mix never takes a second dye lot, or moves to another" {
+  with_hat(ann => {
+    navy = add_dk(ann, "navy", [200, 80])
+    plain = start(ann, "Plain")
+    refused = set_length(ann, plain, "main", 170)
+    expect lacks(refused, 10) and refused.text_at("error").contains("dye lot")
+    expect ann.get(path_of(plain)).body == plain.body
+
+    expect drawn(set_length(ann, plain, "main", 160)) == "160.00 of B"
+    expect lots(ann, navy) == "A 200.00 g, 400.00 m free; B 80.00 g, 0.00 m free"
+  })
+}
+
+test "whether a color may mix is as the pattern had it when she started" {
+  with_hat(ann => {
+    (navy, cream) = (add_dk(ann, "navy", [60, 10]), add_dk(ann, "cream", [20, 10]))
+    started = start(ann, "M", [("main", navy), ("stripe", cream)])
+    if each(false, true) {
+      expect main.designer().delete("/patterns/1").status() == 204
+    } else {
+      reversed = hat.replace("true", "false").replace(`"main"}`, `"main","allows_mixing":true}`)
+      expect main.designer().put("/patterns/1", reversed).status() == 200
+    }
+
+    expect lacks(set_length(ann, started, "main", 125), 5)
+    expect set_length(ann, started, "stripe", 45).status() == 200
+    expect lots(ann, navy) == "A 60.00 g, 0.00 m free; B 10.00 g, 20.00 m free"
+    expect lots(ann, cream) == "A 20.00 g, 0.00 m free; B 10.00 g, 15.00 m free"
+  })
+}
+
+test "a change leaves another project's meters alone" {
+  with_hat(ann => {
+    navy = add_dk(ann, "navy", [150])
+    (plain, band) = (start(ann, "Plain"), start(ann, "Band"))
+    expect lacks(set_length(ann, plain, "main", 203), 3)
+    expect set_length(ann, plain, "main", 200).status() == 200
+    expect weigh(ann, navy, "A", 149).status() == 409
+
+    expect ann.delete(path_of(plain)).status() == 204
+    expect lots(ann, navy) == "A 150.00 g, 200.00 m free"
+    expect ann.get(path_of(band)).body == band.body
+  })
+}
+
+test "a changed color keeps its yarn, its strands and the names that it showed" {
+  with_hat(ann => {
+    navy = add_dk(ann, "navy", [100, 80])
+    plain = start(ann, "Plain")
+    expect ann.put("/yarns/{navy}", label("midnight").replace("DK", "Aran")).status() == 200
+    expect weigh(ann, navy, "b", 80).status() == 200
+    measure(ann, navy, strands: 1, stitches: 18)
+    expect main.designer().delete("/patterns/1").status() == 204
+
+    expect set_length(ann, plain, "main", 140).status() == 200
+    changed = set_length(ann, plain, "main", 158)
+    expect drawn(changed) == "158.00 of B" and changed.text_at("gauge_source") == "label"
+    expect changed.body == plain.body.replace("150.00", "158.00")
+
+    kill()
+    scenarios.start([])
+    expect ann.get(path_of(plain)).body == changed.body
+    expect lots(ann, navy) == "A 100.00 g, 200.00 m free; b 80.00 g, 2.00 m free"
+  })
+}
+
+test "a change is refused for bad meters, a color that isn't used, or a project that isn't hers" {
+  with_hat(ann => {
+    navy = add_dk(ann, "navy", [100])
+    plain = start(ann, "Plain")
+    for meters in ["0", "-1", "100000.01", "10.001", "null", `"ten"`] {
+      refused = ann.put("{path_of(plain)}/length", `{"color":"main","meters":` + meters + "}")
+      expect refused.status() == 400 and refused.text_at("field") == "meters"
+    }
+
+    for color in ["Main", "main ", "stripe", "", "main\0"] {
+      refused = set_length(ann, plain, color, 10)
+      expect refused.status() == 400 and refused.text_at("field") == "color"
+    }
+
+    for other in [main.sign_up("bo"), main.designer()] {
+      expect set_length(other, plain, "main", 10).status() == 404
+    }
+
+    expect ann.get(path_of(plain)).body == plain.body
+    expect lots(ann, navy) == "A 100.00 g, 50.00 m free"
+    expect finish(ann, plain) == 204 and set_length(ann, plain, "main", 10).status() == 404
+  })
+}
+
+test "a color can have the longest length held double, or a centimeter" {
+  with_hat(ann => {
+    sock = add_sock(ann, 50_000)
+    plain = start(ann, "Plain")
+    expect drawn(set_length(ann, plain, "main", 100_000)) == "200000.00 of A"
+    expect lots(ann, sock) == "A 50000.00 g, 0.00 m free"
+    expect drawn(set_length(ann, plain, "main", 0.01)) == "0.02 of A"
   })
 }
 

@@ -149,5 +149,19 @@ pub Migrations is db.Schema {
       "add_mixing_colors",
       "alter table project add column mixing_colors text[] not null default array[]::text[]",
     ),
+    // Earlier projects didn't record that, so they go by their pattern as it is now. A color that
+    // has several lots must have been allowed to mix, whatever has become of the pattern.
+    db.step(
+      "fill_mixing_colors",
+      """
+        update project set mixing_colors = array(
+          select shown ->> 'color' from jsonb_array_elements(project.colors::jsonb) shown
+          where (jsonb_array_length(shown -> 'lots') > 1 or exists (
+            select 1 from pattern, jsonb_array_elements(pattern.colors) entered
+            where pattern.id = project.pattern_id
+              and entered -> 'name' = shown -> 'color'
+              and entered -> 'allows_mixing' = 'true')))
+        """,
+    ),
   ]
 }

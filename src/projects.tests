@@ -470,6 +470,53 @@ test "a color can have the longest length held double, or a centimeter" {
   })
 }
 
+// As the release before lengths could be changed saved them. Project 1 is of Hat, whose stripe may
+// mix, and project 2's pattern is gone. Each lot has 10 m free.
+const old_projects: Sql = `
+  insert into pattern (name, name_key, gauge, gauge_tolerance, colors, sizes)
+    values ('Hat', 'hat', 22, 1,
+      '[{"name":"main","allows_mixing":false},{"name":"stripe","allows_mixing":true}]',
+      '[{"name":"M","meters":{"main":120.00,"stripe":40.00}}]');
+  insert into yarn (knitter_id, name, name_key, color, color_key, ball_grams, ball_meters, label_gauge)
+    values (1, 'DK', 'dk', 'navy', 'navy', 100, 200, 22), (1, 'DK', 'dk', 'cream', 'cream', 100, 200, 22);
+  insert into lot values
+    (1, 'A', 'a', 105), (1, 'B', 'b', 25), (1, 'C', 'c', 5), (2, 'A', 'a', 45), (2, 'B', 'b', 5);
+  insert into project (knitter_id, pattern_id, name, size, gauge_source, colors) values
+    (1, 1, 'Hat', 'M', 'label', '[
+      {"color":"main","yarn":{"id":1,"name":"DK","color":"navy",
+        "fabric":{"strands":1,"gauge":22.00,"gauge_source":"label"}},
+        "needed_meters":120.00,"lots":[{"dye_lot":"A","meters":120.00}],"short_meters":0.00},
+      {"color":"stripe","yarn":{"id":2,"name":"DK","color":"cream",
+        "fabric":{"strands":1,"gauge":22.00,"gauge_source":"label"}},
+        "needed_meters":40.00,"lots":[{"dye_lot":"A","meters":40.00}],"short_meters":0.00}]'),
+    (1, 7, 'Cowl', 'M', 'label', '[
+      {"color":"main","yarn":{"id":1,"name":"DK","color":"navy",
+        "fabric":{"strands":1,"gauge":22.00,"gauge_source":"label"}},
+        "needed_meters":120.00,"lots":[{"dye_lot":"A","meters":80.00},{"dye_lot":"B","meters":40.00}],
+        "short_meters":0.00},
+      {"color":"stripe","yarn":{"id":2,"name":"DK","color":"cream",
+        "fabric":{"strands":1,"gauge":22.00,"gauge_source":"label"}},
+        "needed_meters":40.00,"lots":[{"dye_lot":"A","meters":40.00}],"short_meters":0.00}]');
+  insert into hold values
+    (1, 1, 'a', 120), (1, 2, 'a', 40), (2, 1, 'a', 80), (2, 1, 'b', 40), (2, 2, 'a', 40)
+  `
+
+test "a project from before can be changed, and only mixes where that's known to be allowed" {
+  test_db.run(main.main, database.Migrations.steps[..14], inserts: [old_projects], scene: () => {
+    designer = main.designer()
+    (of_hat, of_cowl) = (designer.get("/projects/1"), designer.get("/projects/2"))
+    expect lacks(set_length(designer, of_hat, "main", 135), 5)
+    expect lacks(set_length(designer, of_cowl, "stripe", 55), 5)
+
+    expect set_length(designer, of_hat, "stripe", 55).json_at("colors.1.lots")
+      == `[{"dye_lot":"A","meters":50.00},{"dye_lot":"B","meters":5.00}]`
+    expect drawn(set_length(designer, of_cowl, "main", 50)) == "50.00 of A"
+    expect drawn(set_length(designer, of_cowl, "main", 145)) == "90.00 of A, 50.00 of B, 5.00 of C"
+    expect lots(designer, 1)
+      == "A 105.00 g, 0.00 m free; B 25.00 g, 0.00 m free; C 5.00 g, 5.00 m free"
+  })
+}
+
 // ## Finishing
 
 test "finishing takes a project's yarn from each of its lots, and leaves another project's" {

@@ -470,6 +470,86 @@ test "a color can have the longest length held double, or a centimeter" {
   })
 }
 
+test "of two projects that reach for the same meters at once, exactly one gets them" {
+  with_hat(ann => {
+    navy = add_dk(ann, "navy", [200])
+    started = [start(ann, "Plain"), start(ann, "Plain")]
+    replies =
+      simulate(only: [], () => tasks.map_index(2, at => set_length(ann, started[at], "main", 220)))
+    won = if replies[0].status() == 200 { 0 } else { 1 }
+    expect drawn(replies[won]) == "220.00 of A" and lacks(replies[1 - won], 40)
+    expect ann.get(path_of(started[1 - won])).body == started[1 - won].body
+    expect lots(ann, navy) == "A 200.00 g, 30.00 m free"
+  })
+}
+
+test "a project that's changed twice at once holds what it shows, and loses neither color's change" {
+  with_hat(ann => {
+    (navy, cream) = (add_dk(ann, "navy", [100]), add_dk(ann, "cream", [30]))
+    started = start(ann, "M")
+    second: Str = each("main", "stripe")
+    (one, other) = simulate(
+      only: [],
+      () => tasks.all(
+        () => set_length(ann, started, "main", 150),
+        () => set_length(ann, started, second, 55),
+      ),
+    )
+
+    expect one.status() == 200 and other.status() == 200
+    shown = ann.get(path_of(started))
+    if second == "stripe" {
+      expect shown.body == started.body.replace("120.00", "150.00").replace("40.00", "55.00")
+      expect lots(ann, cream) == "A 30.00 g, 5.00 m free"
+    } else {
+      expect shown.body == one.body or shown.body == other.body
+    }
+
+    free = if drawn(shown) == "150.00 of A" { 50 } else { 145 }
+    expect lots(ann, navy) == "A 100.00 g, {free}.00 m free"
+  })
+}
+
+test "a project that's changed while it ends leaves nothing held" {
+  with_hat(ann => {
+    navy = add_dk(ann, "navy", [100])
+    (plain, gives_up) = (start(ann, "Plain"), each(false, true))
+    (changed, ended) = simulate(
+      only: [],
+      () => tasks.all(
+        () => set_length(ann, plain, "main", 180).status(),
+        () => if gives_up { ann.delete(path_of(plain)).status() } else { finish(ann, plain) },
+      ),
+    )
+
+    expect changed is 200 | 404 and ended == 204
+    grams = if gives_up { 100 } else if changed == 200 { 10 } else { 25 }
+    expect lots(ann, navy) == "A {grams}.00 g, {2 * grams}.00 m free"
+  })
+}
+
+test "of a longer color and a deletion of the lot that it needs, exactly one works" {
+  with_hat(ann => {
+    cream = add_dk(ann, "cream", [50, 10])
+    band = start(ann, "Band")
+    (changed, deleted) = simulate(
+      only: [],
+      () => tasks.all(
+        () => set_length(ann, band, "stripe", 110),
+        () => ann.delete("/yarns/{cream}/lots/B").status(),
+      ),
+    )
+
+    if changed.status() == 200 {
+      expect deleted == 409
+      expect lots(ann, cream) == "A 50.00 g, 0.00 m free; B 10.00 g, 10.00 m free"
+    } else {
+      expect deleted == 204 and lacks(changed, 10) and ann.get(path_of(band)).body == band.body
+      expect lots(ann, cream) == "A 50.00 g, 0.00 m free"
+    }
+  })
+}
+
 // As the release before lengths could be changed saved them. Project 1 is of Hat, whose stripe may
 // mix, and project 2's pattern is gone. Each lot has 10 m free.
 const old_projects: Sql = `

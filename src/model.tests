@@ -4,12 +4,14 @@ import format { Flat }
 import json { Json }
 import keys { KeyChecks }
 import server/scenarios { TestClient }
+import ./allocation { Allotment }
 import ./design { Color, Design, PatternSize }
 import ./fabric { Source }
 import ./main
 import ./matching { Selection }
 import ./measures { Density, Grams, Length, Meters, Weight }
 import ./names { Name }
+import ./supply { Portion }
 import ./yarn { Hundredths, Label, Lot, Strands, Swatch, Yarn }
 
 with scenarios
@@ -44,6 +46,7 @@ type SizeAt = Int where 0 <= it <= 1
 // The yarns that she chooses for the colors, among her own.
 data SmallChoices { main: Pick?, trim: Pick? }
 
+type Part = main | trim
 type Ending = give_up | finish
 
 type Change =
@@ -54,6 +57,7 @@ type Change =
   | replace_pattern(Pick, SmallDesign)
   | delete_pattern(Pick)
   | start(Member, Pick, SizeAt, SmallChoices)
+  | set_length(Member, Pick, Part, Small)
   | end(Member, Pick, Ending)
 
 // After a change, each knitter asks about all of her yarn, or all but the first, and then asks
@@ -95,7 +99,17 @@ data OwnedYarn { owner: Member, yarn: Yarn }
 data Entry is Json { id: Int, design: Flat<Design> }
 
 data Held { yarn_id: Int, dye_lot: Name, meters: Meters }
-data Project { owner: Member, id: Int, reply: Text, holds: List<Held> }
+
+// `design` is the pattern as it was when she started.
+data Project { owner: Member, id: Int, reply: Text, design: Design, colors: List<Allotment> }
+
+fn Project.holds(self) -> List<Held> {
+  @colors.flat_map(color => color.lots.map(portion => Held {
+    yarn_id: color.yarn?.id else panic("a size that she can make has its yarns"),
+    dye_lot: portion.dye_lot,
+    meters: portion.meters,
+  }))
+}
 
 type World {
   clients: [TestClient; 2],
@@ -107,7 +121,7 @@ type World {
 
 fn World.held(self, yarn_id: Int, dye_lot: Str) -> Meters {
   @projects
-    .flat_map(project => project.holds)
+    .flat_map(project => project.holds())
     .filter(held => held.yarn_id == yarn_id and held.dye_lot == dye_lot)
     .sum(held => held.meters)
 }
@@ -189,6 +203,9 @@ fn World.apply(edit self, change: Change) {
     :start(owner, pick, size_at, choices) => if not @patterns.is_empty() {
       @start(owner, @patterns[pick % @patterns.size], size_at, choices)
     }
+    :set_length(member, pick, part, small) => if not @projects.is_empty() {
+      @set_length(member, pick % @projects.size, part.name, Meters(2 * small))
+    }
     :end(member, pick, ending) => if not @projects.is_empty() {
       @end(member, pick % @projects.size, ending)
     }
@@ -213,13 +230,60 @@ fn World.start(edit self, owner: Member, entry: Entry, size_at: SizeAt, choices:
 
   expect reply.status() == 201 and reply.json_at("colors") == json.encode(size.colors)
   expect size.gauge_source is some(source) and reply.text_at("gauge_source") == source.name
-  holds = size.colors.flat_map(color => color.lots.map(portion => Held {
-    yarn_id: color.yarn?.id else panic("a size that she can make has its yarns"),
-    dye_lot: portion.dye_lot,
-    meters: portion.meters,
-  }))
+  id = reply.int_at("id")
+  @projects.push(Project { owner, id, reply: reply.body, design: entered, colors: size.colors })
+}
 
-  @projects.push(Project { owner, id: reply.int_at("id"), reply: reply.body, holds })
+fn World.set_length(edit self, member: Member, at: Size, name: Str, meters: Meters) {
+  before = copy @projects[at]
+  body = json.object().put("color", name).put("meters", meters).finish()
+  reply = @clients[Int(member)].put("/projects/{before.id}/length", body)
+  color_at = before.colors.find_where(each => each.color == name)
+  if meters == 0 or member != before.owner or color_at is none {
+    expect reply.status() == if meters > 0 and member != before.owner { 404 } else { 400 }
+    return
+  }
+
+  var colors = copy before.colors
+  edit color = colors[color_at else panic("it was found")]
+  choice = color.yarn else panic("a project has its yarns")
+  stash = most_free_first(@stash_of(member))
+  own = stash.first_where(each => each.id == choice.id) else panic("it's held")
+  mixes = before.design.colors.any(each => each.name == name and each.allows_mixing)
+  missing = move_to(edit color, meters * choice.fabric.strands, own, mixes)
+  if missing > 0 {
+    expect reply.status() == 409 and reply.text_at("error").contains(" {missing} m")
+    return
+  }
+
+  expect reply.status() == 200
+  expect reply.body == before.reply.replace(json.encode(before.colors), json.encode(colors))
+  @projects[at] = Project { ..before, reply: reply.body, colors }
+}
+
+// Gives back or takes a centimeter at a time, and returns what couldn't be found.
+fn move_to(edit color: Allotment, needed: Meters, own: Yarn, mixes: Bool) -> Meters {
+  while color.needed_meters > needed {
+    last = color.lots.size - 1
+    color.lots[last].meters -= 0.01
+    color.needed_meters -= 0.01
+    color.lots.retain(portion => portion.meters > 0)
+  }
+
+  var free = Map.of(own.lots, lot => (lot.dye_lot, own.label.length_of(lot.grams) - lot.held))
+  while color.needed_meters < needed {
+    if color.lots.find_where(portion => free.get(portion.dye_lot) != 0) is some(at) {
+      color.lots[at].meters += 0.01
+      color.needed_meters += 0.01
+      free.get_or_insert(color.lots[at].dye_lot, 0) -= 0.01
+    } else if mixes and own.lots.first_where(lot => free.get(lot.dye_lot) != 0) is some(next) {
+      color.lots.push(Portion { dye_lot: next.dye_lot, meters: 0 })
+    } else {
+      break
+    }
+  }
+
+  needed - color.needed_meters
 }
 
 fn World.end(edit self, member: Member, at: Size, ending: Ending) {
@@ -233,7 +297,7 @@ fn World.end(edit self, member: Member, at: Size, ending: Ending) {
   expect reply.status() == 204
   ended = @projects.remove(at)
   if ending is :give_up { return }
-  for held in ended.holds {
+  for held in ended.holds() {
     edit owned = @yarns.first_where(each => each.yarn.id == held.yarn_id) else panic("it was held")
     use_up(edit owned.yarn, held)
   }
@@ -441,6 +505,28 @@ test "the server agrees with plain lists of patterns, yarns and projects" (steps
     for step in steps {
       world.apply(step.change)
       for member in Member.all { world.compare(member, step) }
+    }
+  })
+}
+
+// Steps of every kind seldom change one color twice, so here two projects compete for three lots.
+test "the server agrees with the lists over many changes of length" (
+  grams: [Small; 3],
+  changes: [(Pick, Part, Small); 12],
+) {
+  set_time_limit(5m)
+  main.with_server(() => {
+    var world = stocked_world()
+    for at in 0..2 { world.apply(:as_owner(at, :weigh(:c, grams[at]))) }
+    world.apply(:as_owner(0, :weigh(:a, 20 + grams[2] / 2)))
+    choices = SmallChoices { main: 1, trim: none }
+    world.apply(:start(:ann, 0, 0, choices))
+    expect world.projects.size == 2
+
+    for (pick, part, small) in changes {
+      change: Change = :set_length(:ann, pick, part, small)
+      world.apply(change)
+      world.compare(:ann, Step { change, skips_first: false, within: none, choices })
     }
   })
 }

@@ -88,6 +88,32 @@ def check_choices(knitter, ids, pattern_id):
         assert [color["yarn"]["id"] for color in size["colors"]] == ids[:COLORS]
 
 
+# Frees all but a meter of the last color's 20 lots, and takes them back.
+def check_lengths(knitter, project):
+    path, color = f"/projects/{project['id']}/length", project["colors"][-1]
+    before, whole = free_meters(knitter), color["needed_meters"]
+
+    def set_length(meters, status=200):
+        return timed(path, knitter, "PUT", {"color": color["color"], "meters": meters}, status)
+
+    assert len(set_length(1)["colors"][-1]["lots"]) == 1
+    assert free_meters(knitter) == before + whole - 1
+    assert f"{100_000 - whole:.2f} m" in set_length(100_000, 409)["error"]
+    assert set_length(whole) == project
+    assert free_meters(knitter) == before
+
+    # Every color is halved at once, and then restored.
+    def scale(each, share):
+        call("PUT", path, knitter, {"color": each["color"], "meters": each["needed_meters"] * share})
+
+    total = sum(each["needed_meters"] for each in project["colors"])
+    for share in [0.5, 1]:
+        with ThreadPoolExecutor(COLORS) as pool:
+            list(pool.map(scale, project["colors"], [share] * COLORS))
+        assert free_meters(knitter) == before + total * (1 - share)
+    assert timed(f"/projects/{project['id']}", knitter) == project
+
+
 # Each size but the last takes every lot of 24 yarns. The last takes a meter of each color.
 def check_projects(knitter, ids):
     design = pattern(PAGE)
@@ -122,6 +148,7 @@ def check_projects(knitter, ids):
     assert free_meters(knitter) == before - held
     timed("/yarns", knitter)
     timed("/matches", knitter)
+    check_lengths(knitter, large)
 
     timed(f"/projects/{large['id']}/finish", knitter, "POST", status=204)
     timed(f"/projects/{projects[0]['id']}", knitter, "DELETE", status=204)

@@ -118,6 +118,15 @@ data NewLength is Json { color: Text, meters: PositiveLength }
 data Plan is Row { id: Int, colors: Text, mixing_colors: List<Text> }
 
 fn change_length(me: Knitter, edit tx: Tx, id: Int, new: NewLength) -> Project {
+  // A change is only saved with all the meters that the color now needs.
+  claim before holds_for(saved) {
+    every color in saved {
+      color.lots.sum(portion => portion.meters) == color.needed_meters
+        and color.color == new.color
+        and color.needed_meters == new.meters * (color.yarn?.fabric.strands else 1)
+    }
+  }
+
   plan = error.found(tx.find<Plan>(access.own_projects(me), id))
   var colors = json.try_decode<List<Allotment>>(plan.colors) else panic("it was saved as that type")
   named = colors.find_where(each => each.color == new.color)

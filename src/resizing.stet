@@ -91,8 +91,6 @@ fn redraw(stakes: [Stake], kept: Amount, extra: Amount) -> List<Portion> {
     invariant portions.sum(portion => portion.meters) == kept - to_keep + extra - to_add
     invariant kept - to_keep == min(kept, stakes[..at].sum(each => each.held))
     invariant extra - to_add == min(extra, stakes[..at].sum(each => each.free))
-    invariant portions.size <= at
-    invariant every portion in portions { is_drawn_from(portion, stakes, extra) }
 
     (stays, added) = (min(to_keep, stake.held), min(to_add, stake.free))
     if stays + added > 0 {

@@ -41,10 +41,11 @@ She asks what she can make, and then which yarn goes where.
 
 She can make S. M is a near miss by 12 m, as it takes 260 m of navy held double and she has 248.
 
-She can say which yarn goes to a color, both in a report and in starting a project. Starting S holds 200 m of the navy and 30 m of the cream, and finishing takes them out of her stash.
+She can say which yarn goes to a color, both in a report and in starting a project. Starting S holds 200 m of the navy and 30 m of the cream. She wants a deeper brim, so she sets main to 110 m, which takes 220 m held double. Finishing takes that and the cream out of her stash.
 
     $ann "$api/patterns/1/match?use=2:stripe"
     $ann $api/projects --json '{"pattern_id": 1, "size": "S", "yarns": {"stripe": 2}}'
+    $ann $api/projects/1/length -X PUT --json '{"color": "main", "meters": 110}'
     $ann $api/projects/1/finish -X POST
 
 **A lot's weight includes what your projects hold, knitted or not.** So if you weigh a lot while a project is on the needles, count the yarn that's already in the knitting. Finishing takes it off for you.
@@ -63,7 +64,8 @@ She can say which yarn goes to a color, both in a report and in starting a proje
 | `GET /matches` | A knitter | Lists the sizes whose `verdict` is `can_make` or `near_miss`, with their `short_meters` and `gauge_source` |
 | `GET /patterns/:id/match` | A knitter | Shows whether each yarn fits the gauge, and every size's yarns, lots and missing meters, even if it's `too_short` |
 | `POST /projects` | A knitter | Starts a size that's `can_make`, given its `pattern_id`, its `size` and any chosen `yarns`. Otherwise it's a 409 that says how many meters she lacks |
-| `GET /projects`, `GET /projects/:id` | A knitter | Her projects, oldest first, each as it was when she started it |
+| `GET /projects`, `GET /projects/:id` | A knitter | Her projects, oldest first, each as it was when she started it, but for lengths that she has changed |
+| `PUT /projects/:id/length` | A knitter | Sets one `color`'s whole length to `meters`, which is for a single strand, as the designer's is. It returns the project, or a 409 that says how many meters she lacks |
 | `DELETE /projects/:id` | A knitter | Gives a project up, and frees its yarn |
 | `POST /projects/:id/finish` | A knitter | Ends a project, and takes its meters out of her stash |
 | `GET /healthz` | Anyone | Says that the server is up |
@@ -71,6 +73,7 @@ She can say which yarn goes to a color, both in a report and in starting a proje
 - The two match routes take `within_meters`, which sets how near a near miss is in place of a tenth of the meters needed, and any number of `yarn_id`, to ask about only those yarns.
 - The report also takes any number of `use=YARN_ID:COLOR`. That color gets that yarn, however short that leaves her, and `yarn_id` only limits the other colors. A size that doesn't use the color ignores the choice. A malformed choice, a color that's spelled differently, or a color or yarn that's chosen twice gets 400. A yarn that isn't hers gets 404, and one that doesn't fit the gauge gets 409.
 - Each lot has `free_meters`, which is its `meters` less what her projects hold. Matches and new projects only see those. A weighing, a change of label or a deletion that would take away meters that are held gets 409.
+- A color whose length is changed keeps its yarn and strands. A shorter one frees its last lots first. A longer one tops up the lots that it shows, in order, and then adds the yarn's others, most free meters first. **It only adds a lot if the designer allowed that color to mix when the project was started.** Otherwise the 409 gives the meters that its own lot lacks. `meters` that isn't above 0 and at most 100,000, or a color that isn't spelled as in the project, gets 400.
 - Finishing leaves each of the project's lots at the least weight that, by its current label, gives its `meters` less the project's. An emptied lot stays, at 0 g.
 - A `gauge_source` is `measured`, `estimated_from_swatch`, `label` or `estimated_from_label`, from most trusted to least. Only the first has been knitted, so swatch before trusting the others. Any of the four can give `can_make`. In both match routes, each size has the least trusted source among its yarns, or `null` if it has no yarn.
 - Nobody can reissue a token, since that would let the designer into a knitter's stash. A knitter who loses hers, or loses the reply that replaces it, has to sign up again.
@@ -93,6 +96,12 @@ She can say which yarn goes to a color, both in a report and in starting a proje
 
 **Proved** of the arithmetic for finishing: a lot's new weight is the least that gives its meters less the project's. It's never more than before, and still covers whatever else is held of the lot.
 
+**Proved** of working out a color's new length, given the color, its yarn's free meters and whether it may mix:
+- It keeps its yarn and strands, and yarn held double needs exactly twice the length. The route only goes on to hold it if its lots add up to that.
+- If it may not mix, it gains no dye lot.
+- Each lot that it shows gives something, and no more than the color had of that lot plus what's free.
+- If it gets no longer, it lacks nothing, and takes no more of a lot than it had. If it gets longer, it lacks nothing where one lot that it may use has the extra.
+
 **Proved, given checks that are made on every call.** The solver's answer is checked, and so is that no yarn was chosen twice. The checks are proved to be enough for these two. That they always pass is only tested, and if one didn't the request would fail.
 - No yarn goes to two colors of a size. That needs a stash with no id in it twice, which every route is proved to pass.
 - No other use of the stash that keeps the rules and her choices lacks fewer meters, whichever yarns, strands and lots it takes. So if she has enough free meters of a different yarn for each color, as chosen and held in a way that may be offered, the size is `can_make`.
@@ -103,7 +112,8 @@ She can say which yarn goes to a color, both in a report and in starting a proje
 
 **Only tested:**
 - That the pattern and the stash which get matched are what people last entered, with what her projects hold, and only the yarns that she named. src/model.tests makes generated changes on the server and on plain lists, and compares what each then shows and matches.
-- That a project holds just what it shows and reads as it did when started, that giving it up frees that, and that finishing takes it once, from those lots.
+- That a project holds just what it shows and reads as it did when started or last changed, that giving it up frees that, and that finishing takes it once, from those lots.
+- For a change of length: which colors may mix, including in projects from before that was recorded; the order that lots are taken and freed in; the missing meters in a refusal; and that the same length or a refusal changes nothing, and no change touches another color or project.
 - That no knitter sees or changes another's yarn or projects, and that only the designer changes patterns. Every route is tried, and other people's replies are compared with and without a knitter's yarn and project. New ids do show how many yarns and projects have been added in all.
 - That the two match routes' replies say the same of a size.
 - Which assignment wins a tie, that mixing takes the most free meters first, and that a whole match keeps those two smaller rules.

@@ -88,7 +88,7 @@ She can say which yarn goes to a color, both in a report and in starting a proje
 - Yarn held double needs exactly twice the length.
 - A color doesn't draw on a dye lot twice, or take more than the lot's weight comes to, less what her projects hold.
 - A yarn that she chose goes to that color, in every size that uses it, and all of these rules still hold. The other colors only get yarns that `yarn_id` allows.
-- A gauge that's shown is that yarn's own. It's one that she measured if she has a swatch with that many strands, and otherwise an estimate from a swatch, at 70%. The label only counts if the yarn has no swatch.
+- A gauge that's shown is that yarn's own. It's one that she measured if she has a swatch with that many strands, and otherwise an estimate from a swatch, taking two strands to give 70% of one strand's stitches. The label only counts if the yarn has no swatch.
 - An assigned yarn is within the pattern's tolerance. A yarn is said to fit exactly if it does so held single or double.
 - A yarn that she has knitted to the pattern's gauge is only offered the way that such a swatch was knitted, and never by an estimate. That goes for a report's list of yarns too.
 - A size's `gauge_source` is the least trusted among the yarns assigned to it, and is `null` exactly when it has none. If it's `measured`, she has knitted each of them to the gauge, held as it's offered.
@@ -99,24 +99,29 @@ She can say which yarn goes to a color, both in a report and in starting a proje
 **Proved** of working out a color's new length, given the color, its yarn's free meters and whether it may mix:
 - It keeps its yarn and strands, and yarn held double needs exactly twice the length. The route only goes on to hold it if its lots add up to that.
 - If it may not mix, it gains no dye lot.
-- Each lot that it shows gives something, and no more than the color had of that lot plus what's free.
-- If it gets no longer, it lacks nothing, and takes no more of a lot than it had. If it gets longer, it lacks nothing where one lot that it may use has the extra.
+- If it gets shorter or stays the same, it lacks nothing. Nor does a longer one, if a single lot that it may use has all of the extra.
+- Each entry in its `lots` gives something, and no more than the color had of that dye lot, plus what's free if it gets longer. That no dye lot has two entries is only tested.
 
-**Proved, given checks that are made on every call.** The solver's answer is checked, and so is that no yarn was chosen twice. The checks are proved to be enough for these two. That they always pass is only tested, and if one didn't the request would fail.
+**Proved, given checks that are made on every call.** Each match checks its own assignment of yarns to colors, and that no yarn was chosen twice. The checks are proved to be enough for the two rules below. That they always pass is only tested, and if one didn't the request would fail.
 - No yarn goes to two colors of a size. That needs a stash with no id in it twice, which every route is proved to pass.
 - No other use of the stash that keeps the rules and her choices lacks fewer meters, whichever yarns, strands and lots it takes. So if she has enough free meters of a different yarn for each color, as chosen and held in a way that may be offered, the size is `can_make`.
 
-**Where the proofs stop.** They begin with a pattern and a stash in memory, and end before the JSON. They say nothing of a request that fails. Of the routes, it's also proved that both match routes pass on `yarn_id` and `within_meters` unchanged, that the report and a new project pass on each choice, that a project is only started with all the meters that each color needs, and that a pattern's entry in `/matches` has exactly its sizes that aren't `too_short`, each with the verdict, missing meters and `gauge_source` that the matching gave it. Two smaller rules are proved only of the helpers that choose: a yarn is held single if it may be offered both ways, and a color gets the lot with the fewest free meters that's enough.
+**Proved** of the routes:
+- Both match routes pass on `yarn_id` and `within_meters` unchanged. The report and a new project pass on each choice.
+- A project is only started with all the meters that each color needs.
+- A pattern's entry in `/matches` has exactly its sizes that aren't `too_short`, each with the verdict, missing meters and `gauge_source` that the matching gave it.
+
+**Where the proofs stop.** They begin with a pattern and a stash in memory, and end before the JSON. They say nothing of a request that fails. Two smaller rules are proved of one yarn at a time, and only tested of a whole match: a yarn is held single if it may be offered both ways, and a color gets the lot with the fewest free meters that's enough.
 
 **Checked by the database at each write:** a yarn or a dye lot is only recorded once under one name, a knitter stays within her quotas, and her projects together never hold more of a dye lot than she has, or a lot that's gone.
 
 **Only tested:**
 - That the pattern and the stash which get matched are what people last entered, with what her projects hold, and only the yarns that she named. src/model.tests makes generated changes on the server and on plain lists, and compares what each then shows and matches.
 - That a project holds just what it shows and reads as it did when started or last changed, that giving it up frees that, and that finishing takes it once, from those lots.
-- For a change of length: which colors may mix, including in projects from before that was recorded; the order that lots are taken and freed in; the missing meters in a refusal; and that the same length or a refusal changes nothing, and no change touches another color or project.
+- For a change of length: which colors may mix, including in projects from before that was recorded; that several lots can make up the extra; the order that lots are taken and freed in; the missing meters in a refusal; and that the same length or a refusal changes nothing, and no change touches another color or project.
 - That no knitter sees or changes another's yarn or projects, and that only the designer changes patterns. Every route is tried, and other people's replies are compared with and without a knitter's yarn and project. New ids do show how many yarns and projects have been added in all.
 - That the two match routes' replies say the same of a size.
-- Which assignment wins a tie, that mixing takes the most free meters first, and that a whole match keeps those two smaller rules.
+- Which assignment wins a tie, and that mixing takes the most free meters first.
 - That a replaced token stops working, even for a request that's still being sent.
 - Signing in, refusing bad input and bad choices, paging, concurrent requests, restarts and a database that's down.
 - Size and speed. test/largest.py runs the built server at all of its limits, where a page of matches takes about a second.

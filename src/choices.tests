@@ -18,6 +18,13 @@ pub const hat: Str = `
             {"name":"Band","meters":{"main":0,"stripe":100}}]}
   `
 
+// Another Hat, in which neither color may mix.
+pub const duo_hat: Str = `
+  {"name":"Hat","gauge":22,"colors":[{"name":"main"},{"name":"stripe"}],
+   "sizes":[{"name":"Plain","meters":{"main":150,"stripe":0}},
+            {"name":"Duo","meters":{"main":100,"stripe":100}}]}
+  `
+
 // The catalog has Hat alone, and Ann has no yarn yet.
 pub fn with_hat(scene: fn(TestClient), pattern: Str = hat) {
   main.with_server(() => {

@@ -12,7 +12,7 @@ import ./measures { Meters }
 with scenarios
 with Keys, KeyChecks = main.test_keys()
 
-fn start(knitter: TestClient, size: Str, yarns: [(Str, Int)] = []) -> Reply {
+pub fn start(knitter: TestClient, size: Str, yarns: [(Str, Int)] = []) -> Reply {
   var body = json.object().put("pattern_id", 1).put("size", size)
   if not yarns.is_empty() {
     var chosen = json.object()
@@ -25,12 +25,12 @@ fn start(knitter: TestClient, size: Str, yarns: [(Str, Int)] = []) -> Reply {
 
 fn path_of(project: Reply) -> Text { "/projects/{project.int_at("id")}" }
 
-fn finish(knitter: TestClient, project: Reply) -> Int {
+pub fn finish(knitter: TestClient, project: Reply) -> Int {
   knitter.post("{path_of(project)}/finish", "").status()
 }
 
 // Sums up a yarn's lots, as `/yarns` shows them.
-fn lots(knitter: TestClient, yarn_id: Int) -> Text {
+pub fn lots(knitter: TestClient, yarn_id: Int) -> Text {
   shown = knitter.get("/yarns/{yarn_id}")
   List
     .filled_by(shown.int_at("lots.size"), at => {

@@ -3,6 +3,7 @@ import keys { KeyChecks }
 import server/scenarios { Reply, TestClient }
 import ./choices { add_dk, duo_hat, weigh, with_hat }
 import ./main
+import ./measures { Grams }
 import ./projects { finish, lots, start }
 
 with scenarios
@@ -49,5 +50,66 @@ test "a held lot gets lighter if she says that the weight includes her projects"
     expect lots(ann, navy) == "A 180.00 g, 210.00 m free"
     expect weigh(ann, navy, "A", 180).status() == 200
     expect finish(ann, plain) == 204 and lots(ann, navy) == "A 105.00 g, 210.00 m free"
+  })
+}
+
+// ## A knitter with a scale
+
+type Tens = Int where 0 <= it <= 8
+type Pick = Int where 0 <= it <= 2
+
+type Deed =
+  | cast_on
+  | knit(Pick, Tens)
+  | give_away(Tens)
+  | weigh_ball
+  | weigh_with_knitting
+  | cast_off(Pick)
+  | unravel(Pick)
+
+// A Plain takes 75 g, of which `knitted` are out of the ball.
+data Knitting { started: Reply, knitted: Int = 0 }
+
+// This knows where her yarn really is, and nothing of which weighings are refused.
+test "whenever she weighs her yarn, her stash never has less than she really does" (
+  deeds: [Deed; 12],
+) {
+  set_time_limit(2m)
+  with_hat(pattern: duo_hat, scene: ann => {
+    navy = add_dk(ann, "navy", [2_000])
+    var ball = 2_000, projects = [Knitting { started: start(ann, "Plain") }].list()
+    for deed in deeds {
+      match deed {
+        :cast_on => projects.push(Knitting { started: start(ann, "Plain") })
+        :knit(at, tens) => if edit projects.get(at) is some(project) {
+          grams = min(10 * tens, 75 - project.knitted)
+          project.knitted += grams
+          ball -= grams
+        }
+        :give_away(tens) => ball -= 10 * tens
+        :weigh_ball => {
+          reply = weigh(ann, navy, "A", Grams(ball))
+          expect reply.status() == 200 or (reply.status() == 409 and not projects.is_empty())
+        }
+        :weigh_with_knitting => {
+          grams = Grams(ball + projects.sum(project => project.knitted))
+          expect weigh(ann, navy, "A", grams).status() == 200
+            or weigh_a(ann, navy, grams, includes_projects: true).status() == 200
+        }
+        :cast_off(at) => if at < projects.size {
+          project = projects.remove(at)
+          expect finish(ann, project.started) == 204
+          ball -= 75 - project.knitted
+        }
+        :unravel(at) => if at < projects.size {
+          project = projects.remove(at)
+          expect ann.delete("/projects/{project.started.int_at("id")}").status() == 204
+          ball += project.knitted
+        }
+      }
+
+      recorded = json.decode<Grams>(ann.get("/yarns/{navy}").json_at("lots.0.grams"))
+      expect recorded >= Grams(ball + projects.sum(project => project.knitted))
+    }
   })
 }

@@ -20,6 +20,7 @@
 13. Giving up a project frees exactly what it held. Finishing one takes its yarn once, and never another project's.
 14. A project holds exactly the meters that it shows, and a color's lots add up to its `needed_meters`.
 15. Changing one project never takes or frees meters that another holds, even if I send requests at the same moment.
+16. A weighing never lowers a lot that one of my projects holds, unless I say that it includes my projects.
 
 ## Other rules
 - Numbers are exact, with up to two decimal places. A lot's length is its weight times the label's meters per gram, rounded down to a centimeter. A swatch's gauge, or an estimate, is rounded to the nearest hundredth before it's compared with the pattern's.

@@ -48,7 +48,7 @@ She can say which yarn goes to a color, both in a report and in starting a proje
     $ann $api/projects/1/length -X PUT --json '{"color": "main", "meters": 110}'
     $ann $api/projects/1/finish -X POST
 
-**A lot's weight includes what your projects hold, knitted or not.** So if you weigh a lot while a project is on the needles, count the yarn that's already in the knitting. Finishing takes it off for you.
+**A lot's weight includes what your projects hold, knitted or not,** and finishing takes that off for you. So a weighing that lowers a lot which a project holds gets 409. Finish first, or count the yarn that's already in the knitting and send `"includes_projects": true` beside `grams`. A weight is taken at your word: if you send that field with only your leftovers, or leave the knitting out of a weight that isn't lower, the yarn still comes off twice.
 
 ## Routes
 
@@ -59,7 +59,7 @@ She can say which yarn goes to a color, both in a report and in starting a proje
 | `GET /patterns`, `GET /patterns/:id` | A knitter | Reads the catalog |
 | `POST /patterns`, `PUT` or `DELETE /patterns/:id` | The designer | Changes it. `gauge_tolerance` is 1 unless she gives one |
 | `GET` or `POST /yarns`, `GET`, `PUT` or `DELETE /yarns/:id` | A knitter | Her yarns. `label_gauge` may be left out |
-| `PUT` or `DELETE /yarns/:id/lots/:dye_lot` | A knitter | The weight of all that she has of a dye lot, including what her projects hold |
+| `PUT` or `DELETE /yarns/:id/lots/:dye_lot` | A knitter | The weight in `grams` of all that she has of a dye lot, including what her projects hold. Lowering one that's held takes `includes_projects` |
 | `POST /yarns/:id/swatches`, `DELETE /yarns/:id/swatches/:strands/:needle_mm` | A knitter | Her test squares |
 | `GET /matches` | A knitter | Lists the sizes whose `verdict` is `can_make` or `near_miss`, with their `short_meters` and `gauge_source` |
 | `GET /patterns/:id/match` | A knitter | Shows whether each yarn fits the gauge, and every size's yarns, lots and missing meters, even if it's `too_short` |
@@ -118,6 +118,7 @@ She can say which yarn goes to a color, both in a report and in starting a proje
 **Only tested:**
 - That the pattern and the stash which get matched are what people last entered, with what her projects hold, and only the yarns that she named. src/model.tests makes generated changes on the server and on plain lists, and compares what each then shows and matches.
 - That a project holds just what it shows and reads as it did when started or last changed, that giving it up frees that, and that finishing takes it once, from those lots.
+- That a held lot only gets lighter with `includes_projects`. src/stash.tests has a knitter knit, weigh and finish in generated orders, and her stash never has less than she really does.
 - For a change of length: which colors may mix, including in projects from before that was recorded; that several lots can make up the extra; the order that lots are taken and freed in; the missing meters in a refusal; and that the same length or a refusal changes nothing, and no change touches another color or project.
 - That no knitter sees or changes another's yarn or projects, and that only the designer changes patterns. Every route is tried, and other people's replies are compared with and without a knitter's yarn and project. New ids do show how many yarns and projects have been added in all.
 - That the two match routes' replies say the same of a size.

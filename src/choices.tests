@@ -43,8 +43,16 @@ pub fn label(color: Name, meters_in_100_g: Length = 200) -> Text {
   })
 }
 
-pub fn weigh(knitter: TestClient, yarn_id: Int, dye_lot: Str, grams: Weight) -> Reply {
-  knitter.put("/yarns/{yarn_id}/lots/{dye_lot}", json.object().put("grams", grams).finish())
+pub fn weigh(
+  knitter: TestClient,
+  yarn_id: Int,
+  dye_lot: Str,
+  grams: Weight,
+  includes_projects: Bool? = none,
+) -> Reply {
+  var body = json.object().put("grams", grams)
+  if includes_projects is some(said) { body = body.put("includes_projects", said) }
+  knitter.put("/yarns/{yarn_id}/lots/{dye_lot}", body.finish())
 }
 
 pub fn measure(knitter: TestClient, yarn_id: Int, strands: Strands, stitches: StitchCount) {

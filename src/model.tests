@@ -35,7 +35,7 @@ data SmallDesign { gauge: Stitches, tolerance: Slack, mixes: [Bool; 2], meters: 
 
 type YarnChange =
   | relabel(SmallLabel)
-  | weigh(Dye, Small)
+  | weigh(Dye, Small, includes_projects: Bool)
   | delete_lot(Dye)
   | measure(Strands, Needle, Stitches, Slack)
   | delete_swatch(Strands, Needle)
@@ -132,6 +132,13 @@ fn World.covers_holds(self, changed: Yarn) -> Bool {
     grams: Weight = changed.lots.first_where(lot => lot.dye_lot == dye.name)?.grams else 0
     @held(changed.id, dye.name) <= changed.label.length_of(grams)
   })
+}
+
+// Whether this lowers a lot that's held, and doesn't say that it includes her projects.
+fn World.may_be_leftovers(self, own: Yarn, change: YarnChange) -> Bool {
+  change is :weigh(dye, grams, false)
+    and @held(own.id, dye.name) > 0
+    and own.lots.any(lot => lot.dye_lot == dye.name and lot.grams > Grams(grams))
 }
 
 // Her yarns, with what's held of each lot.
@@ -320,9 +327,9 @@ fn World.change_yarn(edit self, pick: Pick, change: YarnChange, is_owner: Bool) 
 
   var changed = copy @yarns[at].yarn
   (status, expected) = send(client, edit changed, change, @new_name())
-  is_covered = @covers_holds(changed)
-  expect status == if not is_owner { 404 } else if is_covered { expected } else { 409 }
-  if not is_owner or not is_covered { return }
+  is_allowed = @covers_holds(changed) and not @may_be_leftovers(@yarns[at].yarn, change)
+  expect status == if not is_owner { 404 } else if is_allowed { expected } else { 409 }
+  if not is_owner or not is_allowed { return }
 
   if change is :delete { _ = @yarns.remove(at) } else { @yarns[at].yarn = changed }
 }
@@ -336,11 +343,11 @@ fn send(client: TestClient, edit own: Yarn, change: YarnChange, color: Name) -> 
       own.label = small.real(color)
       (client.put(path, json.encode(own.label)).status(), 200)
     }
-    :weigh(dye, grams) => {
+    :weigh(dye, grams, includes_projects) => {
       own.lots.retain(lot => lot.dye_lot != dye.name)
       own.lots.push(Lot { dye_lot: dye.name, grams: Grams(grams) })
       own.lots.sort_by(lot => (-lot.grams.units, lot.dye_lot[..]))
-      body = json.object().put("grams", grams).finish()
+      body = json.object().put("grams", grams).put("includes_projects", includes_projects).finish()
       (client.put("{path}/lots/{dye.name}", body).status(), 200)
     }
     :delete_lot(dye) => {
@@ -488,8 +495,8 @@ fn stocked_world() -> World {
   for at, owner in [Member.ann, :ann, :bo] {
     label = SmallLabel { is_fine: at == 0, extra_grams: 0, extra_meters: 0, gauge: 22 }
     world.apply(:add_yarn(owner, label))
-    world.apply(:as_owner(at, :weigh(:a, 10)))
-    world.apply(:as_owner(at, :weigh(:b, 20)))
+    world.apply(:as_owner(at, :weigh(:a, 10, false)))
+    world.apply(:as_owner(at, :weigh(:b, 20, false)))
     if at > 0 { world.apply(:as_owner(at, :measure(1, 3, 21, 0))) }
   }
 
@@ -517,8 +524,8 @@ test "the server agrees with the lists over many changes of length" (
   set_time_limit(5m)
   main.with_server(() => {
     var world = stocked_world()
-    for at in 0..2 { world.apply(:as_owner(at, :weigh(:c, grams[at]))) }
-    world.apply(:as_owner(0, :weigh(:a, 20 + grams[2] / 2)))
+    for at in 0..2 { world.apply(:as_owner(at, :weigh(:c, grams[at], false))) }
+    world.apply(:as_owner(0, :weigh(:a, 20 + grams[2] / 2, false)))
     choices = SmallChoices { main: 1, trim: none }
     world.apply(:start(:ann, 0, 0, choices))
     expect world.projects.size == 2

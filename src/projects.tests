@@ -202,13 +202,15 @@ test "no change to a yarn leaves a lot with less than her projects hold" {
   with_hat(ann => {
     navy = add_dk(ann, "navy", [100, 5])
     started = start(ann, "Plain")
-    expect weigh(ann, navy, "A", 75).json_at("lots.0.free_meters") == "0.00"
+    expect weigh(ann, navy, "A", 75, includes_projects: true).json_at("lots.0.free_meters")
+      == "0.00"
 
     path = "/yarns/{navy}"
     before = ann.get(path).body
     for refused in [
       weigh(ann, navy, "A", 74.99),
-      weigh(ann, navy, "a", 74.99),
+      weigh(ann, navy, "A", 74.99, includes_projects: true),
+      weigh(ann, navy, "a", 74.99, includes_projects: true),
       ann.put(path, label("navy", 199)),
       ann.delete("{path}/lots/A"),
       ann.delete(path),
@@ -228,7 +230,9 @@ test "a lot is still held when its name is spelled another way" {
     navy = add_dk(ann, "navy", [])
     _ = weigh(ann, navy, "%20%C3%89t%C3%A9", 100)
     started = start(ann, "Plain")
-    expect weigh(ann, navy, "%C3%A9T%C3%89", 90).json_at("lots.0.free_meters") == "30.00"
+    expect weigh(ann, navy, "%C3%A9T%C3%89", 90).status() == 409
+    weighed = weigh(ann, navy, "%C3%A9T%C3%89", 90, includes_projects: true)
+    expect weighed.json_at("lots.0.free_meters") == "30.00"
 
     expect finish(ann, started) == 204 and lots(ann, navy) == "éTÉ 15.00 g, 30.00 m free"
     expect ann.delete("/yarns/{navy}").status() == 204
@@ -268,7 +272,7 @@ test "of a start and a change that takes its yarn away at once, exactly one work
       () => tasks.all(
         () => start(ann, "Plain"),
         () => match way {
-          0 => weigh(ann, navy, "A", 10)
+          0 => weigh(ann, navy, "A", 10, includes_projects: true)
           1 => ann.put("/yarns/{navy}", label("navy", 20))
           2 => ann.delete("/yarns/{navy}/lots/A")
           else => ann.delete("/yarns/{navy}")
@@ -407,7 +411,7 @@ test "a change leaves another project's meters alone" {
     (plain, band) = (start(ann, "Plain"), start(ann, "Band"))
     expect lacks(set_length(ann, plain, "main", 203), 3)
     expect set_length(ann, plain, "main", 200).status() == 200
-    expect weigh(ann, navy, "A", 149).status() == 409
+    expect weigh(ann, navy, "A", 149, includes_projects: true).status() == 409
 
     expect ann.delete(path_of(plain)).status() == 204
     expect lots(ann, navy) == "A 150.00 g, 200.00 m free"

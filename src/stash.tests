@@ -1,6 +1,7 @@
 // What keeps a knitter's stash true to the yarn that she really has.
 import keys { KeyChecks }
-import server/scenarios { Reply, TestClient }
+import tasks
+import server/scenarios { Reply }
 import ./choices { add_dk, duo_hat, weigh, with_hat }
 import ./main
 import ./measures { Grams }
@@ -11,11 +12,6 @@ with Keys, KeyChecks = main.test_keys()
 
 // ## Weighing a lot that's on the needles
 
-fn weigh_a(knitter: TestClient, yarn_id: Int, grams: Weight, includes_projects: Bool) -> Reply {
-  body = json.object().put("grams", grams).put("includes_projects", includes_projects).finish()
-  knitter.put("/yarns/{yarn_id}/lots/A", body)
-}
-
 test "weighing her leftovers before she finishes is refused, so the yarn comes off once" {
   with_hat(pattern: duo_hat, scene: ann => {
     navy = add_dk(ann, "navy", [200, 20])
@@ -23,7 +19,7 @@ test "weighing her leftovers before she finishes is refused, so the yarn comes o
     for refused in [
       weigh(ann, navy, "A", 125),
       weigh(ann, navy, "a", 199.99),
-      weigh_a(ann, navy, 125, includes_projects: false),
+      weigh(ann, navy, "A", 125, includes_projects: false),
     ] {
       expect refused.status() == 409
       expect refused.text_at("error").contains("includes_projects")
@@ -45,11 +41,41 @@ test "a held lot gets lighter if she says that the weight includes her projects"
     expect weigh(ann, navy, "A", 200).status() == 200
     expect weigh(ann, navy, "A", 210).status() == 200
 
-    expect weigh_a(ann, navy, 74.99, includes_projects: true).status() == 409
-    expect weigh_a(ann, navy, 180, includes_projects: true).status() == 200
+    expect weigh(ann, navy, "A", 74.99, includes_projects: true).status() == 409
+    expect weigh(ann, navy, "A", 180, includes_projects: true).status() == 200
     expect lots(ann, navy) == "A 180.00 g, 210.00 m free"
     expect weigh(ann, navy, "A", 180).status() == 200
     expect finish(ann, plain) == 204 and lots(ann, navy) == "A 105.00 g, 210.00 m free"
+  })
+}
+
+test "a weighing only asks about the lot that's held, and tells a stranger nothing" {
+  with_hat(pattern: duo_hat, scene: ann => {
+    (navy, cream) = (add_dk(ann, "navy", [200]), add_dk(ann, "cream", [200]))
+    expect start(ann, "Plain", [("main", navy)]).status() == 201
+    expect weigh(ann, cream, "A", 125).status() == 200
+    expect weigh(ann, cream, "A", 120, includes_projects: true).status() == 200
+    expect weigh(ann, navy, "B", 5, includes_projects: true).status() == 200
+    expect weigh(main.sign_up("bo"), navy, "A", 125).status() == 404
+  })
+}
+
+test "of a weighing and a start at once, the lot only gets lighter if the weighing came first" {
+  with_hat(pattern: duo_hat, scene: ann => {
+    navy = add_dk(ann, "navy", [200, 150])
+    (started, weighed) = simulate(
+      only: [],
+      () => tasks.all(() => start(ann, "Plain"), () => weigh(ann, navy, "B", 125)),
+    )
+
+    expect started.status() == 201
+    if weighed.status() == 200 {
+      expect weighed.json_at("lots.1.free_meters") == "250.00"
+      expect lots(ann, navy) == "A 200.00 g, 400.00 m free; B 125.00 g, 100.00 m free"
+    } else {
+      expect weighed.status() == 409
+      expect lots(ann, navy) == "A 200.00 g, 400.00 m free; B 150.00 g, 150.00 m free"
+    }
   })
 }
 
@@ -94,7 +120,7 @@ test "whenever she weighs her yarn, her stash never has less than she really doe
         :weigh_with_knitting => {
           grams = Grams(ball + projects.sum(project => project.knitted))
           expect weigh(ann, navy, "A", grams).status() == 200
-            or weigh_a(ann, navy, grams, includes_projects: true).status() == 200
+            or weigh(ann, navy, "A", grams, includes_projects: true).status() == 200
         }
         :cast_off(at) => if at < projects.size {
           project = projects.remove(at)

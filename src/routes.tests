@@ -1,7 +1,8 @@
 // No part of a request is ignored.
 import keys { KeyChecks }
-import server/scenarios { Reply, anonymous }
-import ./choices { add_dk, duo_hat, with_hat }
+import tasks
+import server/scenarios { Reply, TestClient, anonymous, wait }
+import ./choices { add_dk, duo_hat, label, measure, with_hat }
 import ./main
 import ./projects { lots, start }
 
@@ -43,5 +44,165 @@ test "a body is refused where none is taken, unless it's empty or an empty objec
 
     expect ann.post("{project}/finish", `{}`).status() == 204
     expect lots(ann, navy) == "A 25.00 g, 50.00 m free"
+  })
+}
+
+// ## Every route
+
+// A request that works in a new `with_stash`, and the query names that README.md gives its route.
+data Working {
+  by: Sender = :ann,
+  method: Text,
+  path: Text,
+  body: Text = "",
+  takes: List<Text> = [],
+}
+
+type Sender = ann | designer | anyone
+
+const pages: List<Text> = ["after", "limit"]
+const question: List<Text> = ["yarn_id", "within_meters"]
+const square: Str = `{"strands":1,"needle_mm":4,"stitches":22,"width_cm":10}`
+
+// They also work one after another.
+fn every_route() -> List<Working> {
+  [
+    Working { by: :anyone, method: "POST", path: "/knitters", body: `{"name":"Bo"}` },
+    Working { method: "GET", path: "/patterns", takes: pages },
+    Working { method: "GET", path: "/patterns/1" },
+    Working { method: "GET", path: "/matches", takes: pages + question },
+    Working { method: "GET", path: "/patterns/1/match", takes: question + ["use"] },
+    Working { method: "GET", path: "/yarns", takes: pages },
+    Working { method: "POST", path: "/yarns", body: label("red") },
+    Working { method: "GET", path: "/yarns/2" },
+    Working { method: "PUT", path: "/yarns/2", body: label("teal") },
+    Working { method: "PUT", path: "/yarns/2/lots/A", body: `{"grams":5}` },
+    Working { method: "DELETE", path: "/yarns/2/lots/A" },
+    Working { method: "POST", path: "/yarns/2/swatches", body: square.replace("22", "23") },
+    Working { method: "DELETE", path: "/yarns/2/swatches/1/4" },
+    Working { method: "DELETE", path: "/yarns/2" },
+    Working { method: "GET", path: "/projects", takes: pages },
+    Working { method: "POST", path: "/projects", body: plain },
+    Working { method: "GET", path: "/projects/1" },
+    Working { method: "PUT", path: "/projects/1/length", body: `{"color":"main","meters":90}` },
+    Working { method: "POST", path: "/projects/1/finish" },
+    Working { method: "DELETE", path: "/projects/2" },
+    Working {
+      by: :designer,
+      method: "POST",
+      path: "/patterns",
+      body: duo_hat.replace("Hat", "Cap"),
+    },
+    Working {
+      by: :designer,
+      method: "PUT",
+      path: "/patterns/1",
+      body: duo_hat.replace("22", "21"),
+    },
+    Working { by: :designer, method: "DELETE", path: "/patterns/1" },
+    Working { method: "POST", path: "/me/token" },
+  ]
+}
+
+fn with_stash(scene: fn(TestClient)) {
+  with_hat(pattern: duo_hat, scene: ann => {
+    _ = add_dk(ann, "navy", [1_000])
+    measure(ann, add_dk(ann, "cream", [10]), strands: 1, stitches: 22)
+    for _ in 0..2 { expect start(ann, "Plain").status() == 201 }
+    scene(ann)
+  })
+}
+
+fn Working.sender(self, ann: TestClient) -> TestClient {
+  match @by {
+    :ann => ann
+    :designer => main.designer()
+    :anyone => anonymous()
+  }
+}
+
+fn all_shown(ann: TestClient) -> List<Text> {
+  ["/yarns", "/projects", "/patterns"].map(path => ann.get(path).body)
+}
+
+// Each name that some route takes, in its path or its query, and near misses of those.
+const query_names: List<Text> = pages + question + [
+  "use", "id", "dye_lot", "grams", "Limit", "limit ", "yarn_id[]", "yarn_id.0", "idempotency_key",
+  "",
+]
+
+test "every route refuses any query name that it doesn't take" (name: Text, has_value: Bool) {
+  set_time_limit(5m)
+  with_stash(ann => {
+    before = all_shown(ann)
+    for route in every_route().filter(route => not route.takes.has(name)) {
+      taken = if route.takes.has("limit") { "limit=1&" } else { "" }
+      value = if has_value or name.is_empty() { "=1" } else { "" }
+      path = "{route.path}?{taken}{name.percent_encode()}{value}"
+      expect is_refused_for(route.sender(ann).call(route.method, path, route.body), name)
+    }
+
+    expect all_shown(ann) == before
+  })
+}
+
+test "every route refuses the names that only others take" {
+  set_time_limit(2m)
+  with_stash(ann => {
+    for route in every_route() {
+      for name in query_names.filter(name => not route.takes.has(name)) {
+        path = "{route.path}?{name.percent_encode()}=1"
+        expect is_refused_for(route.sender(ann).call(route.method, path, route.body), name)
+      }
+    }
+  })
+}
+
+test "every route refuses a body that it wouldn't read all of" {
+  body: Str =
+    each(`{"meters":90}`, `{"":null}`, "[]", "null", `""`, "0", " ", "\{", "\{}\{}", "a=1")
+  with_stash(ann => {
+    before = all_shown(ann)
+    for route in every_route() {
+      sent = if route.body.is_empty() { copy body } else { route.body.replace("}", `,"stray":1}`) }
+      expect route.sender(ann).call(route.method, route.path, sent).status() == 400
+    }
+
+    expect all_shown(ann) == before
+  })
+}
+
+test "every route works with an empty query, and with nothing in a body that it doesn't take" {
+  (query, nothing): (Str, Str) = each(("", ""), ("?", `{}`), ("?&", "\{ }\n"))
+  with_stash(ann => {
+    for route in every_route() {
+      body = if route.body.is_empty() { nothing } else { route.body[..] }
+      expect route.sender(ann).call(route.method, route.path + query, body).status() is 200 | 201
+        | 204
+    }
+  })
+}
+
+test "a caller who isn't let in is told that first" {
+  with_stash(ann => {
+    unknown = anonymous().with_header("authorization", "Bearer nobody's token, at any time")
+    for route in every_route().filter(route => route.by != :anyone) {
+      for (path, body) in [("{route.path}?stray=1", route.body[..]), (route.path, `{"stray":1}`)] {
+        expect anonymous().call(route.method, path, body).status() == 401
+        expect unknown.call(route.method, path, body).status() == 401
+        if route.by is :designer { expect ann.call(route.method, path, body).status() == 403 }
+      }
+    }
+
+    // Her token is replaced while the body is on its way.
+    (late, _) = tasks.all(
+      () => ann.with_slow_body(500ms).post("/projects/1/finish?stray=1", `{"stray":1}`),
+      () => {
+        wait(100ms)
+        ann.post("/me/token", "")
+      },
+    )
+
+    expect late.status() == 401
   })
 }

@@ -21,6 +21,7 @@
 14. A project holds exactly the meters that it shows, and a color's lots add up to its `needed_meters`.
 15. Changing one project never takes or frees meters that another holds, even if I send requests at the same moment.
 16. A weighing never lowers a lot that one of my projects holds, unless I say that it includes my projects.
+17. Only `/healthz` ignores a query name or a body that I send.
 
 ## Other rules
 - Numbers are exact, with up to two decimal places. A lot's length is its weight times the label's meters per gram, rounded down to a centimeter. A swatch's gauge, or an estimate, is rounded to the nearest hundredth before it's compared with the pattern's.
@@ -41,7 +42,8 @@
 - Only the assignment that lacks the fewest meters settles a size's verdict. So a size that lacks 15 m of 100 m held single is `too_short`, even if another yarn would lack 20 m of 200 m held double.
 - Unless she chose its yarn, a color is given none if none is left for it, or if finding all of its length would be less than topping up a doubled scrap. Its whole length is then missing.
 - A choice is checked against the whole pattern, even in starting a size that doesn't use its color. A bad or repeated color or a repeated yarn (400) is reported before a yarn that isn't hers (404), and that before one that's off the gauge (409).
-- In a size that doesn't use a chosen yarn's color, that yarn can go to another color, unless `yarn_id` leaves it out. `/matches` takes no choices, and ignores `use`.
+- In a size that doesn't use a chosen yarn's color, that yarn can go to another color, unless `yarn_id` leaves it out. `/matches` takes no choices.
+- If several query names aren't taken, the first is the `field`. A `{}` that stands for no body may have white space in or around it. A body that's over the size limit gets 413 on any route.
 - A color's name may have a colon in it, since `use` is split at its first.
 - Each `POST /projects` that works starts another project, so a client that loses the reply should read her list before it tries again.
 - A project holds meters and not grams, so a change of label changes what's free and what finishing leaves. It still holds a lot or a yarn that's renamed, and shows the old name. A lot that a longer color adds has the name that it has then.

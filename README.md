@@ -78,6 +78,7 @@ She can say which yarn goes to a color, both in a report and in starting a proje
 - A `gauge_source` is `measured`, `estimated_from_swatch`, `label` or `estimated_from_label`, from most trusted to least. Only the first has been knitted, so swatch before trusting the others. Any of the four can give `can_make`. In both match routes, each size has the least trusted source among its yarns, or `null` if it has no yarn.
 - Nobody can reissue a token, since that would let the designer into a knitter's stash. A knitter who loses hers, or loses the reply that replaces it, has to sign up again.
 - Lists take `limit` and `after`, which is the last page's `next`. A page of `/matches` covers 50 patterns of the catalog, so go on while there's a `next`, even if a page is empty.
+- A query name that a route doesn't take gets 400, with that name as `field`. So does a body on a route that takes none, unless it's empty or `{}`, though that has no `field`. A bad token is refused first, and only `/healthz` ignores both.
 - An error is `{"error": "…"}`, with a `field` if one is at fault.
 
 ## What's proved, and what's tested
@@ -123,6 +124,7 @@ She can say which yarn goes to a color, both in a report and in starting a proje
 - That no knitter sees or changes another's yarn or projects, and that only the designer changes patterns. Every route is tried, and other people's replies are compared with and without a knitter's yarn and project. New ids do show how many yarns and projects have been added in all.
 - That the two match routes' replies say the same of a size.
 - Which assignment wins a tie, and that mixing takes the most free meters first.
+- That every route refuses a query name or a body that it doesn't take. What it takes comes from its handler's types, in src/routes.stet.
 - That a replaced token stops working, even for a request that's still being sent.
 - Signing in, refusing bad input and bad choices, paging, concurrent requests, restarts and a database that's down.
 - Size and speed. test/largest.py runs the built server at all of its limits, where a page of matches takes about a second.

@@ -12,3 +12,6 @@ limits src/main.stet
 
   // A token can be replaced after sign-in has seen it, so being signed in isn't enough for a route.
   nobody may use http.SignedIn.admit
+
+  // A route that was added any other way would ignore a query name or a body that it doesn't read.
+  only src/routes may use http.Router.reads, http.Router.writes

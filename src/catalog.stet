@@ -7,19 +7,19 @@ import server/db { Page, Tx }
 import server/http { Created, Staff }
 import server/owned
 import server/row
-import server/verbs { Verbs }
 import ./access { Knitter, Login, PatternRow }
 import ./design { Design }
+import ./routes
 
 pub fn add_routes(edit router: http.Router<Login>) {
-  router.query("GET /patterns", list_patterns)
-  router.query("GET /patterns/:id", show_pattern)
-  router.change("DELETE /patterns/:id", delete_pattern)
+  routes.query(edit router, "GET /patterns", list_patterns)
+  routes.query(edit router, "GET /patterns/:id", show_pattern)
+  routes.change(edit router, "DELETE /patterns/:id", delete_pattern)
 
   // Each size repeats every color's name.
   router.with(http.Options { max_body: 1 << 20 }, large => {
-    large.change("POST /patterns", add_pattern)
-    large.change("PUT /patterns/:id", replace_pattern)
+    routes.change(edit large, "POST /patterns", add_pattern)
+    routes.change(edit large, "PUT /patterns/:id", replace_pattern)
   })
 }
 

@@ -6,13 +6,13 @@ import server/db { Tx }
 import server/http { Anyone }
 import server/rate
 import server/row
-import server/verbs { Verbs }
 import ./access { Knitter, Login }
 import ./names { Name }
+import ./routes
 
 pub fn add_routes(edit router: http.Router<Login>) {
-  router.change("POST /knitters", sign_up)
-  router.change("POST /me/token", replace_token)
+  routes.change(edit router, "POST /knitters", sign_up)
+  routes.change(edit router, "POST /me/token", replace_token)
 }
 
 type SignUps {}

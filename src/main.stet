@@ -22,9 +22,6 @@ import ./yarn
 claim before matching.match_sizes(_, yarns, _, _) { yarn.are_distinct(yarns) }
 
 fn add_routes(edit router: http.Router<Login>) {
-  // Yarns, patterns and the rest have unique keys, so a repeated write can't add one twice.
-  // Projects are the exception, since she may start the same one several times.
-  router.ignore_idempotency_keys()
   knitters.add_routes(edit router)
   catalog.add_routes(edit router)
   stash.add_routes(edit router)

@@ -2,7 +2,6 @@
 import json { Json }
 import server/db { Page }
 import server/http
-import server/verbs { Verbs }
 import ./access { Knitter, Login }
 import ./catalog { Paging, Pattern }
 import ./choices { Use }
@@ -10,6 +9,7 @@ import ./fabric { Source }
 import ./matching { GaugeCheck, SizeMatch, Verdict }
 import ./measures { Amount, Length }
 import ./names { Name }
+import ./routes
 import ./stash
 import ./yarn { Yarn }
 
@@ -18,8 +18,8 @@ import ./yarn { Yarn }
 pub fn add_routes(edit router: http.Router<Login>) {
   // The largest page takes about a second, which is past a request's usual CPU limit.
   router.with(http.Options { slow: :cut }, slow => {
-    slow.read("GET /matches", list_matches)
-    slow.read("GET /patterns/:id/match", show_match)
+    routes.read(edit slow, "GET /matches", list_matches)
+    routes.read(edit slow, "GET /patterns/:id/match", show_match)
   })
 }
 

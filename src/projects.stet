@@ -7,7 +7,6 @@ import server/db { Page, Tx }
 import server/http { Created }
 import server/owned
 import server/row
-import server/verbs { Verbs }
 import ./access { Knitter, Login }
 import ./allocation { Allotment }
 import ./catalog
@@ -18,17 +17,18 @@ import ./matching { SizeMatch }
 import ./measures { Amount, Length, Weight }
 import ./names { Name }
 import ./resizing
+import ./routes
 import ./stash
 import ./supply { Supply }
 import ./yarn { Label }
 
 pub fn add_routes(edit router: http.Router<Login>) {
-  router.query("GET /projects", list_projects)
-  router.query("GET /projects/:id", show_project)
-  router.change("POST /projects", start_project)
-  router.change("PUT /projects/:id/length", change_length)
-  router.change("DELETE /projects/:id", give_up_project)
-  router.change("POST /projects/:id/finish", finish_project)
+  routes.query(edit router, "GET /projects", list_projects)
+  routes.query(edit router, "GET /projects/:id", show_project)
+  routes.change(edit router, "POST /projects", start_project)
+  routes.change(edit router, "PUT /projects/:id/length", change_length)
+  routes.change(edit router, "DELETE /projects/:id", give_up_project)
+  routes.change(edit router, "POST /projects/:id/finish", finish_project)
 }
 
 // All of this is copied when she starts, so later changes to the pattern or her yarn don't show.

@@ -11,8 +11,14 @@ with Keys, KeyChecks = main.test_keys()
 
 const plain: Str = `{"pattern_id":1,"size":"Plain"}`
 
+// In `?=1` there's no name to give.
 fn is_refused_for(reply: Reply, field: Str) -> Bool {
-  reply.status() == 400 and reply.text_at("field") == field
+  reply.status() == 400
+    and if field.is_empty() {
+      reply.text_at("error").contains("query name")
+    } else {
+      reply.text_at("field") == field
+    }
 }
 
 test "a query name that the route doesn't take is refused, and nothing is done" {
@@ -169,6 +175,15 @@ test "every route refuses a body that it wouldn't read all of" {
     }
 
     expect all_shown(ann) == before
+  })
+}
+
+test "a body that's too large gets 413, even where none is taken" {
+  with_stash(ann => {
+    for route in every_route() {
+      body = " ".repeat((1 << 20) + 1)
+      expect route.sender(ann).call(route.method, route.path, body).status() == 413
+    }
   })
 }
 

@@ -8,22 +8,22 @@ import server/db { Page, Tx }
 import server/http { Created, WithSlashes }
 import server/owned
 import server/row
-import server/verbs { Verbs }
 import ./access { Knitter, Login }
 import ./measures { Amount, Density, Meters, Weight }
 import ./names { Name }
+import ./routes
 import ./yarn { Label, Lot, NeedleSize, Strands, Swatch, Yarn }
 
 pub fn add_routes(edit router: http.Router<Login>) {
-  router.query("GET /yarns", list_yarns)
-  router.query("GET /yarns/:id", show_yarn)
-  router.change("POST /yarns", add_yarn)
-  router.change("PUT /yarns/:id", replace_label)
-  router.change("DELETE /yarns/:id", delete_yarn)
-  router.change("PUT /yarns/:id/lots/:dye_lot*", weigh_lot)
-  router.change("DELETE /yarns/:id/lots/:dye_lot*", delete_lot)
-  router.change("POST /yarns/:id/swatches", record_swatch)
-  router.change("DELETE /yarns/:id/swatches/:strands/:needle_mm", delete_swatch)
+  routes.query(edit router, "GET /yarns", list_yarns)
+  routes.query(edit router, "GET /yarns/:id", show_yarn)
+  routes.change(edit router, "POST /yarns", add_yarn)
+  routes.change(edit router, "PUT /yarns/:id", replace_label)
+  routes.change(edit router, "DELETE /yarns/:id", delete_yarn)
+  routes.change(edit router, "PUT /yarns/:id/lots/:dye_lot*", weigh_lot)
+  routes.change(edit router, "DELETE /yarns/:id/lots/:dye_lot*", delete_lot)
+  routes.change(edit router, "POST /yarns/:id/swatches", record_swatch)
+  routes.change(edit router, "DELETE /yarns/:id/swatches/:strands/:needle_mm", delete_swatch)
 }
 
 // ## Loading

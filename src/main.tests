@@ -721,6 +721,39 @@ test "the token that the designer gets for her yarn doesn't change patterns" {
   })
 }
 
+// Restarts the server with another DESIGNER_TOKEN.
+fn change_designer_token() -> TestClient {
+  kill()
+  Keys.put("DESIGNER_TOKEN", "the designer's second token".bytes)
+  start([])
+  with_token("designer", "the designer's second token")
+}
+
+// As an earlier release saved them. Each token's hash is its SHA-256.
+const old_tokens: Sql = """
+  update knitter set token_hash = sha256('got with the token of the designer') where id = 1;
+  insert into knitter (name, token_hash) values ('Ann', sha256('got by signing up as Ann'));
+  insert into yarn (knitter_id, name, name_key, color, color_key, ball_grams, ball_meters)
+    values (1, 'DK', 'dk', 'navy', 'navy', 100, 200)
+  """
+
+test "only DESIGNER_TOKEN reaches the designer's stash, even if she got another token before" {
+  test_db.run(main, database.Migrations.steps[..16], inserts: [old_tokens], scene: () => {
+    thief = with_token("thief", "got with the token of the designer")
+    ann = with_token("ann", "got by signing up as Ann")
+    expect ann.get("/yarns").status() == 200
+    expect thief.get("/yarns").status() == 401 and thief.post("/me/token", "").status() == 401
+    expect designer().post("/me/token", "").status() == 403
+    expect designer().get("/yarns/1").status() == 200
+
+    renewed = change_designer_token()
+    expect designer().get("/yarns").status() == 401 and thief.get("/yarns").status() == 401
+    expect renewed.get("/yarns/1").status() == 200
+    expect with_token("ann", ann.post("/me/token", "").text_at("token")).get("/yarns").status()
+      == 200
+  })
+}
+
 test "the server doesn't start with a designer's token that's missing or short" {
   token: Str? = each(none, "fifteen bytes..")
   var known = FakeKeys.with_keys([("DATABASE_URL", "".bytes)])

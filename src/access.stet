@@ -22,6 +22,8 @@ const designer_id: Str = "1"
 
 // Who sent a request, and with which stored token. The designer's is a setting, and so has no hash.
 pub type Login { id: Text, token_hash: [u8; 32]? }
+  // A stored token would outlast a change of the setting, so none signs in to her account.
+  claim (@id == designer_id) == (@token_hash is none)
 
 data TokenOwner is Row { id: Int }
 

@@ -22,6 +22,7 @@
 15. Changing one project never takes or frees meters that another holds, even if I send requests at the same moment.
 16. A weighing never lowers a lot that one of my projects holds, unless I say that it includes my projects.
 17. Only `/healthz` ignores a query name or a body that I send.
+18. Once the designer's token is changed, nothing got with the old one reaches her stash.
 
 ## Other rules
 - Numbers are exact, with up to two decimal places. A lot's length is its weight times the label's meters per gram, rounded down to a centimeter. A swatch's gauge, or an estimate, is rounded to the nearest hundredth before it's compared with the pattern's.
@@ -53,5 +54,4 @@
 - A leftover whose dye lot is unknown needs a made-up name of its own, and then counts as its own lot.
 - Yarns are numbered from one counter, and so are projects and knitters, so a new id shows how many everyone has added. That isn't private. It doesn't show whose they are, or what.
 - Nobody can reissue a knitter's token, not even the designer. So she loses her stash if she loses the token, if the reply to `POST /me/token` never reaches her, or if a thief replaces it first.
-- The designer can keep yarn too. Her token only changes by its setting, and `POST /me/token` gives her one that's just for her yarn. That one outlasts a change of the setting, so after a leak she has to replace both.
 - A pattern has at most 24 colors and 20 sizes. A knitter has at most 500 yarns, each with 20 lots and 20 swatches, and 100 projects at once. A name has 100 characters, and one address can sign up 30 times an hour. A URL can be 48 KiB, which is room for a choice for every color.

@@ -55,7 +55,7 @@ She can say which yarn goes to a color, both in a report and in starting a proje
 | Route | Who | What it does |
 |-|-|-|
 | `POST /knitters` | Anyone | Signs up, and shows the token once |
-| `POST /me/token` | A knitter | Replaces her token |
+| `POST /me/token` | A knitter | Replaces her token. The designer gets 403 |
 | `GET /patterns`, `GET /patterns/:id` | A knitter | Reads the catalog |
 | `POST /patterns`, `PUT` or `DELETE /patterns/:id` | The designer | Changes it. `gauge_tolerance` is 1 unless she gives one |
 | `GET` or `POST /yarns`, `GET`, `PUT` or `DELETE /yarns/:id` | A knitter | Her yarns. `label_gauge` may be left out |
@@ -77,6 +77,7 @@ She can say which yarn goes to a color, both in a report and in starting a proje
 - Finishing leaves each of the project's lots at the least weight that, by its current label, gives its `meters` less the project's. An emptied lot stays, at 0 g.
 - A `gauge_source` is `measured`, `estimated_from_swatch`, `label` or `estimated_from_label`, from most trusted to least. Only the first has been knitted, so swatch before trusting the others. Any of the four can give `can_make`. In both match routes, each size has the least trusted source among its yarns, or `null` if it has no yarn.
 - Nobody can reissue a token, since that would let the designer into a knitter's stash. A knitter who loses hers, or loses the reply that replaces it, has to sign up again.
+- The designer can keep yarn and projects too, and reaches them with `DESIGNER_TOKEN` alone. If it leaks, change that setting and restart every copy of the server. A token that an earlier release gave her gets 401.
 - Lists take `limit` and `after`, which is the last page's `next`. A page of `/matches` covers 50 patterns of the catalog, so go on while there's a `next`, even if a page is empty.
 - A query name that a route doesn't take gets 400, with that name as `field`. So does a body on a route that takes none, unless it's empty or `{}`, though that has no `field`. A bad token is refused first, and only `/healthz` ignores both.
 - An error is `{"error": "…"}`, with a `field` if one is at fault.
@@ -109,6 +110,7 @@ She can say which yarn goes to a color, both in a report and in starting a proje
 
 **Proved** of the routes:
 - Both match routes pass on `yarn_id` and `within_meters` unchanged. The report and a new project pass on each choice.
+- A stored token never signs anyone in to the designer's account. That changing `DESIGNER_TOKEN` shuts out the old one is only tested.
 - A project is only started with all the meters that each color needs.
 - A pattern's entry in `/matches` has exactly its sizes that aren't `too_short`, each with the verdict, missing meters and `gauge_source` that the matching gave it.
 

@@ -44,7 +44,11 @@ pub fn sign_in(request: http.SignInRequest, designer_token: keys.Key) -> auth.Si
     request.bearer(),
     hash => {
       owner = Knitters.whole().find_by_token<TokenOwner>("token_hash", hash) else return :unknown
-      :found(Login { id: "{owner.id}", token_hash: hash }, Int(Role.knitter))
+      id = "{owner.id}"
+
+      // Earlier releases stored a token for her, which may still be there.
+      if id == designer_id { return :unknown }
+      :found(Login { id, token_hash: hash }, Int(Role.knitter))
     },
     login => login.id,
   )
@@ -67,6 +71,20 @@ pub Knitter is verbs.Caller<Login> {
   }
 }
 
+// A knitter whose token is stored, which is anyone but the designer.
+pub check TokenHolder { me: Knitter }
+
+pub TokenHolder is verbs.Caller<Login> {
+  checks = ["current token", "not the designer"]
+  fn admit(take by: SignedIn<Login>, _given: (), edit tx: Tx) -> TokenHolder {
+    if by.id.token_hash is none {
+      fail error.forbidden("The designer's token only changes by its setting.")
+    }
+
+    TokenHolder { me: Knitter.admit(by, (), edit tx) }
+  }
+}
+
 pub type Knitters {}
 
 Knitters is tables.OfMember {
@@ -77,7 +95,9 @@ Knitters is tables.OfMember {
 // Everyone's, with no caller. package.stet lets only knitters.stet call this.
 pub fn knitters_for_sign_up() -> sql.Writable<Knitters, sql.Everyone> { Knitters.whole().shared() }
 
-pub fn own_account(me: Knitter) -> sql.Writable<Knitters> { Knitters.writable(me.owner) }
+pub fn own_account(holder: TokenHolder) -> sql.Writable<Knitters> {
+  Knitters.writable(holder.me.owner)
+}
 
 pub type Patterns {}
 

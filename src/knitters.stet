@@ -6,7 +6,7 @@ import server/db { Tx }
 import server/http { Anyone }
 import server/rate
 import server/row
-import ./access { Knitter, Login }
+import ./access { Login, TokenHolder }
 import ./names { Name }
 import ./routes
 
@@ -32,7 +32,7 @@ fn sign_up(_: Anyone<SignUps>, edit tx: Tx, new: NewKnitter) -> http.Response {
 }
 
 // The knitter's last token stops working.
-fn replace_token(me: Knitter, edit tx: Tx) -> http.Response {
+fn replace_token(me: TokenHolder, edit tx: Tx) -> http.Response {
   token = auth.new_token()
   tx.must_change("update {access.own_account(me)} set token_hash = {token.hash}")
   http.json_with_token(201, "token", token)

@@ -711,16 +711,6 @@ test "a request that arrives in full after its token is replaced reads and chang
   })
 }
 
-test "the token that the designer gets for her yarn doesn't change patterns" {
-  with_server(() => {
-    (navy, path) = (add_yarn(designer(), "navy"), "/patterns/{add_pattern(hat)}")
-    knitting = with_token("knitting", designer().post("/me/token", "").text_at("token"))
-    expect knitting.get("/yarns/{navy}").status() == 200
-    expect knitting.delete(path).status() == 403
-    expect designer().delete(path).status() == 204
-  })
-}
-
 // Restarts the server with another DESIGNER_TOKEN.
 fn change_designer_token() -> TestClient {
   kill()

@@ -23,6 +23,7 @@
 16. A weighing never lowers a lot that one of my projects holds, unless I say that it includes my projects.
 17. Only `/healthz` ignores a query name or a body that I send.
 18. Once the designer's token is changed, nothing got with the old one reaches her stash.
+19. A key of mine starts at most one project in a day.
 
 ## Other rules
 - Numbers are exact, with up to two decimal places. A lot's length is its weight times the label's meters per gram, rounded down to a centimeter. A swatch's gauge, or an estimate, is rounded to the nearest hundredth before it's compared with the pattern's.
@@ -46,7 +47,7 @@
 - In a size that doesn't use a chosen yarn's color, that yarn can go to another color, unless `yarn_id` leaves it out. `/matches` takes no choices.
 - If several query names aren't taken, the first is the `field`. A `{}` that stands for no body may have white space in or around it. A body that's over the size limit gets 413 on any route.
 - A color's name may have a colon in it, since `use` is split at its first.
-- Each `POST /projects` that works starts another project, so a client that loses the reply should read her list before it tries again.
+- Two starts are the same if they have the same `pattern_id`, `size` and choices, however the JSON is written. A key lasts 25 hours from the start that used it, even if she replaces her token, and then counts as new. An empty key is no key. A repeat that has waited 10 s for the first to end gets 503, and can be sent again.
 - A project holds meters and not grams, so a change of label changes what's free and what finishing leaves. It still holds a lot or a yarn that's renamed, and shows the old name. A lot that a longer color adds has the name that it has then.
 - A project from before lengths could be changed didn't record which colors may mix. It takes that from its pattern as it was at the upgrade, and a color that already had several lots may mix too. No other may, so if the pattern was gone by then, a color with one lot stays in it.
 - A size gives a length for every color, and 0 for one that it doesn't use. It has to use at least one.

@@ -56,7 +56,7 @@ pub fn sign_in(request: http.SignInRequest, designer_token: keys.Key) -> auth.Si
 
 // A caller whose token is still hers. `sign_in` runs when the headers arrive, and the token can be
 // replaced before the body does, so this looks again in the route's transaction.
-pub check Knitter { owner: auth.Owner }
+pub check Knitter { pub owner: auth.Owner }
 
 pub Knitter is verbs.Caller<Login> {
   checks = ["current token"]

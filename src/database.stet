@@ -1,6 +1,7 @@
 // The tables. Every statement in the program is checked against them.
 import server/db
 import server/db_rules
+import server/idempotency_sql
 
 pub type Migrations {}
 
@@ -163,5 +164,7 @@ pub Migrations is db.Schema {
               and entered -> 'allows_mixing' = 'true')))
         """,
     ),
+    // The keys that projects were started under.
+    idempotency_sql.create_table,
   ]
 }

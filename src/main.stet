@@ -8,6 +8,7 @@ import system
 import server/config
 import server/db { Db }
 import server/http
+import server/kept_replies
 import ./access { Login, Role }
 import ./catalog
 import ./database
@@ -27,6 +28,7 @@ fn add_routes(edit router: http.Router<Login>) {
   stash.add_routes(edit router)
   matches.add_routes(edit router)
   projects.add_routes(edit router)
+  kept_replies.delete_when_expired(edit router)
   router.health("/healthz", () => true)
 }
 

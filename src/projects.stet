@@ -6,6 +6,7 @@ import unicode
 import server/db { Page, Tx }
 import server/http { Created }
 import server/owned
+import server/repeats
 import server/row
 import ./access { Knitter, Login }
 import ./allocation { Allotment }
@@ -82,7 +83,37 @@ fn holds_for(colors: [Allotment]) -> List<Hold> {
   }))
 }
 
-fn start_project(me: Knitter, edit tx: Tx, new: NewProject) -> Created<Project> {
+data Retry is http.Header { idempotency_key: Text? }
+
+// Keys have to last a day. The extra hour is for slow replies, and clocks that disagree.
+const key_lifetime = 25h
+
+fn start_project(
+  me: Knitter,
+  edit tx: Tx,
+  request: http.Request,
+  retry: Retry,
+  new: NewProject,
+) -> Created<Project> {
+  // The order of her choices doesn't make it a different start.
+  compared = (new.pattern_id, new.size, new.yarns.map((color, id) => (color, id)).sorted())
+  key = retry.idempotency_key.map(
+    text => repeats.key(request, whose: me.owner, text, compared, lifetime: key_lifetime)
+  )
+
+  id = match tx.once(key, same => add_project(edit same, me, new)) {
+    :first(added) | :repeat(added) => added
+    :different => fail error.conflict("That key was for a different start.", code: "key_reused")
+    :running => fail repeats.still_running()
+  }
+
+  project = tx.find<Project>(access.own_projects(me), id)
+    else fail error.conflict("The project that this key started has ended.", code: "project_ended")
+  Created(project)
+}
+
+// Returns its id.
+fn add_project(edit tx: Tx, me: Knitter, new: NewProject) -> Int {
   // Nobody casts on and then runs out.
   claim before holds_for(colors) {
     every color in colors {
@@ -99,13 +130,13 @@ fn start_project(me: Knitter, edit tx: Tx, new: NewProject) -> Created<Project> 
   gauge_source = size.gauge_source else panic("every size uses a color, which has its yarn")
   colors = AsText(json.encode_raw(size.colors))
   mixing = design.colors.filter(color => color.allows_mixing).map(color => color.name)
-  project = row.required(tx.execute_one<Project>("""
+  id = row.required(tx.execute_one<Int>("""
     insert into {access.own_projects(me)} (pattern_id, name, size, gauge_source, colors, mixing_colors)
     values ({new.pattern_id}, {design.name}, {size.name}, {gauge_source}, {colors}, {mixing}::text[])
-    returning *
+    returning id
     """))
-  _ = tx.insert_all(access.own_holds(me).under_parent(project.id), holds_for(size.colors))
-  Created(project)
+  _ = tx.insert_all(access.own_holds(me).under_parent(id), holds_for(size.colors))
+  id
 }
 
 // ## Changing a length

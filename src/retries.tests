@@ -78,6 +78,10 @@ test "a day later a repeat shows the project as it is, though her token and the 
     expect start(keyed(ann), "Plain").status() == 401
     again = start(keyed(renewed), "Plain")
     expect again.status() == 201 and again.body == changed.body
+
+    // The key is then new, so the pattern is looked for.
+    move_clock(1h)
+    expect start(keyed(renewed), "Plain").status() == 404
   })
 }
 

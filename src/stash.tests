@@ -1,8 +1,11 @@
 // What keeps a knitter's stash true to the yarn that she really has.
 import keys { KeyChecks }
 import tasks
-import server/scenarios { Reply }
-import ./choices { add_dk, duo_hat, weigh, with_hat }
+import server/db { Schema }
+import server/scenarios { Reply, TestClient, as_user }
+import server/test_db
+import ./choices { add_dk, duo_hat, label, weigh, with_hat }
+import ./database
 import ./main
 import ./measures { Grams }
 import ./projects { finish, lots, start }
@@ -137,5 +140,81 @@ test "whenever she weighs her yarn, her stash never has less than she really doe
       recorded = json.decode<Grams>(ann.get("/yarns/{navy}").json_at("lots.0.grams"))
       expect recorded >= Grams(ball + projects.sum(project => project.knitted))
     }
+  })
+}
+
+// ## Names that look alike
+
+fn weigh_named(knitter: TestClient, yarn_id: Int, dye_lot: Str, grams: Weight) -> Reply {
+  weigh(knitter, yarn_id, dye_lot.percent_encode(), grams)
+}
+
+test "a yarn isn't added or renamed to look like another of hers" {
+  with_hat(pattern: duo_hat, scene: ann => {
+    first = add_dk(ann, "Robin's egg", [50])
+    twins: List<Name> = ["Robin’s egg", "ROBIN'S  EGG", "Robin's\u{a0}egg"]
+    for twin in twins { expect ann.post("/yarns", label(twin)).status() == 409 }
+    expect start(ann, "Duo").text_at("error") == "You lack 100.00 m for that size."
+
+    expect ann.post("/yarns", label("Robin’s egg").replace("DK", "Sock")).status() == 201
+    misspelled = add_dk(ann, "Robins egg", [])
+    expect ann.put("/yarns/{misspelled}", label("Robin’s egg")).status() == 409
+    expect ann.put("/yarns/{first}", label("Robin’s egg")).text_at("color") == "Robin’s egg"
+
+    _ = add_dk(ann, "Kırmızı", [])
+    expect ann.post("/yarns", label("KIRMIZI")).status() == 409
+    expect main.sign_up("bo").post("/yarns", label("Robin's egg")).status() == 201
+  })
+}
+
+test "a lot isn't added that looks like another of that yarn's" {
+  with_hat(ann => {
+    (navy, cream) = (add_dk(ann, "navy", []), add_dk(ann, "cream", []))
+    expect weigh_named(ann, navy, "Mum's", 50).status() == 200
+    expect weigh_named(ann, navy, "Mum’s", 45).status() == 409
+    expect ann.delete("/yarns/{navy}/lots/{"Mum’s".percent_encode()}").status() == 404
+    expect weigh_named(ann, navy, "MUM'S", 45).status() == 200
+    expect lots(ann, navy) == "MUM'S 45.00 g, 90.00 m free"
+
+    expect weigh_named(ann, cream, "Mum’s", 45).status() == 200
+    expect weigh_named(main.sign_up("bo"), navy, "Mum’s", 45).status() == 404
+  })
+}
+
+// As an earlier release saved them, for a knitter who has the first id after the designer's.
+const old_twins: Sql = `
+  insert into knitter (name, token_hash) values ('Ann', sha256('got by signing up as Ann'));
+  insert into yarn (knitter_id, name, name_key, color, color_key, ball_grams, ball_meters, label_gauge)
+    values (2, 'DK', 'dk', 'Robin''s egg', 'robin''s egg', 100, 200, 22),
+      (2, 'DK', 'dk', 'Robin’s egg', 'robin’s egg', 100, 200, 22);
+  insert into lot values (1, 'Mum''s', 'mum''s', 100), (1, 'Mum’s', 'mum’s', 10), (2, 'A', 'a', 10);
+  insert into project (knitter_id, pattern_id, name, size, gauge_source, colors) values
+    (2, 1, 'Hat', 'Plain', 'label', '[{"color":"main","yarn":{"id":1,"name":"DK","color":"Robin''s egg",
+      "fabric":{"strands":1,"gauge":22.00,"gauge_source":"label"}},
+      "needed_meters":150.00,"lots":[{"dye_lot":"Mum''s","meters":150.00}],"short_meters":0.00}]');
+  insert into hold values (1, 1, 'mum''s', 150)
+  `
+
+test "look-alikes from before stay separate, and can be weighed, relabeled, used and deleted" {
+  test_db.run(main.main, database.Migrations.steps[..16], inserts: [old_twins], scene: () => {
+    ann = as_user("ann").with_header("authorization", "Bearer got by signing up as Ann")
+    expect ann.get("/yarns").int_at("items.size") == 2
+    expect lots(ann, 1) == "Mum's 100.00 g, 50.00 m free; Mum’s 10.00 g, 20.00 m free"
+    plain = ann.get("/projects/1")
+    expect plain.text_at("colors.0.lots.0.dye_lot") == "Mum's"
+
+    expect ann.put("/yarns/2", label("Robin’s egg").replace("22", "23")).status() == 200
+    expect ann.put("/yarns/2", label("ROBIN’S EGG")).status() == 200
+    expect ann.put("/yarns/2", label("Robin's egg")).status() == 409
+    expect ann.put("/yarns/2", label("Robin‘s egg")).status() == 409
+    expect weigh_named(ann, 1, "Mum‘s", 8).status() == 409
+    expect weigh_named(ann, 1, "Mum’s", 8).status() == 200
+    expect lots(ann, 1) == "Mum's 100.00 g, 50.00 m free; Mum’s 8.00 g, 16.00 m free"
+
+    expect ann.put("/projects/1/length", `{"color":"main","meters":160}`).status() == 200
+    expect finish(ann, plain) == 204
+    expect ann.delete("/yarns/1/lots/{"Mum’s".percent_encode()}").status() == 204
+    expect ann.delete("/yarns/2").status() == 204
+    expect lots(ann, 1) == "Mum's 20.00 g, 40.00 m free"
   })
 }

@@ -218,3 +218,54 @@ test "look-alikes from before stay separate, and can be weighed, relabeled, used
     expect lots(ann, 1) == "Mum's 20.00 g, 40.00 m free"
   })
 }
+
+// Each row is one thing as people see it, in the ways that keyboards write it.
+const spellings: [[Str; 6]; 5] = [
+  ["'", "‘", "’", "'", "‘", "’"],
+  [" ", "  ", "\u{a0}", "\u{202f}", " \u{a0}", "\u{3000}"],
+  ["i", "I", "ı", "İ", "I\u{307}", "i\u{307}"],
+  ["ị", "Ị", "i\u{323}", "ı\u{323}", "İ\u{323}", "I\u{323}\u{307}"],
+  ["ż", "Ż", "z\u{307}", "Z\u{307}", "ż", "Ż"],
+]
+
+type Glyph = Int where 0 <= it <= 4
+type Way = Int where 0 <= it <= 5
+data Typed { glyph: Glyph, way: Way }
+
+fn Typed.name(self) -> Name { "a{spellings[@glyph][@way]}b" }
+
+test "however a name is typed, what looks the same is recorded once, and nothing else is refused" (
+  names: [Typed; 8],
+  is_color: Bool,
+) {
+  set_time_limit(2m)
+  with_hat(ann => {
+    (navy, renamed) = (add_dk(ann, "navy", []), add_dk(ann, "cream", []))
+    var seen = Set<Int>()
+    for typed in names {
+      is_new = seen.add(typed.glyph)
+      body = if is_color { label(typed.name()) } else { label("red").replace("DK", typed.name()) }
+      expect ann.put("/yarns/{renamed}", body).status() == if is_new { 200 } else { 409 }
+      expect ann.put("/yarns/{renamed}", label("cream")).status() == 200
+      expect ann.post("/yarns", body).status() == if is_new { 201 } else { 409 }
+
+      _ = weigh_named(ann, navy, typed.name(), 10)
+      expect ann.get("/yarns/{navy}").int_at("lots.size") == seen.size
+    }
+  })
+}
+
+test "of two look-alikes that are sent at once, exactly one is recorded" {
+  with_hat(ann => {
+    ids = [add_dk(ann, "navy", []), add_dk(ann, "cream", [])]
+    names: List<Name> = ["Mum's", "Mum’s"]
+    way = each(0..3)
+    statuses = simulate(only: [], () => tasks.map_index(2, at => match way {
+      0 => ann.post("/yarns", label(names[at])).status()
+      1 => ann.put("/yarns/{ids[at]}", label(names[at])).status()
+      else => weigh_named(ann, ids[0], names[at], 10).status()
+    }))
+
+    expect statuses.sorted() == [if way == 0 { 201 } else { 200 }, 409]
+  })
+}

@@ -24,6 +24,7 @@
 17. Only `/healthz` ignores a query name or a body that I send.
 18. Once the designer's token is changed, nothing got with the old one reaches her stash.
 19. A key of mine starts at most one project in a day.
+20. A yarn is never added or renamed to look like another of mine, nor a lot added that looks like another of its yarn's.
 
 ## Other rules
 - Numbers are exact, with up to two decimal places. A lot's length is its weight times the label's meters per gram, rounded down to a centimeter. A swatch's gauge, or an estimate, is rounded to the nearest hundredth before it's compared with the pattern's.
@@ -51,7 +52,8 @@
 - A project holds meters and not grams, so a change of label changes what's free and what finishing leaves. It still holds a lot or a yarn that's renamed, and shows the old name. A lot that a longer color adds has the name that it has then.
 - A project from before lengths could be changed didn't record which colors may mix. It takes that from its pattern as it was at the upgrade, and a color that already had several lots may mix too. No other may, so if the pattern was gone by then, a color with one lot stays in it.
 - A size gives a length for every color, and 0 for one that it doesn't use. It has to use at least one.
-- Names that differ only in case or in spaces at the ends are the same pattern, yarn or dye lot. Turkish ı and İ are the exception, so KIRMIZI and Kırmızı are two names. A second pattern of one name, or yarn of one name and color, gets 409. A size's `meters` has to spell each color as `colors` does, and may be read back in another order.
+- Names that differ only in case or in spaces at the ends are the same pattern, yarn or dye lot. Turkish ı and İ are the exception, so KIRMIZI and Kırmızı are two names, which only look alike. A second pattern of one name, or yarn of one name and color, gets 409. A size's `meters` has to spell each color as `colors` does, and may be read back in another order.
+- Looking alike only matters for yarns and dye lots, and never makes one name find another, so deleting `Mum’s` when she has `Mum's` gets 404. A yarn that already looks like another can't be respelled a third way that still does. An i with a separate dot above counts as İ.
 - A leftover whose dye lot is unknown needs a made-up name of its own, and then counts as its own lot.
 - Yarns are numbered from one counter, and so are projects and knitters, so a new id shows how many everyone has added. That isn't private. It doesn't show whose they are, or what.
 - Nobody can reissue a knitter's token, not even the designer. So she loses her stash if she loses the token, if the reply to `POST /me/token` never reaches her, or if a thief replaces it first.

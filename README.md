@@ -72,6 +72,7 @@ She can say which yarn goes to a color, both in a report and in starting a proje
 
 - The two match routes take `within_meters`, which sets how near a near miss is in place of a tenth of the meters needed, and any number of `yarn_id`, to ask about only those yarns.
 - The report also takes any number of `use=YARN_ID:COLOR`. That color gets that yarn, however short that leaves her, and `yarn_id` only limits the other colors. A size that doesn't use the color ignores the choice. A malformed choice, a color that's spelled differently, or a color or yarn that's chosen twice gets 400. A yarn that isn't hers gets 404, and one that doesn't fit the gauge gets 409.
+- Names that differ only in case, or in spaces at the ends, are the same name. Two names look alike if they'd be the same once ‘ and ’ count as ', each run of white space (non-breaking too) as one space, and ı and İ as i. Adding or renaming a yarn gets 409 if its name and color both look like another of hers, and so does adding a lot that looks like another of that yarn's. Look-alikes that were recorded before stay separate, and work under their own names. **No other misspelling is caught,** so `Robins egg` and `Robin's egg` are two yarns.
 - Each lot has `free_meters`, which is its `meters` less what her projects hold. Matches and new projects only see those. A weighing, a change of label or a deletion that would take away meters that are held gets 409.
 - `POST /projects` takes an `Idempotency-Key` header, so that a start can be sent again safely. For at least a day, the same start under that key starts nothing more, and gets 201 with the first project as it is now, or 409 if that has ended. A different start under a used key gets 409, and a refused start doesn't use its key up. Each knitter's keys are her own. Without a key, every start that works is another project. Other routes ignore keys.
 - A color whose length is changed keeps its yarn and strands. A shorter one frees its last lots first. A longer one tops up the lots that it shows, in order, and then adds the yarn's others, most free meters first. **It only adds a lot if the designer allowed that color to mix when the project was started.** Otherwise the 409 gives the meters that its own lot lacks. `meters` that isn't above 0 and at most 100,000, or a color that isn't spelled as in the project, gets 400.
@@ -129,6 +130,7 @@ She can say which yarn goes to a color, both in a report and in starting a proje
 - Which assignment wins a tie, and that mixing takes the most free meters first.
 - That every route refuses a query name or a body that it doesn't take. What it takes comes from its handler's types, in src/routes.stet.
 - That a key starts at most one project in a day, with starts sent at once, restarts and simulated faults.
+- That no yarn or lot is added or renamed to look like another, even by requests that are sent at once.
 - That a replaced token stops working, even for a request that's still being sent.
 - Signing in, refusing bad input and bad choices, paging, concurrent requests, restarts and a database that's down.
 - Size and speed. test/largest.py runs the built server at all of its limits, where a page of matches takes about a second.

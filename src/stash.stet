@@ -10,7 +10,7 @@ import server/owned
 import server/row
 import ./access { Knitter, Login }
 import ./measures { Amount, Density, Meters, Weight }
-import ./names { Name }
+import ./names { Name, look_key }
 import ./routes
 import ./yarn { Label, Lot, NeedleSize, Strands, Swatch, Yarn }
 
@@ -127,6 +127,8 @@ fn list_yarns(me: Knitter, edit tx: Tx, paging: owned.Wanted<100>) -> Page<YarnV
 
 fn show_yarn(me: Knitter, edit tx: Tx, id: Int) -> YarnView { view(load_yarn(edit tx, me, id)) }
 
+data YarnName is Row { id: Int, name: Name, color: Name }
+
 // A yarn that was recorded twice could be given to two colors. `replaced` is the yarn that will get
 // this label, which may have it already.
 fn refuse_duplicate(edit tx: Tx, me: Knitter, label: Label, replaced: Int?) {
@@ -134,8 +136,20 @@ fn refuse_duplicate(edit tx: Tx, me: Knitter, label: Label, replaced: Int?) {
     select id from {access.own_yarns(me)}
     where name_key = {unicode.name_key(label.name)} and color_key = {unicode.name_key(label.color)}
     """)
-  if twin is not none and twin != replaced {
+  if twin is not none {
+    // It can keep its own name, even if that looks like another's.
+    if twin == replaced { return }
     fail error.conflict("You already have that yarn in that color.", code: "yarn_exists")
+  }
+
+  (name, color) = (look_key(label.name), look_key(label.color))
+  for own in tx.all<YarnName>("select id, name, color from {access.own_yarns(me)} order by id") {
+    if own.id != replaced and look_key(own.color) == color and look_key(own.name) == name {
+      fail error.conflict(
+        "That name and color look like your yarn {own.id}'s.",
+        code: "yarn_exists",
+      )
+    }
   }
 }
 
@@ -188,6 +202,18 @@ fn refuse_leftovers(edit tx: Tx, me: Knitter, id: Int, name: Name, grams: Weight
   }
 }
 
+// A lot that she already has can be weighed, even if it looks like another.
+fn refuse_look_alike(edit tx: Tx, me: Knitter, id: Int, name: Name) {
+  recorded = tx.all<Name>("select dye_lot from {access.own_lots(me)} where yarn_id = {id}")
+  if recorded.any(other => unicode.name_key(other) == unicode.name_key(name)) { return }
+  if recorded.any(other => look_key(other) == look_key(name)) {
+    fail error.conflict(
+      "That looks like another of this yarn's dye lots. To weigh that one, spell it as it's listed.",
+      code: "lot_exists",
+    )
+  }
+}
+
 // A new weight replaces the lot's last one, however its name is capitalized, so that the same yarn
 // is never counted twice.
 fn weigh_lot(
@@ -198,6 +224,7 @@ fn weigh_lot(
   weighing: Weighing,
 ) -> YarnView {
   name = error.check_field("dye_lot", Name.of(dye_lot.text), "must have 1 to 100 characters")
+  refuse_look_alike(edit tx, me, id, name)
   if not weighing.includes_projects { refuse_leftovers(edit tx, me, id, name, weighing.grams) }
   tx.execute("""
     insert into {access.own_lots(me).under_parent(id)} (dye_lot, dye_lot_key, grams)

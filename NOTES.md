@@ -1,8 +1,7 @@
 # Notes
 
 ## Open questions about the spec
-- **May a longer color take a second dye lot where the designer doesn't allow mixing?** The ticket on lengths says that the rest comes from the yarn's other lots, and doesn't mention mixing. Rule 1 and SPEC.md forbid that, so they're kept. Such a color only grows within its own lot, and past that she gets 409 with the meters that this lot lacks, even if another lot could give the whole length.
-- **Should a project follow the designer if she later allows or withdraws mixing?** It doesn't. It goes by the pattern as it was when she started, as it does for everything else.
+None.
 
 ## Rules that must always hold
 1. A color never comes from two dye lots, unless the designer allows mixing for it. That goes for a color that I make longer too.
@@ -25,6 +24,8 @@
 18. Once the designer's token is changed, nothing got with the old one reaches her stash.
 19. A key of mine starts at most one project in a day.
 20. A yarn is never added or renamed to look like another of mine, nor a lot added that looks like another of its yarn's.
+21. A color that may not mix only grows within its lot, since I may have knitted from it, even if another lot could give the whole length.
+22. Whether a project's color may mix is as the pattern had it when I started, whatever the designer does later.
 
 ## Other rules
 - Numbers are exact, with up to two decimal places. A lot's length is its weight times the label's meters per gram, rounded down to a centimeter. A swatch's gauge, or an estimate, is rounded to the nearest hundredth before it's compared with the pattern's.
@@ -50,7 +51,7 @@
 - A color's name may have a colon in it, since `use` is split at its first.
 - Two starts are the same if they have the same `pattern_id`, `size` and choices, however the JSON is written. A key lasts 25 hours from the start that used it, even if she replaces her token, and then counts as new. An empty key is no key. A repeat that has waited 10 s for the first to end gets 503, and can be sent again.
 - A project holds meters and not grams, so a change of label changes what's free and what finishing leaves. It still holds a lot or a yarn that's renamed, and shows the old name. A lot that a longer color adds has the name that it has then.
-- A project from before lengths could be changed didn't record which colors may mix. It takes that from its pattern as it was at the upgrade, and a color that already had several lots may mix too. No other may, so if the pattern was gone by then, a color with one lot stays in it.
+- A project from before lengths could be changed is the exception to rule 22, as it didn't record which colors may mix. It takes that from its pattern as it was at the upgrade, and a color that already had several lots may mix too. No other may, so if the pattern was gone by then, a color with one lot stays in it.
 - A size gives a length for every color, and 0 for one that it doesn't use. It has to use at least one.
 - Names that differ only in case or in spaces at the ends are the same pattern, yarn or dye lot. Turkish ı and İ are the exception, so KIRMIZI and Kırmızı are two names, which only look alike. A second pattern of one name, or yarn of one name and color, gets 409. A size's `meters` has to spell each color as `colors` does, and may be read back in another order.
 - Looking alike only matters for yarns and dye lots, and never makes one name find another, so deleting `Mum’s` when she has `Mum's` gets 404. A yarn that already looks like another can't be respelled a third way that still does. An i with a separate dot above counts as İ.

@@ -13,11 +13,13 @@ YARNS, LOTS, SWATCHES, COLORS, SIZES, PAGE, PROJECTS = 500, 20, 20, 24, 20, 50, 
 
 
 # Returns the reply's body, or if `status` is None, its status.
-def call(method, path, token=None, body=None, status=200):
+def call(method, path, token=None, body=None, status=200, key=None):
     connection = http.client.HTTPConnection("127.0.0.1", int(os.environ["PORT"]), timeout=120)
     headers = {"content-type": "application/json"}
     if token:
         headers["authorization"] = f"Bearer {token}"
+    if key:
+        headers["idempotency-key"] = key
     connection.request(method, path, None if body is None else json.dumps(body), headers)
     reply = connection.getresponse()
     text = reply.read()
@@ -28,9 +30,9 @@ def call(method, path, token=None, body=None, status=200):
     return text
 
 
-def timed(path, token, method="GET", body=None, status=200):
+def timed(path, token, method="GET", body=None, status=200, key=None):
     began = time.monotonic()
-    text = call(method, path, token, body, status)
+    text = call(method, path, token, body, status, key)
     print(f"{method} {path[:40]}: {len(text):,} bytes in {time.monotonic() - began:.2f} s")
     return text and json.loads(text)
 
@@ -135,7 +137,11 @@ def check_projects(knitter, ids):
     with ThreadPoolExecutor(10) as pool:
         assert sorted(pool.map(start, [new_project(0)] * 10)) == [201] + [409] * 9
         assert set(pool.map(start, map(new_project, range(1, SIZES - 2)))) == {201}
-    large = timed("/projects", knitter, "POST", new_project(SIZES - 2), 201)
+
+        # This one is sent ten times at once, under a key that fills most of the headers.
+        retry = ("/projects", knitter, "POST", new_project(SIZES - 2), 201, "k" * 60_000)
+        large, *repeats = pool.map(lambda _: timed(*retry), range(10))
+    assert repeats == [large] * 9
     assert sum(len(color["lots"]) for color in large["colors"]) == COLORS * LOTS
     for _ in range(PROJECTS - SIZES):
         assert start(small) == 201
@@ -149,11 +155,21 @@ def check_projects(knitter, ids):
     timed("/yarns", knitter)
     timed("/matches", knitter)
     check_lengths(knitter, large)
+    held_lot = f"/yarns/{ids[0]}/lots/{quote(long_name(0))}"
+    assert "includes_projects" in timed(held_lot, knitter, "PUT", {"grams": 0}, 409)["error"]
 
     timed(f"/projects/{large['id']}/finish", knitter, "POST", status=204)
     timed(f"/projects/{projects[0]['id']}", knitter, "DELETE", status=204)
     freed = sum(color["needed_meters"] for color in projects[0]["colors"])
     assert free_meters(knitter) == before - held + freed
+
+
+# Each new name is compared with all of her others.
+def check_look_alikes(knitter, paths):
+    straight, curly = [{**label(0), "color": "🧶" * 99 + mark} for mark in "'’"]
+    timed(paths[-1], knitter, "PUT", straight)
+    assert timed(paths[0], knitter, "PUT", curly, 409)["code"] == "yarn_exists"
+    timed(paths[-1], knitter, "PUT", label(YARNS - 1))
 
 
 def check():
@@ -168,6 +184,10 @@ def check():
     call("POST", "/yarns", knitter, label(YARNS), 409)
     extra = {"strands": 2, "needle_mm": 4, "stitches": 15, "width_cm": 10}
     call("POST", f"{paths[0]}/swatches", knitter, extra, 409)
+
+    check_look_alikes(knitter, paths)
+    assert timed("/yarns?" + "a&" * 24_000, knitter, status=400)["field"] == "a"
+    timed("/yarns", knitter, body={f"{at}": True for at in range(4_000)}, status=400)
 
     assert len(timed("/yarns", knitter)["items"]) == 100
     patterns = timed("/patterns", knitter)["items"]

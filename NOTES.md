@@ -4,28 +4,21 @@
 None.
 
 ## Rules that must always hold
-1. A color never comes from two dye lots, unless the designer allows mixing for it. That goes for a color that I make longer too.
+1. A color never comes from two dye lots, unless the designer allows mixing for it. In a project, that's as the pattern had it when I started, whatever she does later. So a color that may not mix only grows within its lot, since I may have knitted from it, even if another lot could give the whole length.
 2. Yarn held double needs exactly twice the length.
-3. No length is assigned twice, and I'm never assigned more than I have.
-4. Once I've measured a yarn's gauge, its label's gauge doesn't count. I'm never offered a yarn that's off the pattern's gauge.
-5. If my free yarn is enough for a size, held in a way that rules 4 and 8 allow and with any yarns that I chose on their colors, I'm told so. If it isn't, I'm told the fewest meters that I lack.
-6. Nobody else sees or changes my yarn or my projects, and only the designer changes patterns.
-7. Once I've replaced my token, a request that the old one began and hadn't finished sending does nothing. If it's replaced twice at once, one of those is refused.
-8. If I've knitted a yarn to the pattern's gauge, I'm never offered an estimate for that yarn.
-9. A size is never shown as more trusted than any yarn assigned to it, and both match routes say the same of it.
-10. Unless I set my own limit, a size is on my list exactly when I lack at most a tenth of the meters that it says I need.
-11. My projects together never hold more of a dye lot than I have, even if I send requests at the same moment, and I'm never offered meters that one holds.
-12. A yarn that I choose goes to that color, and choosing never gets around the rules on gauge, dye lots or strands.
-13. Giving up a project frees exactly what it held. Finishing one takes its yarn once, and never another project's.
-14. A project holds exactly the meters that it shows, and a color's lots add up to its `needed_meters`.
-15. Changing one project never takes or frees meters that another holds, even if I send requests at the same moment.
-16. A weighing never lowers a lot that one of my projects holds, unless I say that it includes my projects.
-17. Only `/healthz` ignores a query name or a body that I send.
-18. Once the designer's token is changed, nothing got with the old one reaches her stash.
-19. A key of mine starts at most one project in a day.
-20. A yarn is never added or renamed to look like another of mine, nor a lot added that looks like another of its yarn's.
-21. A color that may not mix only grows within its lot, since I may have knitted from it, even if another lot could give the whole length.
-22. Whether a project's color may mix is as the pattern had it when I started, whatever the designer does later.
+3. No length is assigned twice, and I'm never assigned more than I have. So I'm never offered meters that a project holds, my projects together never hold more of a dye lot than I have, and changing or finishing one never takes or frees another's meters, even if I send requests at the same moment.
+4. Once I've measured a yarn's gauge, its label's gauge doesn't count. I'm never offered a yarn that's off the pattern's gauge, or an estimate for one that I've knitted to that gauge.
+5. If my free yarn is enough for a size, held in a way that rule 4 allows and with any yarns that I chose on their colors, I'm told so. If it isn't, I'm told the fewest meters that I lack.
+6. A yarn that I choose goes to that color, and choosing never gets around the rules on gauge, dye lots or strands.
+7. A size is never shown as more trusted than any yarn assigned to it, and both match routes say the same of it.
+8. Unless I set my own limit, a size is on my list exactly when I lack at most a tenth of the meters that it says I need.
+9. A project holds exactly the meters that it shows, and a color's lots add up to its `needed_meters`. Giving it up frees exactly those, and finishing takes them once.
+10. A weighing never lowers a lot that one of my projects holds, unless I say that it includes my projects.
+11. A key of mine starts at most one project in a day.
+12. A yarn is never added or renamed to look like another of mine, nor a lot added that looks like another of its yarn's.
+13. Nobody else sees or changes my yarn or my projects, and only the designer changes patterns.
+14. A token that's been replaced reaches nothing. Once I've replaced mine, a request that the old one began and hadn't finished sending does nothing, and if it's replaced twice at once, one of those is refused. Once the designer's is changed, nothing got with the old one reaches her stash.
+15. Only `/healthz` ignores a query name or a body that I send.
 
 ## Other rules
 - Numbers are exact, with up to two decimal places. A lot's length is its weight times the label's meters per gram, rounded down to a centimeter. A swatch's gauge, or an estimate, is rounded to the nearest hundredth before it's compared with the pattern's.
@@ -51,7 +44,7 @@ None.
 - A color's name may have a colon in it, since `use` is split at its first.
 - Two starts are the same if they have the same `pattern_id`, `size` and choices, however the JSON is written. A key lasts 25 hours from the start that used it, even if she replaces her token, and then counts as new. An empty key is no key. A repeat that has waited 10 s for the first to end gets 503, and can be sent again.
 - A project holds meters and not grams, so a change of label changes what's free and what finishing leaves. It still holds a lot or a yarn that's renamed, and shows the old name. A lot that a longer color adds has the name that it has then.
-- A project from before lengths could be changed is the exception to rule 22, as it didn't record which colors may mix. It takes that from its pattern as it was at the upgrade, and a color that already had several lots may mix too. No other may, so if the pattern was gone by then, a color with one lot stays in it.
+- A project from before lengths could be changed is the exception to rule 1, as it didn't record which colors may mix. It takes that from its pattern as it was at the upgrade, and a color that already had several lots may mix too. No other may, so if the pattern was gone by then, a color with one lot stays in it.
 - A size gives a length for every color, and 0 for one that it doesn't use. It has to use at least one.
 - Names that differ only in case or in spaces at the ends are the same pattern, yarn or dye lot. Turkish ı and İ are the exception, so KIRMIZI and Kırmızı are two names, which only look alike. A second pattern of one name, or yarn of one name and color, gets 409. A size's `meters` has to spell each color as `colors` does, and may be read back in another order.
 - Looking alike only matters for yarns and dye lots, and never makes one name find another, so deleting `Mum’s` when she has `Mum's` gets 404. A yarn that already looks like another can't be respelled a third way that still does. An i with a separate dot above counts as İ.

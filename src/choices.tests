@@ -1,108 +1,10 @@
-// Asks the server about Hat, with yarns chosen for its colors. Other tests share these helpers.
-import json
+// Asks the server about Hat, with yarns chosen for its colors.
 import keys { KeyChecks }
-import server/scenarios { Reply, TestClient }
-import ./main
-import ./measures { Length, Weight }
-import ./names { Name }
-import ./yarn { Label, StitchCount, Strands, Swatch }
+import server/scenarios
+import ./helpers { add_dk, add_sock, hat, measure, outcome, report, sign_up, test_keys, with_hat }
 
 with scenarios
-with Keys, KeyChecks = main.test_keys()
-
-pub const hat: Str = `
-  {"name":"Hat","gauge":22,
-   "colors":[{"name":"main"},{"name":"stripe","allows_mixing":true}],
-   "sizes":[{"name":"M","meters":{"main":120,"stripe":40}},
-            {"name":"Plain","meters":{"main":150,"stripe":0}},
-            {"name":"Band","meters":{"main":0,"stripe":100}}]}
-  `
-
-// Another Hat, in which neither color may mix.
-pub const duo_hat: Str = `
-  {"name":"Hat","gauge":22,"colors":[{"name":"main"},{"name":"stripe"}],
-   "sizes":[{"name":"Plain","meters":{"main":150,"stripe":0}},
-            {"name":"Duo","meters":{"main":100,"stripe":100}}]}
-  `
-
-// The catalog has Hat alone, and Ann has no yarn yet.
-pub fn with_hat(scene: fn(TestClient), pattern: Str = hat) {
-  main.with_server(() => {
-    expect main.designer().post("/patterns", pattern).int_at("id") == 1
-    scene(main.sign_up("ann"))
-  })
-}
-
-pub fn label(color: Name, meters_in_100_g: Length = 200) -> Text {
-  json.encode(Label {
-    name: "DK",
-    color,
-    ball_grams: 100,
-    ball_meters: meters_in_100_g,
-    label_gauge: 22,
-  })
-}
-
-pub fn weigh(
-  knitter: TestClient,
-  yarn_id: Int,
-  dye_lot: Str,
-  grams: Weight,
-  includes_projects: Bool? = none,
-) -> Reply {
-  var body = json.object().put("grams", grams)
-  if includes_projects is some(said) { body = body.put("includes_projects", said) }
-  knitter.put("/yarns/{yarn_id}/lots/{dye_lot}", body.finish())
-}
-
-pub fn measure(knitter: TestClient, yarn_id: Int, strands: Strands, stitches: StitchCount) {
-  swatch = Swatch { strands, needle_mm: 4, stitches, width_cm: 10 }
-  expect knitter.post("/yarns/{yarn_id}/swatches", json.encode(swatch)).status() == 200
-}
-
-// Adds a yarn that's labeled 22, with a lot for each weight, which are named A to D.
-pub fn add_dk(
-  knitter: TestClient,
-  color: Name,
-  grams: [Weight],
-  meters_in_100_g: Length = 200,
-) -> Int {
-  id = knitter.post("/yarns", label(color, meters_in_100_g)).int_at("id")
-  for at, weight in grams {
-    expect weigh(knitter, id, "ABCD"[at..at + 1], weight).status() == 200
-  }
-
-  id
-}
-
-pub fn add_sock(knitter: TestClient, grams: Weight) -> Int {
-  sock = `{"name":"Sock","color":"teal","ball_grams":100,"ball_meters":400}`
-  id = knitter.post("/yarns", sock).int_at("id")
-  expect weigh(knitter, id, "A", grams).status() == 200
-  measure(knitter, id, strands: 2, stitches: 22)
-  id
-}
-
-pub fn report(knitter: TestClient, query: Str = "") -> Reply {
-  knitter.get("/patterns/1/match?{query}")
-}
-
-// The sizes, in the report's order.
-pub type HatSize = m | plain | band
-
-pub fn HatSize.path(self) -> Text { "sizes.{Int(self)}" }
-
-// Sums up a size, with the color of each yarn that it's given.
-pub fn outcome(found: Reply, size: HatSize) -> Text {
-  path = size.path()
-  yarns = List.filled_by(found.int_at("{path}.colors.size"), at => {
-    given = "{path}.colors.{at}.yarn"
-    if found.json_at(given) == "null" { "no yarn" } else { found.text_at("{given}.color") }
-  })
-
-  verdict = found.text_at("{path}.verdict")
-  "{verdict} in {yarns.join(" and ")}, lacks {found.json_at("{path}.short_meters")}"
-}
+with Keys, KeyChecks = test_keys()
 
 test "a chosen yarn goes to its color, and a size without that color ignores the choice" {
   with_hat(ann => {
@@ -157,7 +59,7 @@ test "a choice is refused if it's malformed, repeated, someone else's or off the
   with_hat(ann => {
     (sock, navy, red) = (add_sock(ann, 10), add_dk(ann, "navy", [100]), add_dk(ann, "red", [9]))
     measure(ann, navy, strands: 1, stitches: 18)
-    others = add_dk(main.sign_up("bo"), "navy", [100])
+    others = add_dk(sign_up("bo"), "navy", [100])
 
     for malformed in ["", "main", ":main", "x:main", "1.0:main", "main:1", "1", "1:", "1:main:"] {
       expect report(ann, "use={malformed}").status() == 400

@@ -6,33 +6,17 @@ import tasks
 import server/access_test { Customer }
 import server/db { Schema }
 import server/request_search
-import server/scenarios { Reply, TestClient, anonymous, as_user, kill, start, wait }
+import server/scenarios { Reply, TestClient, anonymous, wait }
 import server/test_db
 import server/two_worlds
+import ./helpers {
+  designer, renew_token, restart, sign_up, test_keys, with_server, with_token, with_upgrade_from,
+}
 
 with scenarios
-
-const designer_token: Str = "the designer's token for tests"
-
-// The test database accepts any client, so its password is empty.
-pub fn test_keys() -> FakeKeys {
-  FakeKeys.with_keys([("DATABASE_URL", "".bytes), ("DESIGNER_TOKEN", designer_token.bytes)])
-}
-
 with Keys, KeyChecks = test_keys()
 
-pub fn with_server(scene: fn()) { test_db.run(main, database.Migrations.steps, scene) }
-
 // ## Accounts
-
-fn with_token(name: Str, token: Str) -> TestClient {
-  as_user(name).with_header("authorization", "Bearer {token}")
-}
-
-pub fn sign_up(name: Str) -> TestClient {
-  body = json.object().put("name", name).finish()
-  with_token(name, anonymous().post("/knitters", body).text_at("token"))
-}
 
 test "anyone with a name can sign up, and gets a token" {
   with_server(() => {
@@ -63,7 +47,7 @@ test "a name has at most 100 characters, and one address can sign up 30 times an
 test "a new token ends the last one, and nobody else's" {
   with_server(() => {
     (ann, bo) = (sign_up("ann"), sign_up("bo"))
-    renewed = with_token("ann", ann.post("/me/token", "").text_at("token"))
+    renewed = renew_token(ann)
     expect ann.post("/me/token", "").status() == 401
     expect renewed.post("/me/token", "").status() == 201
     expect bo.post("/me/token", "").status() == 201
@@ -99,8 +83,6 @@ test "a thief whose request is under way can't take the account back from a new 
 }
 
 // ## Patterns
-
-pub fn designer() -> TestClient { with_token("designer", designer_token) }
 
 const hat: Str = `
   {"name":"Harbor Hat","gauge":22,
@@ -699,7 +681,7 @@ test "a request that arrives in full after its token is replaced reads and chang
       () => slow.call(method, path, body),
       () => {
         wait(100ms)
-        with_token("ann", ann.post("/me/token", "").text_at("token"))
+        renew_token(ann)
       },
     )
 
@@ -713,9 +695,8 @@ test "a request that arrives in full after its token is replaced reads and chang
 
 // Restarts the server with another DESIGNER_TOKEN.
 fn change_designer_token() -> TestClient {
-  kill()
   Keys.put("DESIGNER_TOKEN", "the designer's second token".bytes)
-  start([])
+  restart()
   with_token("designer", "the designer's second token")
 }
 
@@ -728,7 +709,7 @@ const old_tokens: Sql = """
   """
 
 test "only DESIGNER_TOKEN reaches the designer's stash, even if she got another token before" {
-  test_db.run(main, database.Migrations.steps[..16], inserts: [old_tokens], scene: () => {
+  with_upgrade_from(:before_idempotency_keys, old_tokens, () => {
     thief = with_token("thief", "got with the token of the designer")
     ann = with_token("ann", "got by signing up as Ann")
     expect ann.get("/yarns").status() == 200
@@ -739,8 +720,7 @@ test "only DESIGNER_TOKEN reaches the designer's stash, even if she got another 
     renewed = change_designer_token()
     expect designer().get("/yarns").status() == 401 and thief.get("/yarns").status() == 401
     expect renewed.get("/yarns/1").status() == 200
-    expect with_token("ann", ann.post("/me/token", "").text_at("token")).get("/yarns").status()
-      == 200
+    expect renew_token(ann).get("/yarns").status() == 200
   })
 }
 
@@ -807,8 +787,7 @@ test "a retry after a lost reply doesn't add yarn twice, and the yarn outlasts a
     navy = ann.get("/yarns").int_at("items.0.id")
     for _ in 0..2 { _ = weigh(ann, navy, "A", 50) }
 
-    kill()
-    start([])
+    restart()
     yarns = ann.get("/yarns")
     expect yarns.int_at("items.size") == 1
     expect yarns.json_at("items.0.lots")

@@ -3,12 +3,12 @@ import json
 import keys { KeyChecks }
 import server/scenarios { Reply, TestClient }
 import ./design { Color, Design, PatternSize }
-import ./main
+import ./helpers { designer, sign_up, test_keys, with_server }
 import ./measures { Gauge, Weight }
 import ./yarn { Label, NeedleSize, StitchCount, Strands, Swatch }
 
 with scenarios
-with Keys, KeyChecks = main.test_keys()
+with Keys, KeyChecks = test_keys()
 
 // The meters in 100 g.
 table Kind | meters: Length {
@@ -25,8 +25,8 @@ fn Shop.open(gauge: Gauge, lengths: [(Name, Length)]) -> Shop {
 
   colors = lengths.map(((name, _)) => Color { name })
   entered = Design { name: "Hat", gauge, colors, sizes: [PatternSize { name: "S", meters }] }
-  pattern_id = main.designer().post("/patterns", json.encode(entered)).int_at("id")
-  Shop { knitter: main.sign_up("ann"), pattern_id }
+  pattern_id = designer().post("/patterns", json.encode(entered)).int_at("id")
+  Shop { knitter: sign_up("ann"), pattern_id }
 }
 
 fn Shop.stock(self, kind: Kind, grams: Weight, label_gauge: Gauge?, color: Name = "navy") -> Int {
@@ -94,7 +94,7 @@ fn Shop.fabric(self) -> Text {
 // ## Swatches and estimates
 
 test "a yarn is offered the way that she swatched it, even if that leaves her short" {
-  main.with_server(() => {
+  with_server(() => {
     shop = Shop.open(22, [("main", 100)])
     sock = shop.stock(:sock, 30, 28)
     shop.measure(sock, strands: 2, stitches: 22, needle_mm: 4)
@@ -109,7 +109,7 @@ test "a yarn is offered the way that she swatched it, even if that leaves her sh
 }
 
 test "an estimate counts if no swatch fits" {
-  main.with_server(() => {
+  with_server(() => {
     shop = Shop.open(22, [("main", 100)])
     shop.measure(shop.stock(:sock, 30, 28), strands: 2, stitches: 15.5, needle_mm: 8)
     expect shop.fabric() == `{"strands":1,"gauge":22.14,"gauge_source":"estimated_from_swatch"}`
@@ -118,7 +118,7 @@ test "an estimate counts if no swatch fits" {
 }
 
 test "a yarn is held single if swatches of both ways fit" {
-  main.with_server(() => {
+  with_server(() => {
     shop = Shop.open(22, [("main", 100)])
     sock = shop.stock(:sock, 30, 28)
     shop.measure(sock, strands: 2, stitches: 22, needle_mm: 4)
@@ -132,7 +132,7 @@ test "a yarn is held single if swatches of both ways fit" {
 // ## What a size rests on
 
 test "a size rests on its least trusted yarn, and not on one that wasn't assigned" {
-  main.with_server(() => {
+  with_server(() => {
     shop = Shop.open(22, [("main", 100), ("trim", 20)])
     (red, white) = (shop.stock(:dk, 100, 22, "red"), shop.stock(:dk, 20, none, "white"))
     shop.measure(white, strands: 1, stitches: 22)
@@ -148,7 +148,7 @@ test "a size rests on its least trusted yarn, and not on one that wasn't assigne
 }
 
 test "a color with no yarn doesn't count, and a size with no yarn at all rests on null" {
-  main.with_server(() => {
+  with_server(() => {
     shop = Shop.open(22, [("main", 300), ("trim", 10)])
     expect shop.outcome("within_meters=310") == "near_miss, lacks 310.00, null"
 
@@ -161,7 +161,7 @@ test "a color with no yarn doesn't count, and a size with no yarn at all rests o
 // ## Near misses
 
 test "a near miss is within a tenth of both strands, or within her own limit" {
-  main.with_server(() => {
+  with_server(() => {
     shop = Shop.open(21, [("main", 100)])
     sock = shop.stock(:sock, 47, 30)
     expect shop.outcome() == "near_miss, lacks 12.00, estimated_from_label"
@@ -175,7 +175,7 @@ test "a near miss is within a tenth of both strands, or within her own limit" {
 }
 
 test "the tenth counts each color as it's held" {
-  main.with_server(() => {
+  with_server(() => {
     shop = Shop.open(21, [("main", 100), ("trim", 40)])
     (sock, dk) = (shop.stock(:sock, 44, 30), shop.stock(:dk, 20, none))
     shop.measure(dk, strands: 1, stitches: 21)
@@ -189,7 +189,7 @@ test "the tenth counts each color as it's held" {
 }
 
 test "the tenth counts a color with no yarn at the designer's length" {
-  main.with_server(() => {
+  with_server(() => {
     shop = Shop.open(21, [("main", 100), ("trim", 20)])
     sock = shop.stock(:sock, 49.5, 30)
     expect shop.assigned() == [sock, none]
@@ -201,7 +201,7 @@ test "the tenth counts a color with no yarn at the designer's length" {
 }
 
 test "only the assignment that lacks the fewest meters settles the verdict" {
-  main.with_server(() => {
+  with_server(() => {
     shop = Shop.open(21, [("main", 100)])
     (sock, dk) = (shop.stock(:sock, 45, 30), shop.stock(:dk, 42.5, 21))
     expect shop.assigned() == [dk]
@@ -211,7 +211,7 @@ test "only the assignment that lacks the fewest meters settles the verdict" {
 }
 
 test "of two yarns that lack the same, the more trusted settles the verdict" {
-  main.with_server(() => {
+  with_server(() => {
     shop = Shop.open(21, [("main", 100)])
     (sock, _) = (shop.stock(:sock, 45, 30), shop.stock(:dk, 40, 21))
     expect shop.outcome() == "too_short, lacks 20.00, label"

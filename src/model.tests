@@ -7,7 +7,7 @@ import server/scenarios { TestClient }
 import ./allocation { Allotment }
 import ./design { Color, Design, PatternSize }
 import ./fabric { Source }
-import ./main
+import ./helpers { designer, sign_up, test_keys, with_server }
 import ./matching { Selection }
 import ./measures { Density, Grams, Length, Meters, Weight }
 import ./names { Name }
@@ -15,7 +15,7 @@ import ./supply { Portion }
 import ./yarn { Hundredths, Label, Lot, Strands, Swatch, Yarn }
 
 with scenarios
-with Keys, KeyChecks = main.test_keys()
+with Keys, KeyChecks = test_keys()
 
 // ## Steps
 // There are few values of each kind, so that steps often meet, and gauges often fit.
@@ -194,18 +194,18 @@ fn World.apply(edit self, change: Change) {
     :as_stranger(pick, yarn_change) => @change_yarn(pick, yarn_change, is_owner: false)
     :add_pattern(small) => {
       entered = small.real(@new_name())
-      id = main.designer().post("/patterns", json.encode(entered)).int_at("id")
+      id = designer().post("/patterns", json.encode(entered)).int_at("id")
       @patterns.push(Entry { id, design: Flat(entered) })
     }
     :replace_pattern(pick, small) => if not @patterns.is_empty() {
       entered = small.real(@new_name())
       edit entry = @patterns[pick % @patterns.size]
-      expect main.designer().put("/patterns/{entry.id}", json.encode(entered)).status() == 200
+      expect designer().put("/patterns/{entry.id}", json.encode(entered)).status() == 200
       entry.design = Flat(entered)
     }
     :delete_pattern(pick) => if not @patterns.is_empty() {
       entry = @patterns.remove(pick % @patterns.size)
-      expect main.designer().delete("/patterns/{entry.id}").status() == 204
+      expect designer().delete("/patterns/{entry.id}").status() == 204
     }
     :start(owner, pick, size_at, choices) => if not @patterns.is_empty() {
       @start(owner, @patterns[pick % @patterns.size], size_at, choices)
@@ -489,7 +489,7 @@ fn compare_chosen(
 // There's a pattern, and Ann has two yarns and Bo has one, each with two lots. Two have a swatch.
 // Ann has started a project.
 fn stocked_world() -> World {
-  var world = World { clients: [main.sign_up("ann"), main.sign_up("bo")] }
+  var world = World { clients: [sign_up("ann"), sign_up("bo")] }
   hat = SmallDesign { gauge: 22, tolerance: 1, mixes: [false, true], meters: [[0, 10], [25, 40]] }
   world.apply(:add_pattern(hat))
   for at, owner in [Member.ann, :ann, :bo] {
@@ -507,7 +507,7 @@ fn stocked_world() -> World {
 
 test "the server agrees with plain lists of patterns, yarns and projects" (steps: [Step; 10]) {
   set_time_limit(5m)
-  main.with_server(() => {
+  with_server(() => {
     var world = stocked_world()
     for step in steps {
       world.apply(step.change)
@@ -522,7 +522,7 @@ test "the server agrees with the lists over many changes of length" (
   changes: [(Pick, Part, Small); 12],
 ) {
   set_time_limit(5m)
-  main.with_server(() => {
+  with_server(() => {
     var world = stocked_world()
     for at in 0..2 { world.apply(:as_owner(at, :weigh(:c, grams[at], false))) }
     world.apply(:as_owner(0, :weigh(:a, 20 + grams[2] / 2, false)))

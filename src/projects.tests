@@ -1,54 +1,15 @@
-// Starts, changes and ends projects of the Hat in choices.tests.
+// Starts, changes and ends projects of the Hat in helpers.tests.
 import keys { KeyChecks }
 import tasks
-import server/db { Schema }
-import server/scenarios { Reply, TestClient, kill }
-import server/test_db
-import ./choices { add_dk, add_sock, hat, label, measure, outcome, report, weigh, with_hat }
-import ./database
-import ./main
+import server/scenarios { Reply }
+import ./helpers {
+  add_dk, add_sock, designer, drawn, finish, hat, label, lots, measure, outcome, path_of, report,
+  restart, set_length, sign_up, start, test_keys, weigh, with_hat, with_upgrade_from,
+}
 import ./measures { Meters }
 
 with scenarios
-with Keys, KeyChecks = main.test_keys()
-
-pub fn start(knitter: TestClient, size: Str, yarns: [(Str, Int)] = []) -> Reply {
-  var body = json.object().put("pattern_id", 1).put("size", size)
-  if not yarns.is_empty() {
-    var chosen = json.object()
-    for (color, yarn_id) in yarns { chosen = chosen.put(color, yarn_id) }
-    body = body.object("yarns", chosen)
-  }
-
-  knitter.post("/projects", body.finish())
-}
-
-fn path_of(project: Reply) -> Text { "/projects/{project.int_at("id")}" }
-
-pub fn finish(knitter: TestClient, project: Reply) -> Int {
-  knitter.post("{path_of(project)}/finish", "").status()
-}
-
-// Sums up a yarn's lots, as `/yarns` shows them.
-pub fn lots(knitter: TestClient, yarn_id: Int) -> Text {
-  shown = knitter.get("/yarns/{yarn_id}")
-  List
-    .filled_by(shown.int_at("lots.size"), at => {
-      (grams, free) = (shown.json_at("lots.{at}.grams"), shown.json_at("lots.{at}.free_meters"))
-      "{shown.text_at("lots.{at}.dye_lot")} {grams} g, {free} m free"
-    })
-    .join("; ")
-}
-
-// Sums up what a project's first color takes.
-fn drawn(project: Reply) -> Text {
-  List
-    .filled_by(project.int_at("colors.0.lots.size"), at => {
-      path = "colors.0.lots.{at}"
-      "{project.json_at("{path}.meters")} of {project.text_at("{path}.dye_lot")}"
-    })
-    .join(", ")
-}
+with Keys, KeyChecks = test_keys()
 
 // ## Starting
 
@@ -83,7 +44,7 @@ test "starting is refused for an unknown pattern or size, and for a bad choice" 
   with_hat(ann => {
     (sock, navy) = (add_sock(ann, 100), add_dk(ann, "navy", [100]))
     measure(ann, navy, strands: 1, stitches: 18)
-    others = add_dk(main.sign_up("bo"), "navy", [100])
+    others = add_dk(sign_up("bo"), "navy", [100])
 
     expect ann.post("/projects", `{"pattern_id":2,"size":"Plain"}`).status() == 404
     for size in ["XL", "plain", "Plain ", ""] { expect start(ann, size).status() == 400 }
@@ -134,14 +95,13 @@ test "a project reads as it did when it was started, and only to her" {
 
     expect ann.put("/yarns/{navy}", label("midnight")).status() == 200
     measure(ann, navy, strands: 1, stitches: 18)
-    expect main.designer().put("/patterns/1", hat.replace("150", "180")).status() == 200
-    expect main.designer().delete("/patterns/1").status() == 204
-    kill()
-    scenarios.start([])
+    expect designer().put("/patterns/1", hat.replace("150", "180")).status() == 200
+    expect designer().delete("/patterns/1").status() == 204
+    restart()
     expect ann.get(path).body == started.body
     expect lots(ann, navy) == "A 100.00 g, 50.00 m free"
 
-    for other in [main.sign_up("bo"), main.designer()] {
+    for other in [sign_up("bo"), designer()] {
       expect other.get("/projects").int_at("items.size") == 0
       expect other.get(path).status() == 404 and other.delete(path).status() == 404
       expect finish(other, started) == 404
@@ -245,8 +205,8 @@ test "a stash from before there were projects is kept, and is all free" {
       values (1, 'DK', 'dk', 'navy', 'navy', 100, 200, 22);
     insert into lot values (1, 'A', 'a', 100)
     """
-  test_db.run(main.main, database.Migrations.steps[..9], inserts: [old_stash], scene: () => {
-    designer = main.designer()
+  with_upgrade_from(:before_projects, old_stash, () => {
+    designer = designer()
     expect lots(designer, 1) == "A 100.00 g, 200.00 m free"
     expect designer.post("/patterns", hat).status() == 201
     expect start(designer, "Plain").status() == 201
@@ -290,11 +250,6 @@ test "of a start and a change that takes its yarn away at once, exactly one work
 }
 
 // ## Changing a length
-
-fn set_length(knitter: TestClient, project: Reply, color: Str, meters: Meters) -> Reply {
-  body = json.object().put("color", color).put("meters", meters).finish()
-  knitter.put("{path_of(project)}/length", body)
-}
 
 fn lacks(refused: Reply, meters: Meters) -> Bool {
   refused.status() == 409 and refused.text_at("error").starts_with("You lack {meters} m")
@@ -392,10 +347,10 @@ test "whether a color may mix is as the pattern had it when she started" {
     (navy, cream) = (add_dk(ann, "navy", [60, 10]), add_dk(ann, "cream", [20, 10]))
     started = start(ann, "M", [("main", navy), ("stripe", cream)])
     if each(false, true) {
-      expect main.designer().delete("/patterns/1").status() == 204
+      expect designer().delete("/patterns/1").status() == 204
     } else {
       reversed = hat.replace("true", "false").replace(`"main"}`, `"main","allows_mixing":true}`)
-      expect main.designer().put("/patterns/1", reversed).status() == 200
+      expect designer().put("/patterns/1", reversed).status() == 200
     }
 
     expect lacks(set_length(ann, started, "main", 125), 5)
@@ -426,15 +381,14 @@ test "a changed color keeps its yarn, its strands and the names that it showed" 
     expect ann.put("/yarns/{navy}", label("midnight").replace("DK", "Aran")).status() == 200
     expect weigh(ann, navy, "b", 80).status() == 200
     measure(ann, navy, strands: 1, stitches: 18)
-    expect main.designer().delete("/patterns/1").status() == 204
+    expect designer().delete("/patterns/1").status() == 204
 
     expect set_length(ann, plain, "main", 140).status() == 200
     changed = set_length(ann, plain, "main", 158)
     expect drawn(changed) == "158.00 of B" and changed.text_at("gauge_source") == "label"
     expect changed.body == plain.body.replace("150.00", "158.00")
 
-    kill()
-    scenarios.start([])
+    restart()
     expect ann.get(path_of(plain)).body == changed.body
     expect lots(ann, navy) == "A 100.00 g, 200.00 m free; b 80.00 g, 2.00 m free"
   })
@@ -454,7 +408,7 @@ test "a change is refused for bad meters, a color that isn't used, or a project 
       expect refused.status() == 400 and refused.text_at("field") == "color"
     }
 
-    for other in [main.sign_up("bo"), main.designer()] {
+    for other in [sign_up("bo"), designer()] {
       expect set_length(other, plain, "main", 10).status() == 404
     }
 
@@ -586,8 +540,8 @@ const old_projects: Sql = `
   `
 
 test "a project from before can be changed, and only mixes where that's known to be allowed" {
-  test_db.run(main.main, database.Migrations.steps[..14], inserts: [old_projects], scene: () => {
-    designer = main.designer()
+  with_upgrade_from(:before_changes_of_length, old_projects, () => {
+    designer = designer()
     (of_hat, of_cowl) = (designer.get("/projects/1"), designer.get("/projects/2"))
     expect lacks(set_length(designer, of_hat, "main", 135), 5)
     expect lacks(set_length(designer, of_cowl, "stripe", 55), 5)

@@ -1,21 +1,17 @@
 // Starts that are sent with an Idempotency-Key.
 import keys { KeyChecks }
 import tasks
-import server/scenarios { TestClient, as_user, kill, move_clock }
-import ./choices { add_dk, duo_hat, weigh, with_hat }
-import ./main
-import ./projects { finish, lots, start }
+import server/scenarios { TestClient, move_clock }
+import ./helpers {
+  add_dk, designer, duo_hat, finish, lots, renew_token, restart, sign_up, start, test_keys, weigh,
+  with_hat,
+}
 
 with scenarios
-with Keys, KeyChecks = main.test_keys()
+with Keys, KeyChecks = test_keys()
 
 fn keyed(knitter: TestClient, key: Str = "7c9e6679-7425-40de-944b-e07fc1f90ae7") -> TestClient {
   knitter.with_header("idempotency-key", key)
-}
-
-fn restart() {
-  kill()
-  scenarios.start([])
 }
 
 test "a start that's sent again under its key holds the yarn once" {
@@ -37,7 +33,7 @@ test "a start that's sent again under its key holds the yarn once" {
     _ = add_dk(ann, "cream", [50])
     expect start(keyed(ann), "Duo").status() == 409
 
-    bo = main.sign_up("bo")
+    bo = sign_up("bo")
     _ = add_dk(bo, "navy", [100])
     own = start(keyed(bo), "Plain")
     expect own.status() == 201 and bo.get("/projects").json_at("items") == "[{own.body}]"
@@ -70,9 +66,8 @@ test "a day later a repeat shows the project as it is, though her token and the 
     _ = add_dk(ann, "navy", [100])
     path = "/projects/{start(keyed(ann), "Plain").int_at("id")}"
     changed = ann.put("{path}/length", `{"color":"main","meters":200}`)
-    expect main.designer().delete("/patterns/1").status() == 204
-    token = ann.post("/me/token", "").text_at("token")
-    renewed = as_user("ann").with_header("authorization", "Bearer {token}")
+    expect designer().delete("/patterns/1").status() == 204
+    renewed = renew_token(ann)
 
     move_clock(24h)
     expect start(keyed(ann), "Plain").status() == 401
@@ -134,7 +129,7 @@ data Used { size: Bit, id: Int, has_ended: Bool = false }
 test "a key of hers starts at most one project in a day" (steps: [Step; 10]) {
   set_time_limit(5m)
   with_hat(pattern: duo_hat, scene: ann => {
-    knitters = [copy ann, main.sign_up("bo")]
+    knitters = [copy ann, sign_up("bo")]
     for knitter in knitters {
       for color in ["navy", "cream"] { _ = add_dk(knitter, color, [2_000]) }
     }

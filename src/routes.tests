@@ -2,12 +2,12 @@
 import keys { KeyChecks }
 import tasks
 import server/scenarios { Reply, TestClient, anonymous, wait }
-import ./choices { add_dk, duo_hat, label, measure, with_hat }
-import ./main
-import ./projects { lots, start }
+import ./helpers {
+  add_dk, designer, duo_hat, label, lots, measure, start, test_keys, with_hat, with_token,
+}
 
 with scenarios
-with Keys, KeyChecks = main.test_keys()
+with Keys, KeyChecks = test_keys()
 
 const plain: Str = `{"pattern_id":1,"size":"Plain"}`
 
@@ -122,7 +122,7 @@ fn with_stash(scene: fn(TestClient)) {
 fn Working.sender(self, ann: TestClient) -> TestClient {
   match @by {
     :ann => ann
-    :designer => main.designer()
+    :designer => designer()
     :anyone => anonymous()
   }
 }
@@ -200,7 +200,7 @@ test "every route works with an empty query, and with nothing in a body that it 
 
 test "a caller who isn't let in is told that first" {
   with_stash(ann => {
-    unknown = anonymous().with_header("authorization", "Bearer nobody's token, at any time")
+    unknown = with_token("stranger", "nobody's token, at any time")
     for route in every_route().filter(route => route.by != :anyone) {
       for (path, body) in [("{route.path}?stray=1", route.body[..]), (route.path, `{"stray":1}`)] {
         expect anonymous().call(route.method, path, body).status() == 401

@@ -1,17 +1,15 @@
 // What keeps a knitter's stash true to the yarn that she really has.
 import keys { KeyChecks }
 import tasks
-import server/db { Schema }
-import server/scenarios { Reply, TestClient, as_user }
-import server/test_db
-import ./choices { add_dk, duo_hat, label, weigh, with_hat }
-import ./database
-import ./main
+import server/scenarios { Reply, TestClient }
+import ./helpers {
+  add_dk, duo_hat, finish, label, lots, sign_up, start, test_keys, weigh, with_hat, with_token,
+  with_upgrade_from,
+}
 import ./measures { Grams }
-import ./projects { finish, lots, start }
 
 with scenarios
-with Keys, KeyChecks = main.test_keys()
+with Keys, KeyChecks = test_keys()
 
 // ## Weighing a lot that's on the needles
 
@@ -59,7 +57,7 @@ test "a weighing only asks about the lot that's held, and tells a stranger nothi
     expect weigh(ann, cream, "A", 125).status() == 200
     expect weigh(ann, cream, "A", 120, includes_projects: true).status() == 200
     expect weigh(ann, navy, "B", 5, includes_projects: true).status() == 200
-    expect weigh(main.sign_up("bo"), navy, "A", 125).status() == 404
+    expect weigh(sign_up("bo"), navy, "A", 125).status() == 404
   })
 }
 
@@ -163,7 +161,7 @@ test "a yarn isn't added or renamed to look like another of hers" {
 
     _ = add_dk(ann, "Kırmızı", [])
     expect ann.post("/yarns", label("KIRMIZI")).status() == 409
-    expect main.sign_up("bo").post("/yarns", label("Robin's egg")).status() == 201
+    expect sign_up("bo").post("/yarns", label("Robin's egg")).status() == 201
   })
 }
 
@@ -177,7 +175,7 @@ test "a lot isn't added that looks like another of that yarn's" {
     expect lots(ann, navy) == "MUM'S 45.00 g, 90.00 m free"
 
     expect weigh_named(ann, cream, "Mum’s", 45).status() == 200
-    expect weigh_named(main.sign_up("bo"), navy, "Mum’s", 45).status() == 404
+    expect weigh_named(sign_up("bo"), navy, "Mum’s", 45).status() == 404
   })
 }
 
@@ -196,8 +194,8 @@ const old_twins: Sql = `
   `
 
 test "look-alikes from before stay separate, and can be weighed, relabeled, used and deleted" {
-  test_db.run(main.main, database.Migrations.steps[..16], inserts: [old_twins], scene: () => {
-    ann = as_user("ann").with_header("authorization", "Bearer got by signing up as Ann")
+  with_upgrade_from(:before_idempotency_keys, old_twins, () => {
+    ann = with_token("ann", "got by signing up as Ann")
     expect ann.get("/yarns").int_at("items.size") == 2
     expect lots(ann, 1) == "Mum's 100.00 g, 50.00 m free; Mum’s 10.00 g, 20.00 m free"
     plain = ann.get("/projects/1")

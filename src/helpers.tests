@@ -1,0 +1,205 @@
+// What the tests of the routes share. They run the real server beside an empty database, on a
+// simulated network and clock.
+import json
+import keys { FakeKeys }
+import sql
+import server/db { Schema }
+import server/scenarios { Reply, TestClient, anonymous, as_user }
+import server/test_db
+import ./database
+import ./main
+import ./measures { Length, Meters, Weight }
+import ./names { Name }
+import ./yarn { Label, StitchCount, Strands, Swatch }
+
+// ## The server
+
+const designer_token: Str = "the designer's token for tests"
+
+// The test database accepts any client, so its password is empty.
+pub fn test_keys() -> FakeKeys {
+  FakeKeys.with_keys([("DATABASE_URL", "".bytes), ("DESIGNER_TOKEN", designer_token.bytes)])
+}
+
+pub fn with_server(scene: fn()) { test_db.run(main.main, database.Migrations.steps, scene) }
+
+// Earlier releases, each named for what came next, with how many of the migrations it had.
+pub table Release          | migrations: Size {
+  before_projects          | 9
+  before_changes_of_length | 14
+  before_idempotency_keys  | 16
+}
+
+// The server starts on a database that `release` left with these rows, and upgrades it.
+pub fn with_upgrade_from(release: Release, rows: Sql, scene: fn()) {
+  test_db.run(main.main, database.Migrations.steps[..release.migrations], inserts: [rows], scene)
+}
+
+// Kills the server, with no chance to shut down, and starts it again.
+pub fn restart() {
+  scenarios.kill()
+  scenarios.start([])
+}
+
+// ## Callers
+
+pub fn with_token(name: Str, token: Str) -> TestClient {
+  as_user(name).with_header("authorization", "Bearer {token}")
+}
+
+pub fn designer() -> TestClient { with_token("designer", designer_token) }
+
+pub fn sign_up(name: Str) -> TestClient {
+  body = json.object().put("name", name).finish()
+  with_token(name, anonymous().post("/knitters", body).text_at("token"))
+}
+
+// Replaces Ann's token, and returns her client with the new one.
+pub fn renew_token(ann: TestClient) -> TestClient {
+  with_token("ann", ann.post("/me/token", "").text_at("token"))
+}
+
+// ## Patterns
+
+pub const hat: Str = `
+  {"name":"Hat","gauge":22,
+   "colors":[{"name":"main"},{"name":"stripe","allows_mixing":true}],
+   "sizes":[{"name":"M","meters":{"main":120,"stripe":40}},
+            {"name":"Plain","meters":{"main":150,"stripe":0}},
+            {"name":"Band","meters":{"main":0,"stripe":100}}]}
+  `
+
+// Another Hat, in which neither color may mix.
+pub const duo_hat: Str = `
+  {"name":"Hat","gauge":22,"colors":[{"name":"main"},{"name":"stripe"}],
+   "sizes":[{"name":"Plain","meters":{"main":150,"stripe":0}},
+            {"name":"Duo","meters":{"main":100,"stripe":100}}]}
+  `
+
+// The catalog has Hat alone, and Ann has no yarn yet.
+pub fn with_hat(scene: fn(TestClient), pattern: Str = hat) {
+  with_server(() => {
+    expect designer().post("/patterns", pattern).int_at("id") == 1
+    scene(sign_up("ann"))
+  })
+}
+
+// ## Yarn
+
+pub fn label(color: Name, meters_in_100_g: Length = 200) -> Text {
+  json.encode(Label {
+    name: "DK",
+    color,
+    ball_grams: 100,
+    ball_meters: meters_in_100_g,
+    label_gauge: 22,
+  })
+}
+
+pub fn weigh(
+  knitter: TestClient,
+  yarn_id: Int,
+  dye_lot: Str,
+  grams: Weight,
+  includes_projects: Bool? = none,
+) -> Reply {
+  var body = json.object().put("grams", grams)
+  if includes_projects is some(said) { body = body.put("includes_projects", said) }
+  knitter.put("/yarns/{yarn_id}/lots/{dye_lot}", body.finish())
+}
+
+pub fn measure(knitter: TestClient, yarn_id: Int, strands: Strands, stitches: StitchCount) {
+  swatch = Swatch { strands, needle_mm: 4, stitches, width_cm: 10 }
+  expect knitter.post("/yarns/{yarn_id}/swatches", json.encode(swatch)).status() == 200
+}
+
+// Adds a yarn that's labeled 22, with a lot for each weight, which are named A to D.
+pub fn add_dk(
+  knitter: TestClient,
+  color: Name,
+  grams: [Weight],
+  meters_in_100_g: Length = 200,
+) -> Int {
+  id = knitter.post("/yarns", label(color, meters_in_100_g)).int_at("id")
+  for at, weight in grams {
+    expect weigh(knitter, id, "ABCD"[at..at + 1], weight).status() == 200
+  }
+
+  id
+}
+
+pub fn add_sock(knitter: TestClient, grams: Weight) -> Int {
+  sock = `{"name":"Sock","color":"teal","ball_grams":100,"ball_meters":400}`
+  id = knitter.post("/yarns", sock).int_at("id")
+  expect weigh(knitter, id, "A", grams).status() == 200
+  measure(knitter, id, strands: 2, stitches: 22)
+  id
+}
+
+// Sums up a yarn's lots, as `/yarns` shows them.
+pub fn lots(knitter: TestClient, yarn_id: Int) -> Text {
+  shown = knitter.get("/yarns/{yarn_id}")
+  List
+    .filled_by(shown.int_at("lots.size"), at => {
+      (grams, free) = (shown.json_at("lots.{at}.grams"), shown.json_at("lots.{at}.free_meters"))
+      "{shown.text_at("lots.{at}.dye_lot")} {grams} g, {free} m free"
+    })
+    .join("; ")
+}
+
+// ## Matches
+
+pub fn report(knitter: TestClient, query: Str = "") -> Reply {
+  knitter.get("/patterns/1/match?{query}")
+}
+
+// The sizes, in the report's order.
+pub type HatSize = m | plain | band
+
+pub fn HatSize.path(self) -> Text { "sizes.{Int(self)}" }
+
+// Sums up a size, with the color of each yarn that it's given.
+pub fn outcome(found: Reply, size: HatSize) -> Text {
+  path = size.path()
+  yarns = List.filled_by(found.int_at("{path}.colors.size"), at => {
+    given = "{path}.colors.{at}.yarn"
+    if found.json_at(given) == "null" { "no yarn" } else { found.text_at("{given}.color") }
+  })
+
+  verdict = found.text_at("{path}.verdict")
+  "{verdict} in {yarns.join(" and ")}, lacks {found.json_at("{path}.short_meters")}"
+}
+
+// ## Projects
+
+pub fn start(knitter: TestClient, size: Str, yarns: [(Str, Int)] = []) -> Reply {
+  var body = json.object().put("pattern_id", 1).put("size", size)
+  if not yarns.is_empty() {
+    var chosen = json.object()
+    for (color, yarn_id) in yarns { chosen = chosen.put(color, yarn_id) }
+    body = body.object("yarns", chosen)
+  }
+
+  knitter.post("/projects", body.finish())
+}
+
+pub fn path_of(project: Reply) -> Text { "/projects/{project.int_at("id")}" }
+
+pub fn finish(knitter: TestClient, project: Reply) -> Int {
+  knitter.post("{path_of(project)}/finish", "").status()
+}
+
+pub fn set_length(knitter: TestClient, project: Reply, color: Str, meters: Meters) -> Reply {
+  body = json.object().put("color", color).put("meters", meters).finish()
+  knitter.put("{path_of(project)}/length", body)
+}
+
+// Sums up what a project's first color takes.
+pub fn drawn(project: Reply) -> Text {
+  List
+    .filled_by(project.int_at("colors.0.lots.size"), at => {
+      path = "colors.0.lots.{at}"
+      "{project.json_at("{path}.meters")} of {project.text_at("{path}.dye_lot")}"
+    })
+    .join(", ")
+}

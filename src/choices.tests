@@ -1,7 +1,9 @@
 // Asks the server about Hat, with yarns chosen for its colors.
 import keys { KeyChecks }
 import server/scenarios
-import ./helpers { add_dk, add_sock, hat, measure, outcome, report, sign_up, test_keys, with_hat }
+import ./helpers {
+  add_dk, add_doubled_sock, hat, measure, outcome, report, sign_up, test_keys, with_hat,
+}
 
 with scenarios
 with Keys, KeyChecks = test_keys()
@@ -38,7 +40,7 @@ test "yarn_id only limits the colors that she didn't choose for" {
 
 test "a chosen yarn is held and drawn by the usual rules, however short that leaves her" {
   with_hat(ann => {
-    sock = add_sock(ann, 10)
+    sock = add_doubled_sock(ann, [10])
     measure(ann, add_dk(ann, "navy", [100]), strands: 1, stitches: 18)
     expect outcome(report(ann), :plain) == "too_short in no yarn, lacks 150.00"
 
@@ -57,7 +59,8 @@ test "a chosen yarn is held and drawn by the usual rules, however short that lea
 
 test "a choice is refused if it's malformed, repeated, someone else's or off the gauge" {
   with_hat(ann => {
-    (sock, navy, red) = (add_sock(ann, 10), add_dk(ann, "navy", [100]), add_dk(ann, "red", [9]))
+    (sock, navy, red) =
+      (add_doubled_sock(ann, [10]), add_dk(ann, "navy", [100]), add_dk(ann, "red", [9]))
     measure(ann, navy, strands: 1, stitches: 18)
     others = add_dk(sign_up("bo"), "navy", [100])
 

@@ -1,6 +1,6 @@
 // What the tests of the routes share. They run the real server beside an empty database, on a
 // simulated network and clock.
-import json
+import json { RawJson }
 import keys { FakeKeys }
 import sql
 import server/db { Schema }
@@ -8,9 +8,9 @@ import server/scenarios { Reply, TestClient, anonymous, as_user }
 import server/test_db
 import ./database
 import ./main
-import ./measures { Length, Meters, Weight }
+import ./measures { Gauge, Grams, Length, Meters, Weight }
 import ./names { Name }
-import ./yarn { Label, StitchCount, Strands, Swatch }
+import ./yarn { NeedleSize, StitchCount, Strands }
 
 // ## The server
 
@@ -76,51 +76,51 @@ pub const duo_hat: Str = `
             {"name":"Duo","meters":{"main":100,"stripe":100}}]}
   `
 
-// The catalog has Hat alone, and Ann has no yarn yet.
+// Every size of this one uses both colors.
+pub const harbor_hat: Str = `
+  {"name":"Harbor Hat","gauge":22,
+   "colors":[{"name":"main"},{"name":"stripe","allows_mixing":true}],
+   "sizes":[{"name":"S","meters":{"main":100,"stripe":30}},
+            {"name":"M","meters":{"main":130,"stripe":40}},
+            {"name":"L","meters":{"main":200,"stripe":60}}]}
+  `
+
+pub fn add_pattern(body: Str) -> Int { designer().post("/patterns", body).int_at("id") }
+
+// The catalog has `pattern` alone, and Ann has no yarn yet.
 pub fn with_hat(scene: fn(TestClient), pattern: Str = hat) {
   with_server(() => {
-    expect designer().post("/patterns", pattern).int_at("id") == 1
+    expect add_pattern(pattern) == 1
     scene(sign_up("ann"))
   })
 }
 
 // ## Yarn
 
-pub fn label(color: Name, meters_in_100_g: Length = 200) -> Text {
-  json.encode(Label {
-    name: "DK",
-    color,
-    ball_grams: 100,
-    ball_meters: meters_in_100_g,
-    label_gauge: 22,
-  })
+// Writes 22 and not 22.00, since the access sweep only reuses whole numbers from its set-up.
+fn number(decimal: Str) -> RawJson {
+  RawJson.read_json(decimal.without_trailing_zeros()) else panic("a number is JSON")
 }
 
-pub fn weigh(
-  knitter: TestClient,
-  yarn_id: Int,
-  dye_lot: Str,
-  grams: Weight,
-  includes_projects: Bool? = none,
-) -> Reply {
-  var body = json.object().put("grams", grams)
-  if includes_projects is some(said) { body = body.put("includes_projects", said) }
-  knitter.put("/yarns/{yarn_id}/lots/{dye_lot}", body.finish())
-}
-
-pub fn measure(knitter: TestClient, yarn_id: Int, strands: Strands, stitches: StitchCount) {
-  swatch = Swatch { strands, needle_mm: 4, stitches, width_cm: 10 }
-  expect knitter.post("/yarns/{yarn_id}/swatches", json.encode(swatch)).status() == 200
-}
-
-// Adds a yarn that's labeled 22, with a lot for each weight, which are named A to D.
-pub fn add_dk(
-  knitter: TestClient,
+// The body for a yarn. Unless it's told otherwise, that's a DK with two meters to the gram.
+pub fn label(
   color: Name,
-  grams: [Weight],
+  name: Name = "DK",
   meters_in_100_g: Length = 200,
-) -> Int {
-  id = knitter.post("/yarns", label(color, meters_in_100_g)).int_at("id")
+  gauge: Gauge? = 22,
+) -> Text {
+  var body = json.object()
+    .put("name", name)
+    .put("color", color)
+    .put("ball_grams", 100)
+    .put("ball_meters", number(meters_in_100_g.text()))
+  if gauge is some(printed) { body = body.put("label_gauge", number(printed.text())) }
+  body.finish()
+}
+
+// Adds a yarn with a lot for each weight, which are named A to D.
+fn add_yarn(knitter: TestClient, body: Str, grams: [Weight]) -> Int {
+  id = knitter.post("/yarns", body).int_at("id")
   for at, weight in grams {
     expect weigh(knitter, id, "ABCD"[at..at + 1], weight).status() == 200
   }
@@ -128,12 +128,60 @@ pub fn add_dk(
   id
 }
 
-pub fn add_sock(knitter: TestClient, grams: Weight) -> Int {
-  sock = `{"name":"Sock","color":"teal","ball_grams":100,"ball_meters":400}`
-  id = knitter.post("/yarns", sock).int_at("id")
-  expect weigh(knitter, id, "A", grams).status() == 200
+pub fn add_dk(
+  knitter: TestClient,
+  color: Name,
+  grams: [Weight],
+  meters_in_100_g: Length = 200,
+  gauge: Gauge? = 22,
+) -> Int {
+  add_yarn(knitter, label(color, "DK", meters_in_100_g, gauge), grams)
+}
+
+// It's teal, and has four meters to the gram.
+pub fn add_sock(knitter: TestClient, grams: [Weight], gauge: Gauge?) -> Int {
+  add_yarn(knitter, label("teal", name: "Sock", meters_in_100_g: 400, gauge: gauge), grams)
+}
+
+// All that's known of its gauge is a swatch of 22, held double.
+pub fn add_doubled_sock(knitter: TestClient, grams: [Weight]) -> Int {
+  id = add_sock(knitter, grams, gauge: none)
   measure(knitter, id, strands: 2, stitches: 22)
   id
+}
+
+pub fn weigh(
+  knitter: TestClient,
+  yarn_id: Int,
+  dye_lot: Str,
+  grams: Grams,
+  includes_projects: Bool? = none,
+) -> Reply {
+  var body = json.object().put("grams", number(grams.text()))
+  if includes_projects is some(said) { body = body.put("includes_projects", said) }
+  knitter.put("/yarns/{yarn_id}/lots/{dye_lot.percent_encode()}", body.finish())
+}
+
+// The body for a test square with `stitches` across 10 cm.
+pub fn square(strands: Int, stitches: StitchCount, needle_mm: NeedleSize = 4) -> Text {
+  json.object()
+    .put("strands", strands)
+    .put("needle_mm", number(needle_mm.text()))
+    .put("stitches", number(stitches.text()))
+    .put("width_cm", 10)
+    .finish()
+}
+
+// Records that square, which has to be accepted.
+pub fn measure(
+  knitter: TestClient,
+  yarn_id: Int,
+  strands: Strands,
+  stitches: StitchCount,
+  needle_mm: NeedleSize = 4,
+) {
+  body = square(strands, stitches, needle_mm)
+  expect knitter.post("/yarns/{yarn_id}/swatches", body).status() == 200
 }
 
 // Sums up a yarn's lots, as `/yarns` shows them.

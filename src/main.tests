@@ -6,12 +6,14 @@ import tasks
 import server/access_test { Customer }
 import server/db { Schema }
 import server/request_search
-import server/scenarios { Reply, TestClient, anonymous, wait }
+import server/scenarios { TestClient, anonymous, wait }
 import server/test_db
 import server/two_worlds
 import ./helpers {
-  designer, renew_token, restart, sign_up, test_keys, with_server, with_token, with_upgrade_from,
+  add_dk, add_pattern, designer, harbor_hat, label, measure, renew_token, restart, sign_up, square,
+  test_keys, weigh, with_server, with_token, with_upgrade_from,
 }
+import ./measures { Density, Grams }
 
 with scenarios
 with Keys, KeyChecks = test_keys()
@@ -84,33 +86,23 @@ test "a thief whose request is under way can't take the account back from a new 
 
 // ## Patterns
 
-const hat: Str = `
-  {"name":"Harbor Hat","gauge":22,
-   "colors":[{"name":"main"},{"name":"stripe","allows_mixing":true}],
-   "sizes":[{"name":"S","meters":{"main":100,"stripe":30}},
-            {"name":"M","meters":{"main":130,"stripe":40}},
-            {"name":"L","meters":{"main":200,"stripe":60}}]}
-  `
-
-fn add_pattern(body: Str) -> Int { designer().post("/patterns", body).int_at("id") }
-
 test "the designer adds, replaces and deletes a pattern, and a knitter only reads it" {
   with_server(() => {
-    (ann, id) = (sign_up("ann"), add_pattern(hat))
+    (ann, id) = (sign_up("ann"), add_pattern(harbor_hat))
     shown = ann.get("/patterns/{id}")
     expect shown.json_at("sizes.1.meters.stripe") == "40.00"
     expect shown.json_at("gauge_tolerance") == "1.00"
     expect shown.json_at("colors.0.allows_mixing") == "false"
 
-    expect ann.post("/patterns", hat).status() == 403
-    expect ann.put("/patterns/{id}", hat).status() == 403
+    expect ann.post("/patterns", harbor_hat).status() == 403
+    expect ann.put("/patterns/{id}", harbor_hat).status() == 403
     expect ann.delete("/patterns/{id}").status() == 403
 
-    expect designer().put("/patterns/{id}", hat.replace("22", "24")).status() == 200
+    expect designer().put("/patterns/{id}", harbor_hat.replace("22", "24")).status() == 200
     expect ann.get("/patterns").json_at("items.0.gauge") == "24.00"
     expect designer().delete("/patterns/{id}").status() == 204
     expect ann.get("/patterns/{id}").status() == 404
-    expect designer().put("/patterns/{id}", hat).status() == 404
+    expect designer().put("/patterns/{id}", harbor_hat).status() == 404
   })
 }
 
@@ -122,12 +114,12 @@ const beret: Str = `"name":"Beret","gauge":24.50,"gauge_tolerance":0.25,`
 
 test "a pattern is read back as it was entered, and replacing one leaves the others alone" {
   with_server(() => {
-    (ann, kept) = (sign_up("ann"), add_pattern(hat.replace("Harbor", "Other")))
+    (ann, kept) = (sign_up("ann"), add_pattern(harbor_hat.replace("Harbor", "Other")))
     before = ann.get("/patterns/{kept}").body
 
     is_replacement = each(false, true)
     saved = if is_replacement {
-      designer().put("/patterns/{add_pattern(hat)}", "\{{beret}}")
+      designer().put("/patterns/{add_pattern(harbor_hat)}", "\{{beret}}")
     } else {
       designer().post("/patterns", "\{{beret}}")
     }
@@ -138,8 +130,8 @@ test "a pattern is read back as it was entered, and replacing one leaves the oth
     expect ann.get("/patterns").json_at("items") == "[{before},{expected}]"
 
     // Its name is now taken, and the one that it had is free.
-    expect designer().post("/patterns", hat.replace("Harbor Hat", " BERET")).status() == 409
-    expect designer().post("/patterns", hat).status() == 201
+    expect designer().post("/patterns", harbor_hat.replace("Harbor Hat", " BERET")).status() == 409
+    expect designer().post("/patterns", harbor_hat).status() == 201
 
     expect designer().delete("/patterns/{id}").status() == 204
     expect ann.get("/patterns/{kept}").body == before
@@ -148,51 +140,37 @@ test "a pattern is read back as it was entered, and replacing one leaves the oth
 
 test "a replacement with a flaw is refused, and the pattern stays as it was" {
   with_server(() => {
-    path = "/patterns/{add_pattern(hat)}"
+    path = "/patterns/{add_pattern(harbor_hat)}"
     before = designer().get(path).body
-    expect designer().put(path, hat.replace(`,"stripe":40`, "")).status() == 400
+    expect designer().put(path, harbor_hat.replace(`,"stripe":40`, "")).status() == 400
     expect designer().get(path).body == before
   })
 }
 
 test "a pattern is refused for a taken name, a missing length or a bad number" {
   with_server(() => {
-    _ = add_pattern(hat)
-    expect designer().post("/patterns", hat.replace("Hat", "HAT")).status() == 409
+    _ = add_pattern(harbor_hat)
+    expect designer().post("/patterns", harbor_hat.replace("Hat", "HAT")).status() == 409
 
-    cowl = hat.replace("Hat", "Cowl")
+    cowl = harbor_hat.replace("Hat", "Cowl")
     missing = designer().post("/patterns", cowl.replace(`,"stripe":40`, ""))
     expect missing.status() == 400 and missing.text_at("field") == "sizes[1].meters"
     expect designer().post("/patterns", cowl.replace("40", "-40")).status() == 400
     expect designer().post("/patterns", cowl.replace("22", "0")).status() == 400
-    expect designer().put("/patterns/{add_pattern(cowl)}", hat).status() == 409
+    expect designer().put("/patterns/{add_pattern(cowl)}", harbor_hat).status() == 409
   })
 }
 
 // ## Yarn
 
-// Each gram of this yarn is two meters.
-fn label(color: Str, gauge: Int = 22) -> Text {
-  json.object()
-    .put("name", "Shetland DK")
-    .put("color", color)
-    .put("ball_grams", 50)
-    .put("ball_meters", 100)
-    .put("label_gauge", gauge)
-    .finish()
-}
-
-fn add_yarn(knitter: TestClient, color: Str, gauge: Int = 22) -> Int {
-  knitter.post("/yarns", label(color, gauge)).int_at("id")
-}
-
 test "a knitter adds, corrects and deletes a yarn" {
   with_server(() => {
     ann = sign_up("ann")
-    (navy, cream) = (add_yarn(ann, "navy"), add_yarn(ann, "cream"))
-    expect ann.put("/yarns/{navy}", label("Navy", 24)).json_at("label_gauge") == "24.00"
+    (navy, cream) = (add_dk(ann, "navy", []), add_dk(ann, "cream", []))
+    expect ann.put("/yarns/{navy}", label("Navy", gauge: 24)).json_at("label_gauge") == "24.00"
     expect ann.put("/yarns/{cream}", label("navy")).status() == 409
-    expect ann.post("/yarns", label("red").replace("50", "0")).status() == 400
+    expect ann.post("/yarns", label("red").replace(`"ball_grams":100`, `"ball_grams":0`)).status()
+      == 400
     expect ann.delete("/yarns/{cream}").status() == 204
     expect ann.get("/yarns").int_at("items.size") == 1
     expect designer().get("/yarns/{navy}").status() == 404
@@ -207,21 +185,17 @@ test "a yarn that's sent twice at once is recorded once" {
   })
 }
 
-fn weigh(knitter: TestClient, yarn_id: Int, dye_lot: Str, grams: Int) -> Reply {
-  knitter.put("/yarns/{yarn_id}/lots/{dye_lot}", json.object().put("grams", grams).finish())
-}
-
 test "weighing a dye lot again replaces its weight" {
   with_server(() => {
     ann = sign_up("ann")
-    navy = add_yarn(ann, "navy")
-    expect weigh(ann, navy, "a%2F7", 80).json_at("lots.0.meters") == "160.00"
-    again = weigh(ann, navy, "A%2F7", 30)
+    navy = add_dk(ann, "navy", [])
+    expect weigh(ann, navy, "a/7", 80).json_at("lots.0.meters") == "160.00"
+    again = weigh(ann, navy, "A/7", 30)
     expect again.int_at("lots.size") == 1 and again.text_at("lots.0.dye_lot") == "A/7"
     expect again.json_at("lots.0.meters") == "60.00"
 
     expect weigh(ann, navy, "B", -1).status() == 400
-    expect weigh(sign_up("bo"), navy, "A%2F7", 1).status() == 404
+    expect weigh(sign_up("bo"), navy, "A/7", 1).status() == 404
     expect ann.delete("/yarns/{navy}/lots/a%2F7").status() == 204
     expect ann.get("/yarns/{navy}").int_at("lots.size") == 0
   })
@@ -230,8 +204,8 @@ test "weighing a dye lot again replaces its weight" {
 test "lots that are weighed at once are each kept once, up to the quota" {
   with_server(() => {
     ann = sign_up("ann")
-    navy = add_yarn(ann, "navy")
-    expect tasks.map_index(3, i => weigh(ann, navy, "0", 10 + i).status()) == [200, 200, 200]
+    navy = add_dk(ann, "navy", [])
+    expect tasks.map_index(3, i => weigh(ann, navy, "0", Grams(10 + i)).status()) == [200, 200, 200]
     for lot in 1..19 { expect weigh(ann, navy, "{lot}", 10).status() == 200 }
     expect tasks.map_index(2, i => weigh(ann, navy, "last{i}", 10).status()).sorted() == [200, 409]
     expect ann.get("/yarns/{navy}").int_at("lots.size") == 20
@@ -239,54 +213,28 @@ test "lots that are weighed at once are each kept once, up to the quota" {
   })
 }
 
-// Records a square with `stitches` across 10 cm.
-fn measure(
-  knitter: TestClient,
-  yarn_id: Int,
-  stitches: Int,
-  strands: Int = 1,
-  needle_mm: Int = 4,
-) -> Reply {
-  body = json.object()
-    .put("strands", strands)
-    .put("needle_mm", needle_mm)
-    .put("stitches", stitches)
-    .put("width_cm", 10)
-    .finish()
-  knitter.post("/yarns/{yarn_id}/swatches", body)
-}
-
 test "a yarn keeps the latest swatch for each needle size and number of strands" {
   with_server(() => {
     ann = sign_up("ann")
-    navy = add_yarn(ann, "navy")
-    _ = measure(ann, navy, 25)
-    _ = measure(ann, navy, 16, strands: 2)
-    _ = measure(ann, navy, 21, needle_mm: 5)
-    again = measure(ann, navy, 24)
+    navy = add_dk(ann, "navy", [])
+    measure(ann, navy, strands: 1, stitches: 25)
+    measure(ann, navy, strands: 2, stitches: 16)
+    measure(ann, navy, strands: 1, stitches: 21, needle_mm: 5)
+    path = "/yarns/{navy}/swatches"
+    again = ann.post(path, square(strands: 1, stitches: 24))
     expect again.int_at("swatches.size") == 3 and again.json_at("swatches.0.gauge") == "24.00"
 
-    expect measure(ann, navy, 12, strands: 3).status() == 400
-    expect measure(sign_up("bo"), navy, 30).status() == 404
+    expect ann.post(path, square(strands: 3, stitches: 12)).status() == 400
+    expect sign_up("bo").post(path, square(strands: 1, stitches: 30)).status() == 404
     expect ann.delete("/yarns/{navy}/swatches/1/4").status() == 204
     expect ann.get("/yarns/{navy}").int_at("swatches.size") == 2
   })
 }
 
-// Adds a yarn with a lot for each weight, which are named A, B and so on.
-fn stock(knitter: TestClient, color: Str, grams: [Int], gauge: Int = 22) -> Int {
-  id = add_yarn(knitter, color, gauge)
-  for at, weight in grams {
-    expect weigh(knitter, id, "ABC"[at..at + 1], weight).status() == 200
-  }
-
-  id
-}
-
 test "correcting a label replaces all of it, and the lots' lengths follow" {
   with_server(() => {
     ann = sign_up("ann")
-    (navy, cream) = (stock(ann, "navy", [30]), stock(ann, "cream", [30]))
+    (navy, cream) = (add_dk(ann, "navy", [30]), add_dk(ann, "cream", [30]))
     before = ann.get("/yarns/{cream}").body
 
     sock = `{"name":"Sock","color":"teal","ball_grams":100,"ball_meters":420.5}`
@@ -308,8 +256,8 @@ test "correcting a label replaces all of it, and the lots' lengths follow" {
 test "measuring a square again replaces its stitches and its width" {
   with_server(() => {
     ann = sign_up("ann")
-    navy = add_yarn(ann, "navy")
-    _ = measure(ann, navy, 25)
+    navy = add_dk(ann, "navy", [])
+    measure(ann, navy, strands: 1, stitches: 25)
     _ = ann.post(
       "/yarns/{navy}/swatches",
       `{"strands":1,"needle_mm":4,"stitches":33,"width_cm":15}`,
@@ -322,11 +270,11 @@ test "measuring a square again replaces its stitches and its width" {
 test "deleting a dye lot or a swatch leaves the yarn's others, and other yarns' too" {
   with_server(() => {
     ann = sign_up("ann")
-    (navy, cream) = (stock(ann, "navy", [30, 20]), stock(ann, "cream", [30, 20]))
+    (navy, cream) = (add_dk(ann, "navy", [30, 20]), add_dk(ann, "cream", [30, 20]))
     for yarn_id in [navy, cream] {
-      _ = measure(ann, yarn_id, 25)
-      _ = measure(ann, yarn_id, 21, needle_mm: 5)
-      _ = measure(ann, yarn_id, 16, strands: 2)
+      measure(ann, yarn_id, strands: 1, stitches: 25)
+      measure(ann, yarn_id, strands: 1, stitches: 21, needle_mm: 5)
+      measure(ann, yarn_id, strands: 2, stitches: 16)
     }
 
     before = ann.get("/yarns/{cream}").body
@@ -348,12 +296,12 @@ test "deleting a dye lot or a swatch leaves the yarn's others, and other yarns' 
 
 test "a knitter is shown the sizes that she can make, their yarn, and the near misses" {
   with_server(() => {
-    (ann, id) = (sign_up("ann"), add_pattern(hat))
-    _ = add_pattern(hat.replace("Harbor", "Bulky").replace("22", "9"))
+    (ann, id) = (sign_up("ann"), add_pattern(harbor_hat))
+    _ = add_pattern(harbor_hat.replace("Harbor", "Bulky").replace("22", "9"))
     expect ann.get("/matches").int_at("items.size") == 0
 
-    navy = stock(ann, "navy", [60, 20])
-    _ = stock(ann, "cream", [8, 12])
+    navy = add_dk(ann, "navy", [60, 20])
+    _ = add_dk(ann, "cream", [8, 12])
     found = ann.get("/matches")
     expect found.int_at("items.size") == 1 and found.int_at("items.0.pattern_id") == id
     expect found.int_at("items.0.sizes.size") == 2
@@ -379,17 +327,17 @@ test "a knitter is shown the sizes that she can make, their yarn, and the near m
 
 test "a swatch overrides the label, until it's deleted" {
   with_server(() => {
-    (ann, path) = (sign_up("ann"), "/patterns/{add_pattern(hat)}/match")
-    navy = stock(ann, "navy", [100])
-    _ = stock(ann, "cream", [30])
+    (ann, path) = (sign_up("ann"), "/patterns/{add_pattern(harbor_hat)}/match")
+    navy = add_dk(ann, "navy", [100])
+    _ = add_dk(ann, "cream", [30])
     expect ann.get(path).text_at("sizes.2.verdict") == "can_make"
 
-    _ = measure(ann, navy, 25)
+    measure(ann, navy, strands: 1, stitches: 25)
     off = ann.get(path)
     expect off.json_at("yarns.0.fits") == "false" and off.json_at("yarns.0.fabric.gauge") == "25.00"
     expect off.text_at("sizes.0.verdict") == "too_short"
 
-    _ = measure(ann, navy, 22, strands: 2)
+    measure(ann, navy, strands: 2, stitches: 22)
     doubled = ann.get(path)
     expect doubled.text_at("sizes.0.verdict") == "can_make"
     expect doubled.int_at("sizes.0.colors.0.yarn.fabric.strands") == 2
@@ -404,10 +352,10 @@ test "a swatch overrides the label, until it's deleted" {
 test "a yarn is offered only within the tolerance that the designer entered" {
   with_server(() => {
     (tolerance, fits) = each(("0", [22]), ("1.99", [21, 22, 23]), ("2", [20, 21, 22, 23, 24]))
-    id = add_pattern(hat.replace(`"gauge":22`, `"gauge":22,"gauge_tolerance":` + tolerance))
+    id = add_pattern(harbor_hat.replace(`"gauge":22`, `"gauge":22,"gauge_tolerance":` + tolerance))
     ann = sign_up("ann")
     for gauge in 19..=25 {
-      yarn_id = stock(ann, "{gauge}", [100], gauge)
+      yarn_id = add_dk(ann, "{gauge}", [100], gauge: Density(gauge))
       report = ann.get("/patterns/{id}/match?yarn_id={yarn_id}")
       expect report.json_at("yarns.0.fits") == "{fits.has(gauge)}"
       expect (report.json_at("sizes.0.colors.0.yarn") != "null") == fits.has(gauge)
@@ -417,25 +365,25 @@ test "a yarn is offered only within the tolerance that the designer entered" {
 
 test "matches follow the designer when she withdraws mixing or corrects a length" {
   with_server(() => {
-    (ann, id) = (sign_up("ann"), add_pattern(hat))
-    _ = stock(ann, "navy", [50])
-    _ = stock(ann, "cream", [8, 12])
+    (ann, id) = (sign_up("ann"), add_pattern(harbor_hat))
+    _ = add_dk(ann, "navy", [50])
+    _ = add_dk(ann, "cream", [8, 12])
     expect ann.get("/patterns/{id}/match").text_at("sizes.0.verdict") == "can_make"
 
-    _ = designer().put("/patterns/{id}", hat.replace("true", "false"))
+    _ = designer().put("/patterns/{id}", harbor_hat.replace("true", "false"))
     unmixed = ann.get("/patterns/{id}/match")
     expect unmixed.json_at("sizes.0.colors.1.lots") == `[{"dye_lot":"B","meters":24.00}]`
     expect unmixed.json_at("sizes.0.short_meters") == "6.00"
 
-    _ = designer().put("/patterns/{id}", hat.replace("100", "103"))
+    _ = designer().put("/patterns/{id}", harbor_hat.replace("100", "103"))
     expect ann.get("/matches").json_at("items.0.sizes.0.short_meters") == "3.00"
   })
 }
 
 test "a question can be about some yarns, and naming one twice doesn't double it" {
   with_server(() => {
-    (ann, path) = (sign_up("ann"), "/patterns/{add_pattern(hat)}/match")
-    (navy, _) = (stock(ann, "navy", [100]), stock(ann, "cream", [100]))
+    (ann, path) = (sign_up("ann"), "/patterns/{add_pattern(harbor_hat)}/match")
+    (navy, _) = (add_dk(ann, "navy", [100]), add_dk(ann, "cream", [100]))
     found = ann.get("{path}?yarn_id={navy}&yarn_id={navy}")
     expect found.int_at("yarns.size") == 1 and found.json_at("sizes.0.colors.1.yarn") == "null"
     expect found.json_at("sizes.0.short_meters") == "30.00"
@@ -458,9 +406,9 @@ fn smallest_verdict(knitter: TestClient, hat_id: Int, query: Str = "") -> Text {
 
 test "both match routes use only the yarns that are named, and the knitter's own near miss" {
   with_server(() => {
-    (ann, id) = (sign_up("ann"), add_pattern(hat))
+    (ann, id) = (sign_up("ann"), add_pattern(harbor_hat))
     (navy, cream, red) =
-      (stock(ann, "navy", [50]), stock(ann, "cream", [15]), stock(ann, "red", [10]))
+      (add_dk(ann, "navy", [50]), add_dk(ann, "cream", [15]), add_dk(ann, "red", [10]))
     expect smallest_verdict(ann, id) == "can_make"
     expect smallest_verdict(ann, id, "yarn_id={navy}&yarn_id={cream}") == "can_make"
 
@@ -479,15 +427,15 @@ test "both match routes use only the yarns that are named, and the knitter's own
 // The smallest hat is 130 m as it was entered, and 230 m with its main color held double.
 test "a near miss is within a tenth of what's needed, counting both strands" {
   with_server(() => {
-    (ann, id) = (sign_up("ann"), add_pattern(hat))
-    navy = add_yarn(ann, "navy", gauge: 31)
-    _ = stock(ann, "cream", [15])
+    (ann, id) = (sign_up("ann"), add_pattern(harbor_hat))
+    navy = add_dk(ann, "navy", [], gauge: 31)
+    _ = add_dk(ann, "cream", [15])
 
-    _ = ann.put("/yarns/{navy}/lots/A", `{"grams":88.5}`)
+    _ = weigh(ann, navy, "A", 88.5)
     expect ann.get("/patterns/{id}/match").json_at("sizes.0.short_meters") == "23.00"
     expect smallest_verdict(ann, id) == "near_miss"
 
-    _ = ann.put("/yarns/{navy}/lots/A", `{"grams":88.49}`)
+    _ = weigh(ann, navy, "A", 88.49)
     expect smallest_verdict(ann, id) == "too_short"
   })
 }
@@ -495,9 +443,9 @@ test "a near miss is within a tenth of what's needed, counting both strands" {
 test "matches go on to the next page of the catalog" {
   with_server(() => {
     ann = sign_up("ann")
-    _ = add_pattern(hat.replace("Harbor", "Bulky").replace("22", "9"))
-    id = add_pattern(hat)
-    for color in ["navy", "cream"] { _ = stock(ann, color, [100]) }
+    _ = add_pattern(harbor_hat.replace("Harbor", "Bulky").replace("22", "9"))
+    id = add_pattern(harbor_hat)
+    for color in ["navy", "cream"] { _ = add_dk(ann, color, [100]) }
     first = ann.get("/matches?limit=1")
     expect first.int_at("items.size") == 0
     expect ann.get("/matches?after={first.text_at("next")}").int_at("items.0.pattern_id") == id
@@ -506,12 +454,12 @@ test "matches go on to the next page of the catalog" {
 
 test "a match sees the stash at one moment, while its yarn is being deleted" {
   with_server(() => {
-    (ann, path) = (sign_up("ann"), "/patterns/{add_pattern(hat)}/match")
-    navy = stock(ann, "navy", [100])
-    _ = stock(ann, "cream", [30])
+    (ann, path) = (sign_up("ann"), "/patterns/{add_pattern(harbor_hat)}/match")
+    navy = add_dk(ann, "navy", [100])
+    _ = add_dk(ann, "cream", [30])
 
     // If the label were read without the swatch, the navy would seem to fit.
-    _ = measure(ann, navy, 25)
+    measure(ann, navy, strands: 1, stitches: 25)
     before = ann.get(path).body
     replies = simulate(only: [], () => tasks.map_index(3, i => {
       if i == 1 { ann.delete("/yarns/{navy}") } else { ann.get(path) }
@@ -527,7 +475,7 @@ test "a match sees the stash at one moment, while its yarn is being deleted" {
 
 fn with_catalog(scene: fn()) {
   with_server(() => {
-    _ = add_pattern(hat)
+    _ = add_pattern(harbor_hat)
     scene()
   })
 }
@@ -544,16 +492,16 @@ fn set_up_knitter(name: Str) -> Customer {
   knitter = sign_up(name)
 
   // No project draws on this one, so it can be deleted.
-  _ = weigh(knitter, add_yarn(knitter, "{name}'s red"), "{name}-0", 1)
+  _ = weigh(knitter, add_dk(knitter, "{name}'s red", []), "{name}-0", 1)
 
   yarn_ids = ["navy", "cream"].map(color => {
-    yarn_id = add_yarn(knitter, "{name}'s {color}")
+    yarn_id = add_dk(knitter, "{name}'s {color}", [])
     _ = weigh(knitter, yarn_id, "{name}-1", 1_000)
-    _ = measure(knitter, yarn_id, 22)
+    measure(knitter, yarn_id, strands: 1, stitches: 22)
     yarn_id
   })
 
-  _ = measure(knitter, yarn_ids[0], 25, needle_mm: 3)
+  measure(knitter, yarn_ids[0], strands: 1, stitches: 25, needle_mm: 3)
   _ = knitter.delete("/yarns/{yarn_ids[0]}/swatches/1/3")
   _ = knitter.get("/patterns/1/match?use={yarn_ids[0]}:main&use={yarn_ids[1]}:stripe")
   for _ in 0..2 {
@@ -568,7 +516,7 @@ fn set_up_knitter(name: Str) -> Customer {
 
 // The designer changes a pattern in each way, so that the knitter has working requests to copy.
 fn set_up_reader(name: Str) -> Customer {
-  cowl = hat.replace("Hat", "Cowl")
+  cowl = harbor_hat.replace("Hat", "Cowl")
   path = "/patterns/{add_pattern(cowl)}"
   _ = designer().put(path, cowl.replace("22", "21"))
   _ = designer().delete(path)
@@ -581,7 +529,7 @@ fn set_up_reader(name: Str) -> Customer {
 fn with_distinct_project_ids(scene: fn()) {
   skip_ids: Sql = "alter sequence project_id_seq restart with 5000"
   test_db.run(main, database.Migrations.steps, inserts: [skip_ids], scene: () => {
-    _ = add_pattern(hat)
+    _ = add_pattern(harbor_hat)
     scene()
   })
 }
@@ -609,15 +557,15 @@ test "no reply to anyone else depends on what a knitter has" {
   set_time_limit(10m)
   two_worlds.run(with_catalog, worlds => {
     (ann, bo) = (sign_up("ann"), sign_up("bo"))
-    (own, secret) = (stock(bo, "cream", [100]), add_yarn(ann, "navy"))
-    new_project = small_hat(stock(ann, "cream", [100]), stock(ann, "teal", [100]))
+    (own, secret) = (add_dk(bo, "cream", [100]), add_dk(ann, "navy", []))
+    new_project = small_hat(add_dk(ann, "cream", [100]), add_dk(ann, "teal", [100]))
     project = "/projects/{ann.post("/projects", new_project).int_at("id")}"
     _ = worlds.secretly_either(
       owner: ann,
       outsiders: [bo, designer()],
       () => {
         _ = weigh(ann, secret, "A", 100)
-        measure(ann, secret, 22)
+        ann.post("/yarns/{secret}/swatches", square(strands: 1, stitches: 22))
       },
       () => {
         expect ann.post("{project}/finish", "").status() == 204
@@ -629,9 +577,9 @@ test "no reply to anyone else depends on what a knitter has" {
     for color in ["navy", "cream"] { _ = bo.put("/yarns/{own}", label(color)) }
     _ = bo.post("/yarns", label("navy"))
     _ = bo.post("/projects", small_hat(own, secret))
-    _ = bo.post("/projects", small_hat(own, stock(bo, "teal", [100])))
+    _ = bo.post("/projects", small_hat(own, add_dk(bo, "teal", [100])))
     _ = bo.put("{project}/length", longer_main)
-    _ = designer().put("/patterns/1", hat.replace("true", "false"))
+    _ = designer().put("/patterns/1", harbor_hat.replace("true", "false"))
     worlds.also_get([
       "/matches?yarn_id={own}&yarn_id={secret}",
       "/patterns/1/match?use={secret}:main",
@@ -643,12 +591,11 @@ test "no reply to anyone else depends on what a knitter has" {
 test "a request that arrives in full after its token is replaced reads and changes nothing" {
   with_catalog(() => {
     ann = sign_up("ann")
-    navy = "/yarns/{stock(ann, "navy", [100])}"
-    square = `{"strands":1,"needle_mm":4,"stitches":22,"width_cm":10}`
-    _ = ann.post("{navy}/swatches", square)
+    navy = "/yarns/{add_dk(ann, "navy", [100])}"
+    _ = ann.post("{navy}/swatches", square(strands: 1, stitches: 22))
 
     // The project leaves the navy alone, so that it can still be weighed or deleted.
-    new_project = small_hat(stock(ann, "cream", [200]), stock(ann, "teal", [200]))
+    new_project = small_hat(add_dk(ann, "cream", [200]), add_dk(ann, "teal", [200]))
     project = "/projects/{ann.post("/projects", new_project).int_at("id")}"
     before = (ann.get("/yarns").body, ann.get("/projects").body)
 
@@ -666,7 +613,7 @@ test "a request that arrives in full after its token is replaced reads and chang
       ("DELETE", navy, "\{}"),
       ("PUT", "{navy}/lots/A", `{"grams":1}`),
       ("DELETE", "{navy}/lots/A", "\{}"),
-      ("POST", "{navy}/swatches", square.replace("22", "30")),
+      ("POST", "{navy}/swatches", square(strands: 1, stitches: 30)),
       ("DELETE", "{navy}/swatches/1/4", "\{}"),
       ("GET", "/projects", "\{}"),
       ("POST", "/projects", new_project),
@@ -740,7 +687,7 @@ test "the server doesn't start with a designer's token that's missing or short" 
 // ## Failures
 
 fn set_up_with_designer(name: Str) -> Customer {
-  cowl = hat.replace("Harbor Hat", "{name}'s cowl")
+  cowl = harbor_hat.replace("Harbor Hat", "{name}'s cowl")
   _ = designer().put("/patterns/{add_pattern(cowl)}", cowl.replace("22", "21"))
   Customer { people: set_up_knitter(name).people, staff: [designer()] }
 }
@@ -753,17 +700,17 @@ test "no request panics or gets a 500" (seed: request_search.Seed) {
 test "a name that Postgres can't store is refused" {
   with_server(() => {
     ann = sign_up("ann")
-    expect weigh(ann, add_yarn(ann, "navy"), "a%00b", 10).status() == 400
+    expect weigh(ann, add_dk(ann, "navy", []), "a\0b", 10).status() == 400
     expect ann.post("/yarns", label("red").replace("red", `r\u0000d`)).status() == 400
     name = each("Harbor", "main", "L")
-    expect designer().post("/patterns", hat.replace(name, `a\u0000b`)).status() == 400
+    expect designer().post("/patterns", harbor_hat.replace(name, `a\u0000b`)).status() == 400
   })
 }
 
 test "while the database is down nobody is told that her token or her yarn is gone" {
   with_catalog(() => {
     ann = sign_up("ann")
-    _ = stock(ann, "navy", [100])
+    _ = add_dk(ann, "navy", [100])
     before = ann.get("/yarns").body
 
     scenarios.set_peer("sql", :down)

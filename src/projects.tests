@@ -3,8 +3,8 @@ import keys { KeyChecks }
 import tasks
 import server/scenarios { Reply }
 import ./helpers {
-  add_dk, add_sock, designer, drawn, finish, hat, label, lots, measure, outcome, path_of, report,
-  restart, set_length, sign_up, start, test_keys, weigh, with_hat, with_upgrade_from,
+  add_dk, add_doubled_sock, designer, drawn, finish, hat, label, lots, measure, outcome, path_of,
+  report, restart, set_length, sign_up, start, test_keys, weigh, with_hat, with_upgrade_from,
 }
 import ./measures { Meters }
 
@@ -42,7 +42,7 @@ test "a near miss doesn't start, and a size ignores a choice for a color that it
 
 test "starting is refused for an unknown pattern or size, and for a bad choice" {
   with_hat(ann => {
-    (sock, navy) = (add_sock(ann, 100), add_dk(ann, "navy", [100]))
+    (sock, navy) = (add_doubled_sock(ann, [100]), add_dk(ann, "navy", [100]))
     measure(ann, navy, strands: 1, stitches: 18)
     others = add_dk(sign_up("bo"), "navy", [100])
 
@@ -171,7 +171,7 @@ test "no change to a yarn leaves a lot with less than her projects hold" {
       weigh(ann, navy, "A", 74.99),
       weigh(ann, navy, "A", 74.99, includes_projects: true),
       weigh(ann, navy, "a", 74.99, includes_projects: true),
-      ann.put(path, label("navy", 199)),
+      ann.put(path, label("navy", meters_in_100_g: 199)),
       ann.delete("{path}/lots/A"),
       ann.delete(path),
     ] {
@@ -180,7 +180,8 @@ test "no change to a yarn leaves a lot with less than her projects hold" {
 
     expect ann.get(path).body == before
     expect ann.delete("{path}/lots/B").status() == 204
-    expect ann.put(path, label("navy", 240)).json_at("lots.0.free_meters") == "30.00"
+    expect ann.put(path, label("navy", meters_in_100_g: 240)).json_at("lots.0.free_meters")
+      == "30.00"
     expect finish(ann, started) == 204 and lots(ann, navy) == "A 12.50 g, 30.00 m free"
   })
 }
@@ -188,10 +189,10 @@ test "no change to a yarn leaves a lot with less than her projects hold" {
 test "a lot is still held when its name is spelled another way" {
   with_hat(ann => {
     navy = add_dk(ann, "navy", [])
-    _ = weigh(ann, navy, "%20%C3%89t%C3%A9", 100)
+    _ = weigh(ann, navy, " Été", 100)
     started = start(ann, "Plain")
-    expect weigh(ann, navy, "%C3%A9T%C3%89", 90).status() == 409
-    weighed = weigh(ann, navy, "%C3%A9T%C3%89", 90, includes_projects: true)
+    expect weigh(ann, navy, "éTÉ", 90).status() == 409
+    weighed = weigh(ann, navy, "éTÉ", 90, includes_projects: true)
     expect weighed.json_at("lots.0.free_meters") == "30.00"
 
     expect finish(ann, started) == 204 and lots(ann, navy) == "éTÉ 15.00 g, 30.00 m free"
@@ -233,7 +234,7 @@ test "of a start and a change that takes its yarn away at once, exactly one work
         () => start(ann, "Plain"),
         () => match way {
           0 => weigh(ann, navy, "A", 10, includes_projects: true)
-          1 => ann.put("/yarns/{navy}", label("navy", 20))
+          1 => ann.put("/yarns/{navy}", label("navy", meters_in_100_g: 20))
           2 => ann.delete("/yarns/{navy}/lots/A")
           else => ann.delete("/yarns/{navy}")
         },
@@ -289,7 +290,7 @@ test "what a shorter color frees is offered again, and finishing doesn't take it
 
 test "yarn held double takes twice the new length" {
   with_hat(ann => {
-    sock = add_sock(ann, 100)
+    sock = add_doubled_sock(ann, [100])
     plain = start(ann, "Plain")
     expect drawn(plain) == "300.00 of A"
     expect set_length(ann, plain, "main", 180).json_at("colors.0.needed_meters") == "360.00"
@@ -378,7 +379,7 @@ test "a changed color keeps its yarn, its strands and the names that it showed" 
   with_hat(ann => {
     navy = add_dk(ann, "navy", [100, 80])
     plain = start(ann, "Plain")
-    expect ann.put("/yarns/{navy}", label("midnight").replace("DK", "Aran")).status() == 200
+    expect ann.put("/yarns/{navy}", label("midnight", name: "Aran")).status() == 200
     expect weigh(ann, navy, "b", 80).status() == 200
     measure(ann, navy, strands: 1, stitches: 18)
     expect designer().delete("/patterns/1").status() == 204
@@ -420,7 +421,7 @@ test "a change is refused for bad meters, a color that isn't used, or a project 
 
 test "a color can have the longest length held double, or a centimeter" {
   with_hat(ann => {
-    sock = add_sock(ann, 50_000)
+    sock = add_doubled_sock(ann, [50_000])
     plain = start(ann, "Plain")
     expect drawn(set_length(ann, plain, "main", 100_000)) == "200000.00 of A"
     expect lots(ann, sock) == "A 50000.00 g, 0.00 m free"
@@ -584,7 +585,7 @@ test "finishing rounds the weight up, counts both strands, and only happens once
     expect ann.get(path).status() == 404 and ann.delete(path).status() == 404
     expect lots(ann, navy) == "A 66.67 g, 0.01 m free"
 
-    sock = add_sock(ann, 80)
+    sock = add_doubled_sock(ann, [80])
     plain = start(ann, "Plain")
     expect drawn(plain) == "300.00 of A" and plain.text_at("gauge_source") == "measured"
     expect finish(ann, plain) == 204 and lots(ann, sock) == "A 5.00 g, 20.00 m free"

@@ -3,7 +3,7 @@ import keys { KeyChecks }
 import tasks
 import server/scenarios { Reply, TestClient, anonymous, wait }
 import ./helpers {
-  add_dk, designer, duo_hat, label, lots, measure, start, test_keys, with_hat, with_token,
+  add_dk, designer, duo_hat, label, lots, measure, square, start, test_keys, with_hat, with_token,
 }
 
 with scenarios
@@ -68,7 +68,6 @@ type Sender = ann | designer | anyone
 
 const pages: List<Text> = ["after", "limit"]
 const question: List<Text> = ["yarn_id", "within_meters"]
-const square: Str = `{"strands":1,"needle_mm":4,"stitches":22,"width_cm":10}`
 
 // They also work one after another.
 fn every_route() -> List<Working> {
@@ -84,7 +83,7 @@ fn every_route() -> List<Working> {
     Working { method: "PUT", path: "/yarns/2", body: label("teal") },
     Working { method: "PUT", path: "/yarns/2/lots/A", body: `{"grams":5}` },
     Working { method: "DELETE", path: "/yarns/2/lots/A" },
-    Working { method: "POST", path: "/yarns/2/swatches", body: square.replace("22", "23") },
+    Working { method: "POST", path: "/yarns/2/swatches", body: square(strands: 1, stitches: 23) },
     Working { method: "DELETE", path: "/yarns/2/swatches/1/4" },
     Working { method: "DELETE", path: "/yarns/2" },
     Working { method: "GET", path: "/projects", takes: pages },

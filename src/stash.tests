@@ -1,7 +1,7 @@
 // What keeps a knitter's stash true to the yarn that she really has.
 import keys { KeyChecks }
 import tasks
-import server/scenarios { Reply, TestClient }
+import server/scenarios { Reply }
 import ./helpers {
   add_dk, duo_hat, finish, label, lots, sign_up, start, test_keys, weigh, with_hat, with_token,
   with_upgrade_from,
@@ -143,10 +143,6 @@ test "whenever she weighs her yarn, her stash never has less than she really doe
 
 // ## Names that look alike
 
-fn weigh_named(knitter: TestClient, yarn_id: Int, dye_lot: Str, grams: Weight) -> Reply {
-  weigh(knitter, yarn_id, dye_lot.percent_encode(), grams)
-}
-
 test "a yarn isn't added or renamed to look like another of hers" {
   with_hat(pattern: duo_hat, scene: ann => {
     first = add_dk(ann, "Robin's egg", [50])
@@ -154,7 +150,7 @@ test "a yarn isn't added or renamed to look like another of hers" {
     for twin in twins { expect ann.post("/yarns", label(twin)).status() == 409 }
     expect start(ann, "Duo").text_at("error") == "You lack 100.00 m for that size."
 
-    expect ann.post("/yarns", label("Robin’s egg").replace("DK", "Sock")).status() == 201
+    expect ann.post("/yarns", label("Robin’s egg", name: "Sock")).status() == 201
     misspelled = add_dk(ann, "Robins egg", [])
     expect ann.put("/yarns/{misspelled}", label("Robin’s egg")).status() == 409
     expect ann.put("/yarns/{first}", label("Robin’s egg")).text_at("color") == "Robin’s egg"
@@ -168,14 +164,14 @@ test "a yarn isn't added or renamed to look like another of hers" {
 test "a lot isn't added that looks like another of that yarn's" {
   with_hat(ann => {
     (navy, cream) = (add_dk(ann, "navy", []), add_dk(ann, "cream", []))
-    expect weigh_named(ann, navy, "Mum's", 50).status() == 200
-    expect weigh_named(ann, navy, "Mum’s", 45).status() == 409
+    expect weigh(ann, navy, "Mum's", 50).status() == 200
+    expect weigh(ann, navy, "Mum’s", 45).status() == 409
     expect ann.delete("/yarns/{navy}/lots/{"Mum’s".percent_encode()}").status() == 404
-    expect weigh_named(ann, navy, "MUM'S", 45).status() == 200
+    expect weigh(ann, navy, "MUM'S", 45).status() == 200
     expect lots(ann, navy) == "MUM'S 45.00 g, 90.00 m free"
 
-    expect weigh_named(ann, cream, "Mum’s", 45).status() == 200
-    expect weigh_named(sign_up("bo"), navy, "Mum’s", 45).status() == 404
+    expect weigh(ann, cream, "Mum’s", 45).status() == 200
+    expect weigh(sign_up("bo"), navy, "Mum’s", 45).status() == 404
   })
 }
 
@@ -201,12 +197,12 @@ test "look-alikes from before stay separate, and can be weighed, relabeled, used
     plain = ann.get("/projects/1")
     expect plain.text_at("colors.0.lots.0.dye_lot") == "Mum's"
 
-    expect ann.put("/yarns/2", label("Robin’s egg").replace("22", "23")).status() == 200
+    expect ann.put("/yarns/2", label("Robin’s egg", gauge: 23)).status() == 200
     expect ann.put("/yarns/2", label("ROBIN’S EGG")).status() == 200
     expect ann.put("/yarns/2", label("Robin's egg")).status() == 409
     expect ann.put("/yarns/2", label("Robin‘s egg")).status() == 409
-    expect weigh_named(ann, 1, "Mum‘s", 8).status() == 409
-    expect weigh_named(ann, 1, "Mum’s", 8).status() == 200
+    expect weigh(ann, 1, "Mum‘s", 8).status() == 409
+    expect weigh(ann, 1, "Mum’s", 8).status() == 200
     expect lots(ann, 1) == "Mum's 100.00 g, 50.00 m free; Mum’s 8.00 g, 16.00 m free"
 
     expect ann.put("/projects/1/length", `{"color":"main","meters":160}`).status() == 200
@@ -242,12 +238,12 @@ test "however a name is typed, what looks the same is recorded once, and nothing
     var seen = Set<Int>()
     for typed in names {
       is_new = seen.add(typed.glyph)
-      body = if is_color { label(typed.name()) } else { label("red").replace("DK", typed.name()) }
+      body = if is_color { label(typed.name()) } else { label("red", name: typed.name()) }
       expect ann.put("/yarns/{renamed}", body).status() == if is_new { 200 } else { 409 }
       expect ann.put("/yarns/{renamed}", label("cream")).status() == 200
       expect ann.post("/yarns", body).status() == if is_new { 201 } else { 409 }
 
-      _ = weigh_named(ann, navy, typed.name(), 10)
+      _ = weigh(ann, navy, typed.name(), 10)
       expect ann.get("/yarns/{navy}").int_at("lots.size") == seen.size
     }
   })
@@ -261,7 +257,7 @@ test "of two look-alikes that are sent at once, exactly one is recorded" {
     statuses = simulate(only: [], () => tasks.map_index(2, at => match way {
       0 => ann.post("/yarns", label(names[at])).status()
       1 => ann.put("/yarns/{ids[at]}", label(names[at])).status()
-      else => weigh_named(ann, ids[0], names[at], 10).status()
+      else => weigh(ann, ids[0], names[at], 10).status()
     }))
 
     expect statuses.sorted() == [if way == 0 { 201 } else { 200 }, 409]

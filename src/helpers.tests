@@ -3,6 +3,7 @@
 import json { RawJson }
 import keys { FakeKeys }
 import sql
+import server/access_test { Customer }
 import server/db { Schema }
 import server/scenarios { Reply, TestClient, anonymous, as_user }
 import server/test_db
@@ -250,4 +251,49 @@ pub fn drawn(project: Reply) -> Text {
       "{project.json_at("{path}.meters")} of {project.text_at("{path}.dye_lot")}"
     })
     .join(", ")
+}
+
+// ## For the sweeps, which find each route by themselves
+
+// The catalog has Harbor Hat alone, and nobody has signed up.
+pub fn with_catalog(scene: fn()) {
+  with_server(() => {
+    _ = add_pattern(harbor_hat)
+    scene()
+  })
+}
+
+// The body that starts Harbor Hat's smallest size in these yarns.
+pub fn small_hat(main_id: Int, stripe_id: Int) -> Text {
+  yarns = json.object().put("main", main_id).put("stripe", stripe_id)
+  json.object().put("pattern_id", 1).put("size", "S").object("yarns", yarns).finish()
+}
+
+pub const longer_main: Str = `{"color":"main","meters":110}`
+
+// Uses each kind of request, so that a sweep has working ones to copy.
+pub fn set_up_knitter(name: Str) -> Customer {
+  knitter = sign_up(name)
+
+  // No project draws on this one, so it can be deleted.
+  _ = weigh(knitter, add_dk(knitter, "{name}'s red", []), "{name}-0", 1)
+
+  yarn_ids = ["navy", "cream"].map(color => {
+    yarn_id = add_dk(knitter, "{name}'s {color}", [])
+    _ = weigh(knitter, yarn_id, "{name}-1", 1_000)
+    measure(knitter, yarn_id, strands: 1, stitches: 22)
+    yarn_id
+  })
+
+  measure(knitter, yarn_ids[0], strands: 1, stitches: 25, needle_mm: 3)
+  _ = knitter.delete("/yarns/{yarn_ids[0]}/swatches/1/3")
+  _ = knitter.get("/patterns/1/match?use={yarn_ids[0]}:main&use={yarn_ids[1]}:stripe")
+  for _ in 0..2 {
+    project_id = knitter.post("/projects", small_hat(yarn_ids[0], yarn_ids[1])).int_at("id")
+    _ = knitter.put("/projects/{project_id}/length", longer_main)
+  }
+
+  _ = knitter.get("/projects?after={knitter.get("/projects?limit=1").text_at("next")}")
+  _ = knitter.get("/yarns?after={knitter.get("/yarns?limit=1").text_at("next")}")
+  Customer { people: [knitter] }
 }

@@ -1,165 +1,19 @@
 // These tests run the real server beside an empty database, on a simulated network and clock.
-import json
 import keys { FakeKeys }
-import sql
 import tasks
 import server/access_test { Customer }
 import server/db { Schema }
 import server/request_search
-import server/scenarios { TestClient, anonymous, wait }
+import server/scenarios { TestClient, wait }
 import server/test_db
-import server/two_worlds
 import ./helpers {
-  add_dk, add_pattern, designer, harbor_hat, label, measure, renew_token, restart, sign_up, square,
-  test_keys, weigh, with_server, with_token, with_upgrade_from,
+  add_dk, add_pattern, designer, harbor_hat, label, longer_main, measure, renew_token, restart,
+  set_up_knitter, sign_up, small_hat, square, test_keys, weigh, with_catalog, with_server,
 }
 import ./measures { Density, Grams }
 
 with scenarios
 with Keys, KeyChecks = test_keys()
-
-// ## Accounts
-
-test "anyone with a name can sign up, and gets a token" {
-  with_server(() => {
-    reply = anonymous().post("/knitters", `{"name":"Ann"}`)
-    expect reply.status() == 201 and reply.text_at("name") == "Ann"
-    expect reply.text_at("token").size >= 16
-    expect anonymous().post("/knitters", `{"name":"  "}`).status() == 400
-  })
-}
-
-test "a name has at most 100 characters, and one address can sign up 30 times an hour" {
-  with_server(() => {
-    too_long = json.object().put("name", "é".repeat(101)).finish()
-    expect anonymous().post("/knitters", too_long).status() == 400
-
-    wait(1h)
-    longest = json.object().put("name", "é".repeat(100)).finish()
-    for _ in 0..30 {
-      expect anonymous().post("/knitters", longest).status() == 201
-    }
-
-    expect anonymous().post("/knitters", longest).status() == 429
-    wait(1h)
-    expect anonymous().post("/knitters", longest).status() == 201
-  })
-}
-
-test "a new token ends the last one, and nobody else's" {
-  with_server(() => {
-    (ann, bo) = (sign_up("ann"), sign_up("bo"))
-    renewed = renew_token(ann)
-    expect ann.post("/me/token", "").status() == 401
-    expect renewed.post("/me/token", "").status() == 201
-    expect bo.post("/me/token", "").status() == 201
-    expect anonymous().post("/me/token", "").status() == 401
-  })
-}
-
-test "a token that's replaced twice at once gives one new token, which works" {
-  with_server(() => {
-    ann = sign_up("ann")
-    replies = simulate(only: [], () => tasks.map_index(2, _ => ann.post("/me/token", "")))
-    expect replies.map(reply => reply.status()).sorted() == [201, 401]
-    for reply in replies.filter(reply => reply.status() == 201) {
-      expect with_token("ann", reply.text_at("token")).get("/yarns").status() == 200
-    }
-  })
-}
-
-test "a thief whose request is under way can't take the account back from a new token" {
-  with_server(() => {
-    ann = sign_up("ann")
-    (stolen, renewed) = tasks.all(
-      () => ann.with_slow_body(500ms).post("/me/token", "\{}"),
-      () => {
-        wait(100ms)
-        ann.post("/me/token", "")
-      },
-    )
-
-    expect with_token("ann", renewed.text_at("token")).get("/yarns").status() == 200
-    expect stolen.status() == 401
-  })
-}
-
-// ## Patterns
-
-test "the designer adds, replaces and deletes a pattern, and a knitter only reads it" {
-  with_server(() => {
-    (ann, id) = (sign_up("ann"), add_pattern(harbor_hat))
-    shown = ann.get("/patterns/{id}")
-    expect shown.json_at("sizes.1.meters.stripe") == "40.00"
-    expect shown.json_at("gauge_tolerance") == "1.00"
-    expect shown.json_at("colors.0.allows_mixing") == "false"
-
-    expect ann.post("/patterns", harbor_hat).status() == 403
-    expect ann.put("/patterns/{id}", harbor_hat).status() == 403
-    expect ann.delete("/patterns/{id}").status() == 403
-
-    expect designer().put("/patterns/{id}", harbor_hat.replace("22", "24")).status() == 200
-    expect ann.get("/patterns").json_at("items.0.gauge") == "24.00"
-    expect designer().delete("/patterns/{id}").status() == 204
-    expect ann.get("/patterns/{id}").status() == 404
-    expect designer().put("/patterns/{id}", harbor_hat).status() == 404
-  })
-}
-
-// This differs from the hat in every field. It's written as the server writes it, and so `meters`
-// has the shortest name first, as Postgres keeps it.
-const beret: Str = `"name":"Beret","gauge":24.50,"gauge_tolerance":0.25,`
-  + `"colors":[{"name":"stripe","allows_mixing":false},{"name":"brim","allows_mixing":true}],`
-  + `"sizes":[{"name":"Adult","meters":{"brim":0.00,"stripe":75.50}}]`
-
-test "a pattern is read back as it was entered, and replacing one leaves the others alone" {
-  with_server(() => {
-    (ann, kept) = (sign_up("ann"), add_pattern(harbor_hat.replace("Harbor", "Other")))
-    before = ann.get("/patterns/{kept}").body
-
-    is_replacement = each(false, true)
-    saved = if is_replacement {
-      designer().put("/patterns/{add_pattern(harbor_hat)}", "\{{beret}}")
-    } else {
-      designer().post("/patterns", "\{{beret}}")
-    }
-
-    id = saved.int_at("id")
-    expected = "\{\"id\":{id},{beret}}"
-    expect saved.body == expected and ann.get("/patterns/{id}").body == expected
-    expect ann.get("/patterns").json_at("items") == "[{before},{expected}]"
-
-    // Its name is now taken, and the one that it had is free.
-    expect designer().post("/patterns", harbor_hat.replace("Harbor Hat", " BERET")).status() == 409
-    expect designer().post("/patterns", harbor_hat).status() == 201
-
-    expect designer().delete("/patterns/{id}").status() == 204
-    expect ann.get("/patterns/{kept}").body == before
-  })
-}
-
-test "a replacement with a flaw is refused, and the pattern stays as it was" {
-  with_server(() => {
-    path = "/patterns/{add_pattern(harbor_hat)}"
-    before = designer().get(path).body
-    expect designer().put(path, harbor_hat.replace(`,"stripe":40`, "")).status() == 400
-    expect designer().get(path).body == before
-  })
-}
-
-test "a pattern is refused for a taken name, a missing length or a bad number" {
-  with_server(() => {
-    _ = add_pattern(harbor_hat)
-    expect designer().post("/patterns", harbor_hat.replace("Hat", "HAT")).status() == 409
-
-    cowl = harbor_hat.replace("Hat", "Cowl")
-    missing = designer().post("/patterns", cowl.replace(`,"stripe":40`, ""))
-    expect missing.status() == 400 and missing.text_at("field") == "sizes[1].meters"
-    expect designer().post("/patterns", cowl.replace("40", "-40")).status() == 400
-    expect designer().post("/patterns", cowl.replace("22", "0")).status() == 400
-    expect designer().put("/patterns/{add_pattern(cowl)}", harbor_hat).status() == 409
-  })
-}
 
 // ## Yarn
 
@@ -473,120 +327,6 @@ test "a match sees the stash at one moment, while its yarn is being deleted" {
 
 // ## Access
 
-fn with_catalog(scene: fn()) {
-  with_server(() => {
-    _ = add_pattern(harbor_hat)
-    scene()
-  })
-}
-
-// The body that starts the hat's smallest size in these yarns.
-fn small_hat(main_id: Int, stripe_id: Int) -> Text {
-  yarns = json.object().put("main", main_id).put("stripe", stripe_id)
-  json.object().put("pattern_id", 1).put("size", "S").object("yarns", yarns).finish()
-}
-
-const longer_main: Str = `{"color":"main","meters":110}`
-
-fn set_up_knitter(name: Str) -> Customer {
-  knitter = sign_up(name)
-
-  // No project draws on this one, so it can be deleted.
-  _ = weigh(knitter, add_dk(knitter, "{name}'s red", []), "{name}-0", 1)
-
-  yarn_ids = ["navy", "cream"].map(color => {
-    yarn_id = add_dk(knitter, "{name}'s {color}", [])
-    _ = weigh(knitter, yarn_id, "{name}-1", 1_000)
-    measure(knitter, yarn_id, strands: 1, stitches: 22)
-    yarn_id
-  })
-
-  measure(knitter, yarn_ids[0], strands: 1, stitches: 25, needle_mm: 3)
-  _ = knitter.delete("/yarns/{yarn_ids[0]}/swatches/1/3")
-  _ = knitter.get("/patterns/1/match?use={yarn_ids[0]}:main&use={yarn_ids[1]}:stripe")
-  for _ in 0..2 {
-    project_id = knitter.post("/projects", small_hat(yarn_ids[0], yarn_ids[1])).int_at("id")
-    _ = knitter.put("/projects/{project_id}/length", longer_main)
-  }
-
-  _ = knitter.get("/projects?after={knitter.get("/projects?limit=1").text_at("next")}")
-  _ = knitter.get("/yarns?after={knitter.get("/yarns?limit=1").text_at("next")}")
-  Customer { people: [knitter] }
-}
-
-// The designer changes a pattern in each way, so that the knitter has working requests to copy.
-fn set_up_reader(name: Str) -> Customer {
-  cowl = harbor_hat.replace("Hat", "Cowl")
-  path = "/patterns/{add_pattern(cowl)}"
-  _ = designer().put(path, cowl.replace("22", "21"))
-  _ = designer().delete(path)
-
-  people = set_up_knitter(name).people
-  Customer { people, staff: [designer()], never_changes: [(people, "select * from pattern")] }
-}
-
-// Otherwise one knitter's project has the same number as another's yarn, and is taken for hers.
-fn with_distinct_project_ids(scene: fn()) {
-  skip_ids: Sql = "alter sequence project_id_seq restart with 5000"
-  test_db.run(main, database.Migrations.steps, inserts: [skip_ids], scene: () => {
-    _ = add_pattern(harbor_hat)
-    scene()
-  })
-}
-
-// This finds each route by itself, and fails if one knitter can see or change another's data, or
-// can change a pattern.
-test "each route keeps knitters apart" {
-  set_time_limit(5m)
-  access_test.run(
-    with_distinct_project_ids,
-    set_up_reader,
-    [
-      :shared("/patterns"),
-      :shared("/patterns/:id"),
-      :shared_input("GET /patterns/:id/match", "id"),
-      :shared_input("POST /projects", "pattern_id"),
-    ],
-    read_rows: test_db.rows,
-  )
-}
-
-// Ann adds a yarn and a project in both worlds and removes them in one, since ids come from one
-// counter (NOTES.md).
-test "no reply to anyone else depends on what a knitter has" {
-  set_time_limit(10m)
-  two_worlds.run(with_catalog, worlds => {
-    (ann, bo) = (sign_up("ann"), sign_up("bo"))
-    (own, secret) = (add_dk(bo, "cream", [100]), add_dk(ann, "navy", []))
-    new_project = small_hat(add_dk(ann, "cream", [100]), add_dk(ann, "teal", [100]))
-    project = "/projects/{ann.post("/projects", new_project).int_at("id")}"
-    _ = worlds.secretly_either(
-      owner: ann,
-      outsiders: [bo, designer()],
-      () => {
-        _ = weigh(ann, secret, "A", 100)
-        ann.post("/yarns/{secret}/swatches", square(strands: 1, stitches: 22))
-      },
-      () => {
-        expect ann.post("{project}/finish", "").status() == 204
-        ann.delete("/yarns/{secret}")
-      },
-    )
-
-    // Bo takes the same name and color, first for a yarn that he has and then for a new one.
-    for color in ["navy", "cream"] { _ = bo.put("/yarns/{own}", label(color)) }
-    _ = bo.post("/yarns", label("navy"))
-    _ = bo.post("/projects", small_hat(own, secret))
-    _ = bo.post("/projects", small_hat(own, add_dk(bo, "teal", [100])))
-    _ = bo.put("{project}/length", longer_main)
-    _ = designer().put("/patterns/1", harbor_hat.replace("true", "false"))
-    worlds.also_get([
-      "/matches?yarn_id={own}&yarn_id={secret}",
-      "/patterns/1/match?use={secret}:main",
-    ])
-  })
-}
-
 // package.stet keeps a route that's added later from skipping the check that these go through.
 test "a request that arrives in full after its token is replaced reads and changes nothing" {
   with_catalog(() => {
@@ -637,37 +377,6 @@ test "a request that arrives in full after its token is replaced reads and chang
 
     // It was refused for its token, and not for being slow.
     expect renewed.with_slow_body(500ms).call(method, path, body).status() is 200 | 201 | 204
-  })
-}
-
-// Restarts the server with another DESIGNER_TOKEN.
-fn change_designer_token() -> TestClient {
-  Keys.put("DESIGNER_TOKEN", "the designer's second token".bytes)
-  restart()
-  with_token("designer", "the designer's second token")
-}
-
-// As an earlier release saved them. Each token's hash is its SHA-256.
-const old_tokens: Sql = """
-  update knitter set token_hash = sha256('got with the token of the designer') where id = 1;
-  insert into knitter (name, token_hash) values ('Ann', sha256('got by signing up as Ann'));
-  insert into yarn (knitter_id, name, name_key, color, color_key, ball_grams, ball_meters)
-    values (1, 'DK', 'dk', 'navy', 'navy', 100, 200)
-  """
-
-test "only DESIGNER_TOKEN reaches the designer's stash, even if she got another token before" {
-  with_upgrade_from(:before_idempotency_keys, old_tokens, () => {
-    thief = with_token("thief", "got with the token of the designer")
-    ann = with_token("ann", "got by signing up as Ann")
-    expect ann.get("/yarns").status() == 200
-    expect thief.get("/yarns").status() == 401 and thief.post("/me/token", "").status() == 401
-    expect designer().post("/me/token", "").status() == 403
-    expect designer().get("/yarns/1").status() == 200
-
-    renewed = change_designer_token()
-    expect designer().get("/yarns").status() == 401 and thief.get("/yarns").status() == 401
-    expect renewed.get("/yarns/1").status() == 200
-    expect renew_token(ann).get("/yarns").status() == 200
   })
 }
 

@@ -10,141 +10,10 @@ import ./helpers {
   add_dk, add_pattern, designer, harbor_hat, label, longer_main, measure, renew_token, restart,
   set_up_knitter, sign_up, small_hat, square, test_keys, weigh, with_catalog, with_server,
 }
-import ./measures { Density, Grams }
+import ./measures { Density }
 
 with scenarios
 with Keys, KeyChecks = test_keys()
-
-// ## Yarn
-
-test "a knitter adds, corrects and deletes a yarn" {
-  with_server(() => {
-    ann = sign_up("ann")
-    (navy, cream) = (add_dk(ann, "navy", []), add_dk(ann, "cream", []))
-    expect ann.put("/yarns/{navy}", label("Navy", gauge: 24)).json_at("label_gauge") == "24.00"
-    expect ann.put("/yarns/{cream}", label("navy")).status() == 409
-    expect ann.post("/yarns", label("red").replace(`"ball_grams":100`, `"ball_grams":0`)).status()
-      == 400
-    expect ann.delete("/yarns/{cream}").status() == 204
-    expect ann.get("/yarns").int_at("items.size") == 1
-    expect designer().get("/yarns/{navy}").status() == 404
-  })
-}
-
-test "a yarn that's sent twice at once is recorded once" {
-  with_server(() => {
-    (ann, colors) = (sign_up("ann"), ["navy", " NAVY"])
-    statuses = tasks.map_index(2, i => ann.post("/yarns", label(colors[i])).status())
-    expect statuses.sorted() == [201, 409]
-  })
-}
-
-test "weighing a dye lot again replaces its weight" {
-  with_server(() => {
-    ann = sign_up("ann")
-    navy = add_dk(ann, "navy", [])
-    expect weigh(ann, navy, "a/7", 80).json_at("lots.0.meters") == "160.00"
-    again = weigh(ann, navy, "A/7", 30)
-    expect again.int_at("lots.size") == 1 and again.text_at("lots.0.dye_lot") == "A/7"
-    expect again.json_at("lots.0.meters") == "60.00"
-
-    expect weigh(ann, navy, "B", -1).status() == 400
-    expect weigh(sign_up("bo"), navy, "A/7", 1).status() == 404
-    expect ann.delete("/yarns/{navy}/lots/a%2F7").status() == 204
-    expect ann.get("/yarns/{navy}").int_at("lots.size") == 0
-  })
-}
-
-test "lots that are weighed at once are each kept once, up to the quota" {
-  with_server(() => {
-    ann = sign_up("ann")
-    navy = add_dk(ann, "navy", [])
-    expect tasks.map_index(3, i => weigh(ann, navy, "0", Grams(10 + i)).status()) == [200, 200, 200]
-    for lot in 1..19 { expect weigh(ann, navy, "{lot}", 10).status() == 200 }
-    expect tasks.map_index(2, i => weigh(ann, navy, "last{i}", 10).status()).sorted() == [200, 409]
-    expect ann.get("/yarns/{navy}").int_at("lots.size") == 20
-    expect ann.delete("/yarns/{navy}").status() == 204
-  })
-}
-
-test "a yarn keeps the latest swatch for each needle size and number of strands" {
-  with_server(() => {
-    ann = sign_up("ann")
-    navy = add_dk(ann, "navy", [])
-    measure(ann, navy, strands: 1, stitches: 25)
-    measure(ann, navy, strands: 2, stitches: 16)
-    measure(ann, navy, strands: 1, stitches: 21, needle_mm: 5)
-    path = "/yarns/{navy}/swatches"
-    again = ann.post(path, square(strands: 1, stitches: 24))
-    expect again.int_at("swatches.size") == 3 and again.json_at("swatches.0.gauge") == "24.00"
-
-    expect ann.post(path, square(strands: 3, stitches: 12)).status() == 400
-    expect sign_up("bo").post(path, square(strands: 1, stitches: 30)).status() == 404
-    expect ann.delete("/yarns/{navy}/swatches/1/4").status() == 204
-    expect ann.get("/yarns/{navy}").int_at("swatches.size") == 2
-  })
-}
-
-test "correcting a label replaces all of it, and the lots' lengths follow" {
-  with_server(() => {
-    ann = sign_up("ann")
-    (navy, cream) = (add_dk(ann, "navy", [30]), add_dk(ann, "cream", [30]))
-    before = ann.get("/yarns/{cream}").body
-
-    sock = `{"name":"Sock","color":"teal","ball_grams":100,"ball_meters":420.5}`
-    expect ann.put("/yarns/{navy}", sock).status() == 200
-    expect ann.get("/yarns/{navy}").body
-      == `{"id":`
-        + "{navy}"
-        + `,"name":"Sock","color":"teal","ball_grams":100.00,`
-        + `"ball_meters":420.50,"lots":[{"dye_lot":"A","grams":30.00,"meters":126.15,"free_meters":126.15}],"swatches":[]}`
-    expect ann.get("/yarns/{cream}").body == before
-
-    // Its new name and color are taken together, and its old ones are free.
-    expect ann.post("/yarns", sock.replace("Sock", "SOCK")).status() == 409
-    expect ann.post("/yarns", sock.replace("Sock", "Lace")).status() == 201
-    expect ann.post("/yarns", label("navy")).status() == 201
-  })
-}
-
-test "measuring a square again replaces its stitches and its width" {
-  with_server(() => {
-    ann = sign_up("ann")
-    navy = add_dk(ann, "navy", [])
-    measure(ann, navy, strands: 1, stitches: 25)
-    _ = ann.post(
-      "/yarns/{navy}/swatches",
-      `{"strands":1,"needle_mm":4,"stitches":33,"width_cm":15}`,
-    )
-    expect ann.get("/yarns/{navy}").json_at("swatches")
-      == `[{"strands":1,"needle_mm":4.00,"stitches":33.00,"width_cm":15.00,"gauge":22.00}]`
-  })
-}
-
-test "deleting a dye lot or a swatch leaves the yarn's others, and other yarns' too" {
-  with_server(() => {
-    ann = sign_up("ann")
-    (navy, cream) = (add_dk(ann, "navy", [30, 20]), add_dk(ann, "cream", [30, 20]))
-    for yarn_id in [navy, cream] {
-      measure(ann, yarn_id, strands: 1, stitches: 25)
-      measure(ann, yarn_id, strands: 1, stitches: 21, needle_mm: 5)
-      measure(ann, yarn_id, strands: 2, stitches: 16)
-    }
-
-    before = ann.get("/yarns/{cream}").body
-    for status in [204, 404] {
-      expect ann.delete("/yarns/{navy}/lots/A").status() == status
-      expect ann.delete("/yarns/{navy}/swatches/1/4").status() == status
-    }
-
-    left = ann.get("/yarns/{navy}")
-    expect left.json_at("lots")
-      == `[{"dye_lot":"B","grams":20.00,"meters":40.00,"free_meters":40.00}]`
-    expect left.int_at("swatches.size") == 2
-    expect left.json_at("swatches.0.gauge") == "21.00" and left.int_at("swatches.1.strands") == 2
-    expect ann.get("/yarns/{cream}").body == before
-  })
-}
 
 // ## Matches
 

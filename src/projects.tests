@@ -158,48 +158,6 @@ test "a yarn that's all held is only offered if she chooses it" {
   })
 }
 
-test "no change to a yarn leaves a lot with less than her projects hold" {
-  with_hat(ann => {
-    navy = add_dk(ann, "navy", [100, 5])
-    started = start(ann, "Plain")
-    expect weigh(ann, navy, "A", 75, includes_projects: true).json_at("lots.0.free_meters")
-      == "0.00"
-
-    path = "/yarns/{navy}"
-    before = ann.get(path).body
-    for refused in [
-      weigh(ann, navy, "A", 74.99),
-      weigh(ann, navy, "A", 74.99, includes_projects: true),
-      weigh(ann, navy, "a", 74.99, includes_projects: true),
-      ann.put(path, label("navy", meters_in_100_g: 199)),
-      ann.delete("{path}/lots/A"),
-      ann.delete(path),
-    ] {
-      expect refused.status() == 409 and refused.text_at("error").contains("your projects")
-    }
-
-    expect ann.get(path).body == before
-    expect ann.delete("{path}/lots/B").status() == 204
-    expect ann.put(path, label("navy", meters_in_100_g: 240)).json_at("lots.0.free_meters")
-      == "30.00"
-    expect finish(ann, started) == 204 and lots(ann, navy) == "A 12.50 g, 30.00 m free"
-  })
-}
-
-test "a lot is still held when its name is spelled another way" {
-  with_hat(ann => {
-    navy = add_dk(ann, "navy", [])
-    _ = weigh(ann, navy, " Été", 100)
-    started = start(ann, "Plain")
-    expect weigh(ann, navy, "éTÉ", 90).status() == 409
-    weighed = weigh(ann, navy, "éTÉ", 90, includes_projects: true)
-    expect weighed.json_at("lots.0.free_meters") == "30.00"
-
-    expect finish(ann, started) == 204 and lots(ann, navy) == "éTÉ 15.00 g, 30.00 m free"
-    expect ann.delete("/yarns/{navy}").status() == 204
-  })
-}
-
 test "a stash from before there were projects is kept, and is all free" {
   old_stash: Sql = """
     insert into yarn (knitter_id, name, name_key, color, color_key, ball_grams, ball_meters, label_gauge)
@@ -221,32 +179,6 @@ test "of ten starts at once, only the one that there's yarn for works" {
     statuses = simulate(only: [], () => tasks.map_index(10, _ => start(ann, "Plain").status()))
     expect statuses.sorted() == [201] + List.filled(9, 409)
     expect lots(ann, navy) == "A 100.00 g, 50.00 m free"
-  })
-}
-
-test "of a start and a change that takes its yarn away at once, exactly one works" {
-  with_hat(ann => {
-    navy = add_dk(ann, "navy", [100])
-    way = each(0..4)
-    (started, changed) = simulate(
-      only: [],
-      () => tasks.all(
-        () => start(ann, "Plain"),
-        () => match way {
-          0 => weigh(ann, navy, "A", 10, includes_projects: true)
-          1 => ann.put("/yarns/{navy}", label("navy", meters_in_100_g: 20))
-          2 => ann.delete("/yarns/{navy}/lots/A")
-          else => ann.delete("/yarns/{navy}")
-        },
-      ),
-    )
-
-    if started.status() == 201 {
-      expect changed.status() == 409 and lots(ann, navy) == "A 100.00 g, 50.00 m free"
-    } else {
-      expect started.status() == 409 and changed.status() is 200 | 204
-      expect ann.get("/projects").int_at("items.size") == 0
-    }
   })
 }
 

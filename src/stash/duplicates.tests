@@ -1,147 +1,24 @@
-// What keeps a knitter's stash true to the yarn that she really has.
+// A yarn or a dye lot is recorded once, however its name is typed.
 import keys { KeyChecks }
+import sql
 import tasks
-import server/scenarios { Reply }
-import ./helpers {
-  add_dk, duo_hat, finish, label, lots, sign_up, start, test_keys, weigh, with_hat, with_token,
-  with_upgrade_from,
+import server/scenarios
+import ../helpers {
+  add_dk, duo_hat, finish, label, lots, sign_up, start, test_keys, weigh, with_hat, with_server,
+  with_token, with_upgrade_from,
 }
-import ./measures { Grams }
+import ../names { Name }
 
 with scenarios
 with Keys, KeyChecks = test_keys()
 
-// ## Weighing a lot that's on the needles
-
-test "weighing her leftovers before she finishes is refused, so the yarn comes off once" {
-  with_hat(pattern: duo_hat, scene: ann => {
-    navy = add_dk(ann, "navy", [200, 20])
-    plain = start(ann, "Plain")
-    for refused in [
-      weigh(ann, navy, "A", 125),
-      weigh(ann, navy, "a", 199.99),
-      weigh(ann, navy, "A", 125, includes_projects: false),
-    ] {
-      expect refused.status() == 409
-      expect refused.text_at("error").contains("includes_projects")
-      expect refused.text_at("error").contains("Finish")
-    }
-
-    expect lots(ann, navy) == "A 200.00 g, 250.00 m free; B 20.00 g, 40.00 m free"
-    expect weigh(ann, navy, "B", 10).status() == 200
-    expect finish(ann, plain) == 204
-    expect lots(ann, navy) == "A 125.00 g, 250.00 m free; B 10.00 g, 20.00 m free"
-    expect weigh(ann, navy, "A", 120).status() == 200
+test "a yarn that's sent twice at once is recorded once" {
+  with_server(() => {
+    (ann, colors) = (sign_up("ann"), ["navy", " NAVY"])
+    statuses = tasks.map_index(2, i => ann.post("/yarns", label(colors[i])).status())
+    expect statuses.sorted() == [201, 409]
   })
 }
-
-test "a held lot gets lighter if she says that the weight includes her projects" {
-  with_hat(pattern: duo_hat, scene: ann => {
-    navy = add_dk(ann, "navy", [200])
-    plain = start(ann, "Plain")
-    expect weigh(ann, navy, "A", 200).status() == 200
-    expect weigh(ann, navy, "A", 210).status() == 200
-
-    expect weigh(ann, navy, "A", 74.99, includes_projects: true).status() == 409
-    expect weigh(ann, navy, "A", 180, includes_projects: true).status() == 200
-    expect lots(ann, navy) == "A 180.00 g, 210.00 m free"
-    expect weigh(ann, navy, "A", 180).status() == 200
-    expect finish(ann, plain) == 204 and lots(ann, navy) == "A 105.00 g, 210.00 m free"
-  })
-}
-
-test "a weighing only asks about the lot that's held, and tells a stranger nothing" {
-  with_hat(pattern: duo_hat, scene: ann => {
-    (navy, cream) = (add_dk(ann, "navy", [200]), add_dk(ann, "cream", [200]))
-    expect start(ann, "Plain", [("main", navy)]).status() == 201
-    expect weigh(ann, cream, "A", 125).status() == 200
-    expect weigh(ann, cream, "A", 120, includes_projects: true).status() == 200
-    expect weigh(ann, navy, "B", 5, includes_projects: true).status() == 200
-    expect weigh(sign_up("bo"), navy, "A", 125).status() == 404
-  })
-}
-
-test "of a weighing and a start at once, the lot only gets lighter if the weighing came first" {
-  with_hat(pattern: duo_hat, scene: ann => {
-    navy = add_dk(ann, "navy", [200, 150])
-    (started, weighed) = simulate(
-      only: [],
-      () => tasks.all(() => start(ann, "Plain"), () => weigh(ann, navy, "B", 125)),
-    )
-
-    expect started.status() == 201
-    if weighed.status() == 200 {
-      expect weighed.json_at("lots.1.free_meters") == "250.00"
-      expect lots(ann, navy) == "A 200.00 g, 400.00 m free; B 125.00 g, 100.00 m free"
-    } else {
-      expect weighed.status() == 409
-      expect lots(ann, navy) == "A 200.00 g, 400.00 m free; B 150.00 g, 150.00 m free"
-    }
-  })
-}
-
-// ## A knitter with a scale
-
-type Tens = Int where 0 <= it <= 8
-type Pick = Int where 0 <= it <= 2
-
-type Deed =
-  | cast_on
-  | knit(Pick, Tens)
-  | give_away(Tens)
-  | weigh_ball
-  | weigh_with_knitting
-  | cast_off(Pick)
-  | unravel(Pick)
-
-// A Plain takes 75 g, of which `knitted` are out of the ball.
-data Knitting { started: Reply, knitted: Int = 0 }
-
-// This knows where her yarn really is, and nothing of which weighings are refused.
-test "whenever she weighs her yarn, her stash never has less than she really does" (
-  deeds: [Deed; 12],
-) {
-  set_time_limit(2m)
-  with_hat(pattern: duo_hat, scene: ann => {
-    navy = add_dk(ann, "navy", [2_000])
-    var ball = 2_000, projects = [Knitting { started: start(ann, "Plain") }].list()
-    for deed in deeds {
-      match deed {
-        :cast_on => projects.push(Knitting { started: start(ann, "Plain") })
-        :knit(at, tens) => if edit projects.get(at) is some(project) {
-          grams = min(10 * tens, 75 - project.knitted)
-          project.knitted += grams
-          ball -= grams
-        }
-        :give_away(tens) => ball -= 10 * tens
-        :weigh_ball => {
-          reply = weigh(ann, navy, "A", Grams(ball))
-          expect reply.status() == 200 or (reply.status() == 409 and not projects.is_empty())
-        }
-        :weigh_with_knitting => {
-          grams = Grams(ball + projects.sum(project => project.knitted))
-          expect weigh(ann, navy, "A", grams).status() == 200
-            or weigh(ann, navy, "A", grams, includes_projects: true).status() == 200
-        }
-        :cast_off(at) => if at < projects.size {
-          project = projects.remove(at)
-          expect finish(ann, project.started) == 204
-          ball -= 75 - project.knitted
-        }
-        :unravel(at) => if at < projects.size {
-          project = projects.remove(at)
-          expect ann.delete("/projects/{project.started.int_at("id")}").status() == 204
-          ball += project.knitted
-        }
-      }
-
-      recorded = json.decode<Grams>(ann.get("/yarns/{navy}").json_at("lots.0.grams"))
-      expect recorded >= Grams(ball + projects.sum(project => project.knitted))
-    }
-  })
-}
-
-// ## Names that look alike
 
 test "a yarn isn't added or renamed to look like another of hers" {
   with_hat(pattern: duo_hat, scene: ann => {

@@ -1,4 +1,4 @@
-// These tests run the real server beside an empty database, on a simulated network and clock.
+// The server as a whole: how it starts, and what it does when things fail.
 import keys { FakeKeys }
 import tasks
 import server/access_test { Customer }
@@ -7,67 +7,14 @@ import server/request_search
 import server/scenarios { wait }
 import server/test_db
 import ./helpers {
-  add_dk, add_pattern, designer, harbor_hat, label, longer_main, renew_token, restart,
-  set_up_knitter, sign_up, small_hat, square, test_keys, weigh, with_catalog, with_server,
+  add_dk, add_pattern, designer, harbor_hat, label, restart, set_up_knitter, sign_up, test_keys,
+  weigh, with_catalog, with_server,
 }
 
 with scenarios
 with Keys, KeyChecks = test_keys()
 
-// ## Access
-
-// package.stet keeps a route that's added later from skipping the check that these go through.
-test "a request that arrives in full after its token is replaced reads and changes nothing" {
-  with_catalog(() => {
-    ann = sign_up("ann")
-    navy = "/yarns/{add_dk(ann, "navy", [100])}"
-    _ = ann.post("{navy}/swatches", square(strands: 1, stitches: 22))
-
-    // The project leaves the navy alone, so that it can still be weighed or deleted.
-    new_project = small_hat(add_dk(ann, "cream", [200]), add_dk(ann, "teal", [200]))
-    project = "/projects/{ann.post("/projects", new_project).int_at("id")}"
-    before = (ann.get("/yarns").body, ann.get("/projects").body)
-
-    // Each has a body, since that's how a client holds a request back.
-    (method, path, body): (Str, Text, Text) = each(
-      ("POST", "/me/token", "\{}"),
-      ("GET", "/patterns", "\{}"),
-      ("GET", "/patterns/1", "\{}"),
-      ("GET", "/patterns/1/match", "\{}"),
-      ("GET", "/matches", "\{}"),
-      ("GET", "/yarns", "\{}"),
-      ("POST", "/yarns", label("red")),
-      ("GET", navy, "\{}"),
-      ("PUT", navy, label("red")),
-      ("DELETE", navy, "\{}"),
-      ("PUT", "{navy}/lots/A", `{"grams":1}`),
-      ("DELETE", "{navy}/lots/A", "\{}"),
-      ("POST", "{navy}/swatches", square(strands: 1, stitches: 30)),
-      ("DELETE", "{navy}/swatches/1/4", "\{}"),
-      ("GET", "/projects", "\{}"),
-      ("POST", "/projects", new_project),
-      ("GET", project, "\{}"),
-      ("PUT", "{project}/length", longer_main),
-      ("DELETE", project, "\{}"),
-      ("POST", "{project}/finish", "\{}"),
-    )
-
-    slow = ann.with_slow_body(500ms)
-    (late, renewed) = tasks.all(
-      () => slow.call(method, path, body),
-      () => {
-        wait(100ms)
-        renew_token(ann)
-      },
-    )
-
-    expect late.status() == 401
-    expect (renewed.get("/yarns").body, renewed.get("/projects").body) == before
-
-    // It was refused for its token, and not for being slow.
-    expect renewed.with_slow_body(500ms).call(method, path, body).status() is 200 | 201 | 204
-  })
-}
+// ## Starting
 
 test "the server doesn't start with a designer's token that's missing or short" {
   token: Str? = each(none, "fifteen bytes..")

@@ -1,9 +1,10 @@
-// No part of a request is ignored.
+// What holds on every route: no part of a request is ignored, and a replaced token does nothing.
 import keys { KeyChecks }
 import tasks
 import server/scenarios { Reply, TestClient, anonymous, wait }
 import ./helpers {
-  add_dk, designer, duo_hat, label, lots, measure, square, start, test_keys, with_hat, with_token,
+  add_dk, designer, duo_hat, label, lots, measure, renew_token, square, start, test_keys, with_hat,
+  with_server, with_token,
 }
 
 with scenarios
@@ -130,6 +131,25 @@ fn all_shown(ann: TestClient) -> List<Text> {
   ["/yarns", "/projects", "/patterns"].map(path => ann.get(path).body)
 }
 
+// Whether this request is for the route with this method and pattern, such as /yarns/:id.
+fn Working.is_for(self, method: Str, pattern: Str) -> Bool {
+  (sent, parts) = (@path.split('/').list(), pattern.split('/').list())
+  @method == method
+    and sent.size == parts.size
+    and every at in 0..parts.size { parts[at].starts_with(":") or parts[at] == sent[at] }
+}
+
+test "every_route has a request for each of the server's routes but /healthz" {
+  with_server(() => {
+    served = scenarios.served_routes().filter(route => route.1 != "/healthz")
+    for (method, pattern) in served {
+      expect every_route().count(route => route.is_for(method, pattern)) == 1
+    }
+
+    expect every_route().size == served.size
+  })
+}
+
 // Each name that some route takes, in its path or its query, and near misses of those.
 const query_names: List<Text> = pages + question + [
   "use", "id", "dye_lot", "grams", "Limit", "limit ", "yarn_id[]", "yarn_id.0", "idempotency_key",
@@ -218,5 +238,29 @@ test "a caller who isn't let in is told that first" {
     )
 
     expect late.status() == 401
+  })
+}
+
+// package.stet keeps a route that's added later from skipping the check that these go through.
+test "a request that arrives in full after its token is replaced reads and changes nothing" {
+  route = each(every_route().filter(route => route.by is :ann))
+  with_stash(ann => {
+    before = all_shown(ann)
+
+    // Each has a body, since that's how a client holds a request back.
+    body = if route.body.is_empty() { `{}` } else { route.body[..] }
+    (late, renewed) = tasks.all(
+      () => ann.with_slow_body(500ms).call(route.method, route.path, body),
+      () => {
+        wait(100ms)
+        renew_token(ann)
+      },
+    )
+
+    expect late.status() == 401 and all_shown(renewed) == before
+
+    // It was refused for its token, and not for being slow.
+    again = renewed.with_slow_body(500ms).call(route.method, route.path, body)
+    expect again.status() is 200 | 201 | 204
   })
 }

@@ -1,7 +1,7 @@
 // The designer's patterns, as she enters them and as a knitter reads them.
 import keys { KeyChecks }
 import server/scenarios
-import ./helpers { designer, harbor_hat, sign_up, test_keys, with_server }
+import ./helpers { designer, harbor_hat, hat, sign_up, test_keys, with_hat, with_server }
 
 with scenarios
 with Keys, KeyChecks = test_keys()
@@ -78,5 +78,13 @@ test "a pattern is refused for a taken name, a missing length or a bad number" {
     expect designer().post("/patterns", cowl.replace("40", "-40")).status() == 400
     expect designer().post("/patterns", cowl.replace("22", "0")).status() == 400
     expect designer().put("/patterns/{helpers.add_pattern(cowl)}", harbor_hat).status() == 409
+  })
+}
+
+test "patterns' names may look alike, but may not be the same" {
+  with_hat(_ => {
+    for (name, status) in [("Robin's Hat", 201), ("Robin’s Hat", 201), ("ROBIN'S HAT ", 409)] {
+      expect designer().post("/patterns", hat.replace("Hat", name)).status() == status
+    }
   })
 }

@@ -2,7 +2,7 @@
 import keys { KeyChecks }
 import tasks
 import server/scenarios { anonymous, wait }
-import ./helpers { renew_token, test_keys, with_server, with_token }
+import ./helpers { designer, renew_token, test_keys, with_hat, with_server, with_token }
 
 with scenarios
 with Keys, KeyChecks = test_keys()
@@ -41,6 +41,15 @@ test "a new token ends the last one, and nobody else's" {
     expect renewed.post("/me/token", "").status() == 201
     expect bo.post("/me/token", "").status() == 201
     expect anonymous().post("/me/token", "").status() == 401
+  })
+}
+
+test "a stray query name replaces no token, and the designer is told first that she can't" {
+  with_hat(ann => {
+    expect designer().post("/me/token?x=1", "").status() == 403
+    refused = ann.post("/me/token?x=1", "")
+    expect refused.status() == 400 and refused.text_at("field") == "x"
+    expect ann.get("/yarns").status() == 200
   })
 }
 

@@ -146,6 +146,16 @@ test "lots are chosen by their free meters, and a tie goes to the heavier" {
   })
 }
 
+test "a tie between lots of one weight goes by name, whatever its case and whichever came first" {
+  with_hat(ann => {
+    navy = add_dk(ann, "navy", [])
+    for dye_lot in ["C", "b"] { expect weigh(ann, navy, dye_lot, 80).status() == 200 }
+    expect lots(ann, navy) == "b 80.00 g, 160.00 m free; C 80.00 g, 160.00 m free"
+    expect drawn(start(ann, "Plain")) == "150.00 of b"
+    expect drawn(start(ann, "Plain")) == "150.00 of C"
+  })
+}
+
 test "a yarn that's all held is only offered if she chooses it" {
   with_hat(ann => {
     navy = add_dk(ann, "navy", [75])
@@ -324,6 +334,19 @@ test "a changed color keeps its yarn, its strands and the names that it showed" 
     restart()
     expect ann.get(path_of(plain)).body == changed.body
     expect lots(ann, navy) == "A 100.00 g, 200.00 m free; b 80.00 g, 2.00 m free"
+  })
+}
+
+test "a lot that a longer color adds has its new spelling, and one that it had keeps the old" {
+  with_hat(ann => {
+    cream = add_dk(ann, "cream", [50, 10])
+    band = start(ann, "Band")
+    expect drawn(band) == "100.00 of A"
+    expect weigh(ann, cream, "a", 50).status() == 200 and weigh(ann, cream, "b", 10).status() == 200
+
+    expect drawn(set_length(ann, band, "stripe", 110)) == "100.00 of A, 10.00 of b"
+    expect finish(ann, band) == 204
+    expect lots(ann, cream) == "b 5.00 g, 10.00 m free; a 0.00 g, 0.00 m free"
   })
 }
 

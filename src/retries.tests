@@ -91,6 +91,16 @@ test "a start that the database refuses as it commits doesn't use up its key" {
   })
 }
 
+test "a start that's refused for its query names the first stray, and doesn't use up its key" {
+  with_hat(ann => {
+    _ = add_dk(ann, "navy", [200])
+    refused = keyed(ann, "k").post("/projects?zed=1&abe=2", `{"pattern_id":1,"size":"Plain"}`)
+    expect refused.status() == 400 and refused.text_at("field") == "zed"
+    expect ann.get("/projects").int_at("items.size") == 0
+    expect start(keyed(ann, "k"), "Band").status() == 201
+  })
+}
+
 test "an empty key is no key, and other routes ignore keys" {
   with_hat(pattern: duo_hat, scene: ann => {
     navy = add_dk(keyed(ann), "navy", [10, 20])

@@ -54,6 +54,17 @@ test "a body is refused where none is taken, unless it's empty or an empty objec
   })
 }
 
+test "each list takes a limit from 1 up to its own largest" {
+  with_hat(ann => {
+    for (path, most) in [("/patterns", 50), ("/matches", 50), ("/yarns", 100), ("/projects", 100)] {
+      expect ann.get("{path}?limit={most}").status() == 200
+      for limit in [0, most + 1] {
+        expect is_refused_for(ann.get("{path}?limit={limit}"), "limit")
+      }
+    }
+  })
+}
+
 // ## Every route
 
 // A request that works in a new `with_stash`, and the query names that README.md gives its route.

@@ -1,7 +1,8 @@
 // Recording a yarn's test squares.
 import keys { KeyChecks }
 import server/scenarios
-import ../helpers { add_dk, measure, sign_up, square, test_keys, with_server }
+import ../helpers { add_dk, measure, sign_up, square, start, test_keys, with_hat, with_server }
+import ../yarn { Hundredths }
 
 with scenarios
 with Keys, KeyChecks = test_keys()
@@ -35,5 +36,21 @@ test "measuring a square again replaces its stitches and its width" {
     )
     expect ann.get("/yarns/{navy}").json_at("swatches")
       == `[{"strands":1,"needle_mm":4.00,"stitches":33.00,"width_cm":15.00,"gauge":22.00}]`
+  })
+}
+
+test "a yarn has at most 20 swatches, and one of those can still be measured again" {
+  with_hat(ann => {
+    navy = add_dk(ann, "navy", [100])
+    for needle in 1..=20 {
+      measure(ann, navy, strands: 1, stitches: 30, needle_mm: Hundredths(needle))
+    }
+
+    extra = square(strands: 1, stitches: 30, needle_mm: 21)
+    expect ann.post("/yarns/{navy}/swatches", extra).status() == 409
+    measure(ann, navy, strands: 1, stitches: 22, needle_mm: 20)
+    expect ann.get("/yarns/{navy}").int_at("swatches.size") == 20
+    expect start(ann, "Plain").json_at("colors.0.yarn.fabric")
+      == `{"strands":1,"gauge":22.00,"gauge_source":"measured","needle_mm":20.00}`
   })
 }

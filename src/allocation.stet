@@ -9,17 +9,17 @@ import ./supply { Portion, Supply }
 // What one color of a size calls for, in a single strand, and the yarn that she chose for it.
 pub data Need { color: Name, meters: Length, allows_mixing: Bool, chosen: Candidate? = none }
 
-// A yarn, and the way to knit it.
-pub data Choice { id: Int, name: Name, color: Name, fabric: Fabric }
-pub Choice is Json
+// A yarn, and the way that it's offered to be knitted, whether she chose it or the matching did.
+pub data Offer { id: Int, name: Name, color: Name, fabric: Fabric }
+pub Offer is Json
 
 // A yarn that knits to the pattern's gauge.
-pub data Candidate { choice: Choice, supply: Supply }
+pub data Candidate { offer: Offer, supply: Supply }
 
 // What one color gets. If it has no yarn, all of its length is lacking.
 pub data Allotment {
   color: Name,
-  yarn: Choice?,
+  yarn: Offer?,
   needed_meters: Amount,
   lots: List<Portion>,
   short_meters: Amount,
@@ -35,14 +35,14 @@ pub spec fn is_sound(allotment: Allotment, need: Need, candidates: [Candidate]) 
     and allotment.lots.sum(portion => portion.meters) + allotment.short_meters
       == allotment.needed_meters
     and (need.allows_mixing or allotment.lots.size <= 1)
-    and if allotment.yarn is some(choice) {
+    and if allotment.yarn is some(offer) {
       allotment.needed_meters
-          == (if choice.fabric.strands == 2 { need.meters + need.meters } else { need.meters })
+          == (if offer.fabric.strands == 2 { need.meters + need.meters } else { need.meters })
         and if need.chosen is some(chosen) {
-          chosen.choice == choice and chosen.supply.covers(allotment.lots)
+          chosen.offer == offer and chosen.supply.covers(allotment.lots)
         } else {
           any candidate in candidates {
-            candidate.choice == choice and candidate.supply.covers(allotment.lots)
+            candidate.offer == offer and candidate.supply.covers(allotment.lots)
           }
         }
     } else {
@@ -52,16 +52,16 @@ pub spec fn is_sound(allotment: Allotment, need: Need, candidates: [Candidate]) 
 
 pub spec fn are_different(candidates: [Candidate]) -> Bool {
   every b in 0..candidates.size {
-    every a in 0..b { candidates[a].choice.id != candidates[b].choice.id }
+    every a in 0..b { candidates[a].offer.id != candidates[b].offer.id }
   }
 }
 
 pub spec fn is_taken(yarn_id: Int, needs: [Need]) -> Bool {
-  any need in needs { need.chosen?.choice.id == yarn_id }
+  any need in needs { need.chosen?.offer.id == yarn_id }
 }
 
 pub spec fn are_unchosen(candidates: [Candidate], needs: [Need]) -> Bool {
-  every candidate in candidates { not is_taken(candidate.choice.id, needs) }
+  every candidate in candidates { not is_taken(candidate.offer.id, needs) }
 }
 
 pub spec fn shares_no_yarn(allotments: [Allotment]) -> Bool {
@@ -77,7 +77,7 @@ pub spec fn shares_no_yarn(allotments: [Allotment]) -> Bool {
 // The centimeters that a color would lack in this yarn.
 pub spec fn lacking_in(need: Need, candidate: Candidate) -> Int {
   has = if need.allows_mixing { candidate.supply.total } else { candidate.supply.longest }
-  max(need.meters.units * candidate.choice.fabric.strands - has.units, 0)
+  max(need.meters.units * candidate.offer.fabric.strands - has.units, 0)
 }
 
 // The same with this pick.
@@ -97,7 +97,7 @@ pub spec fn all_lacking(needs: [Need], candidates: [Candidate], picks: [Size], c
 // ## Choosing
 
 fn needed(need: Need, candidate: Candidate) -> Amount {
-  need.meters * candidate.choice.fabric.strands
+  need.meters * candidate.offer.fabric.strands
 }
 
 // `pick` is a candidate's position, and any past the last stands for no yarn. A color whose yarn
@@ -117,7 +117,7 @@ const most_doubt = Source.all.size
 
 fn doubt(need: Need, candidates: [Candidate], pick: Size) -> Int {
   candidate = yarn_for(need, candidates, pick) else return most_doubt
-  Int(candidate.choice.fabric.gauge_source)
+  Int(candidate.offer.fabric.gauge_source)
 }
 
 // Returns a different pick for each need. There are enough picks for every need to go without yarn.
@@ -183,7 +183,7 @@ proof fn cost_follows_lack(
 fn allot(need: Need, candidates: [Candidate], pick: Size) -> Allotment {
   claim is_sound(result, need, candidates)
   claim result.short_meters.units == lacking(need, candidates, pick)
-  claim result.yarn == (need.chosen?.choice else candidates.get(pick)?.choice)
+  claim result.yarn == (need.chosen?.offer else candidates.get(pick)?.offer)
 
   short_meters = shortfall(need, candidates, pick)
   candidate = yarn_for(need, candidates, pick) else return Allotment {
@@ -196,18 +196,18 @@ fn allot(need: Need, candidates: [Candidate], pick: Size) -> Allotment {
 
   needed_meters = needed(need, candidate)
   lots = candidate.supply.draw(needed_meters, need.allows_mixing)
-  Allotment { color: need.color, yarn: candidate.choice, needed_meters, lots, short_meters }
+  Allotment { color: need.color, yarn: candidate.offer, needed_meters, lots, short_meters }
 }
 
 pub fn is_chosen(yarn_id: Int, needs: [Need]) -> Bool {
   claim result == is_taken(yarn_id, needs)
 
-  needs.any(need => need.chosen?.choice.id == yarn_id)
+  needs.any(need => need.chosen?.offer.id == yarn_id)
 }
 
 fn chooses_no_yarn_twice(needs: [Need]) -> Bool {
   every at in 0..needs.size {
-    not (needs[at].chosen is some(chosen) and is_chosen(chosen.choice.id, needs[..at]))
+    not (needs[at].chosen is some(chosen) and is_chosen(chosen.offer.id, needs[..at]))
   }
 }
 
@@ -233,7 +233,7 @@ pub fn allocate(needs: [Need], candidates: [Candidate]) -> List<Allotment> {
     invariant allotments.size == at
     invariant every done, allotment in allotments {
       is_sound(allotment, needs[done], candidates)
-        and allotment.yarn == (needs[done].chosen?.choice else candidates.get(picks[done])?.choice)
+        and allotment.yarn == (needs[done].chosen?.offer else candidates.get(picks[done])?.offer)
     }
 
     invariant allotments.sum(allotment => allotment.short_meters.units)

@@ -12,7 +12,7 @@ fn candidate(
   lots = List.filled_by(weights.size, at => Lot { dye_lot: "{at}", grams: weights[at] })
   fabric = Fabric { strands, gauge: 22, gauge_source }
   Candidate {
-    choice: Choice { id, name: label.name, color: label.color, fabric },
+    offer: Offer { id, name: label.name, color: label.color, fabric },
     supply: Supply.of(Yarn { id, label, lots }),
   }
 }

@@ -3,7 +3,7 @@
 part matching_rules, proofs/matching
 
 import json { Json }
-import ./allocation { Allotment, Candidate, Choice, Need }
+import ./allocation { Allotment, Candidate, Offer, Need }
 import ./design { Color, Design, PatternSize }
 import ./fabric { Fabric, Source, Target, knits_to, may_offer, off_by }
 import ./measures { Amount, Length }
@@ -105,9 +105,9 @@ pub fn match_sizes(
   // What's assigned is at the pattern's gauge, and is in her stash.
   claim every size in result {
     every color in size.colors {
-      if color.yarn is some(choice) {
-        off_by(choice.fabric, design.gauge) <= design.gauge_tolerance.units
-          and any yarn in stash { yarn.id == choice.id and Supply.of(yarn).covers(color.lots) }
+      if color.yarn is some(offer) {
+        off_by(offer.fabric, design.gauge) <= design.gauge_tolerance.units
+          and any yarn in stash { yarn.id == offer.id and Supply.of(yarn).covers(color.lots) }
       }
     }
   }
@@ -125,7 +125,7 @@ pub fn match_sizes(
   }
 
   candidates = stash.filter_map(yarn => {
-    if selection.shares(yarn.id) { candidate_for(design, yarn) } else { none }
+    if selection.shares(yarn.id) { candidate_with_free_meters(design, yarn) } else { none }
   })
 
   prove if are_distinct(stash) { allocation.are_different(candidates) }
@@ -143,8 +143,8 @@ pub fn match_sizes(
     proof unchosen_miss_nothing(candidates, needs, design, stash, selection)
     proof sound_allotments_fill(found.colors, needs, others, size, design, stash, selection)
     prove every color in found.colors {
-      if color.yarn is some(choice) {
-        any yarn in stash { yarn.id == choice.id and Supply.of(yarn).covers(color.lots) }
+      if color.yarn is some(offer) {
+        any yarn in stash { yarn.id == offer.id and Supply.of(yarn).covers(color.lots) }
       }
     }
 
@@ -186,8 +186,8 @@ pub fn check_gauge(design: Design, yarn: Yarn) -> GaugeCheck {
   GaugeCheck { id: yarn.id, name: yarn.label.name, color: yarn.label.color, fits, fabric: nearest }
 }
 
-// Returns none if the yarn is off the pattern's gauge.
-fn fitting(design: Design, yarn: Yarn) -> Candidate? {
+// Returns none if the yarn is off the pattern's gauge. It may be used up.
+fn candidate_on_gauge(design: Design, yarn: Yarn) -> Candidate? {
   claim if result is some(candidate) {
     is_best_of(candidate, yarn, design) and candidate.supply == Supply.of(yarn)
   }
@@ -195,23 +195,23 @@ fn fitting(design: Design, yarn: Yarn) -> Candidate? {
   checked = check_gauge(design, yarn)
   if not checked.fits { return none }
 
-  choice = Choice {
+  offer = Offer {
     id: yarn.id,
     name: checked.name,
     color: checked.color,
     fabric: try checked.fabric,
   }
 
-  Candidate { choice, supply: Supply.of(yarn) }
+  Candidate { offer, supply: Supply.of(yarn) }
 }
 
 // Returns none if the yarn is off the pattern's gauge, or is used up.
-fn candidate_for(design: Design, yarn: Yarn) -> Candidate? {
+fn candidate_with_free_meters(design: Design, yarn: Yarn) -> Candidate? {
   claim if result is some(candidate) {
-    candidate.choice.id == yarn.id
+    candidate.offer.id == yarn.id
       and candidate.supply == Supply.of(yarn)
-      and fabric.nearest(yarn, target_of(design)) == candidate.choice.fabric
-      and (candidate.choice.fabric.gauge - design.gauge).abs() <= design.gauge_tolerance
+      and fabric.nearest(yarn, target_of(design)) == candidate.offer.fabric
+      and (candidate.offer.fabric.gauge - design.gauge).abs() <= design.gauge_tolerance
   }
 
   claim if fabric.nearest(yarn, target_of(design)) is some(found)
@@ -225,7 +225,7 @@ fn candidate_for(design: Design, yarn: Yarn) -> Candidate? {
     is_useless(yarn, design)
   }
 
-  candidate = try fitting(design, yarn)
+  candidate = try candidate_on_gauge(design, yarn)
   if candidate.supply.total == 0 { return none }
   candidate
 }
@@ -234,11 +234,11 @@ fn candidate_for(design: Design, yarn: Yarn) -> Candidate? {
 fn chosen_candidate(design: Design, stash: [Yarn], yarn_id: Int) -> Candidate {
   claim is_candidate_of(result, yarn_id, design, stash)
   claim any yarn in stash {
-    yarn.id == result.choice.id and result.supply == Supply.of(yarn)
+    yarn.id == result.offer.id and result.supply == Supply.of(yarn)
   }
 
   own = stash.first_where(yarn => yarn.id == yarn_id) else panic("a chosen yarn is in the stash")
-  fitting(design, own) else panic("a chosen yarn that's off the gauge has been refused")
+  candidate_on_gauge(design, own) else panic("a chosen yarn that's off the gauge has been refused")
 }
 
 // ## One size
@@ -261,7 +261,7 @@ fn needs_of(design: Design, size: PatternSize, stash: [Yarn], selection: Selecti
   claim every need in result {
     if need.chosen is some(chosen) {
       any yarn in stash {
-        yarn.id == chosen.choice.id and chosen.supply == Supply.of(yarn)
+        yarn.id == chosen.offer.id and chosen.supply == Supply.of(yarn)
       }
     }
   }
@@ -295,7 +295,7 @@ fn allocate_around_choices(needs: [Need], candidates: [Candidate]) -> List<Allot
   // Copying the candidates for each size would slow down a page of matches, which has no choices.
   if needs.all(need => need.chosen is none) { return allocation.allocate(needs, candidates) }
 
-  others = candidates.filter(candidate => not allocation.is_chosen(candidate.choice.id, needs))
+  others = candidates.filter(candidate => not allocation.is_chosen(candidate.offer.id, needs))
   allocation.allocate(needs, others)
 }
 

@@ -149,13 +149,13 @@ fn check_match(colors: [SmallColor], yarns: [SmallYarn], only: [Int]) {
     expect given + allotment.short_meters.units == 100 * color.meters * strands
     expect color.allows_mixing or allotment.lots.size <= 1
 
-    choice = allotment.yarn else {
+    offer = allotment.yarn else {
       expect given == 0 and color.chosen is none
       continue
     }
 
-    expect if color.chosen is some(id) { choice.id == id } else { not taken.has(choice.id) }
-    own = yarns[choice.id]
+    expect if color.chosen is some(id) { offer.id == id } else { not taken.has(offer.id) }
+    own = yarns[offer.id]
     expect own.fits(strands) and (strands == 1 or not own.fits(1))
     sources.push(own.source(strands))
 
@@ -164,7 +164,7 @@ fn check_match(colors: [SmallColor], yarns: [SmallYarn], only: [Int]) {
       grams = own.grams[portion.dye_lot.to_int() else panic("it's a position")]
       expect shortest_enough is none or (grams == shortest_enough and allotment.lots.size == 1)
       expect portion.meters.units <= 200 * grams
-      expect used.add((choice.id, portion.dye_lot))
+      expect used.add((offer.id, portion.dye_lot))
     }
   }
 

@@ -41,12 +41,12 @@ pub spec fn is_allowed(
     and allotment.lots.sum(portion => portion.meters) + allotment.short_meters
       == allotment.needed_meters
     and (color.allows_mixing or allotment.lots.size <= 1)
-    and if allotment.yarn is some(choice) {
+    and if allotment.yarn is some(offer) {
       any yarn in stash {
-        yarn.id == choice.id
-          and yarn.label.name == choice.name
-          and yarn.label.color == choice.color
-          and suits(yarn, choice.fabric, design)
+        yarn.id == offer.id
+          and yarn.label.name == offer.name
+          and yarn.label.color == offer.color
+          and suits(yarn, offer.fabric, design)
           and has_portions(yarn, allotment.lots)
       }
     } else {
@@ -90,8 +90,8 @@ pub spec fn leaves_held_meters(colors: [Allotment], stash: [Yarn]) -> Bool {
 // out.
 pub spec fn is_as_selected(allotment: Allotment, selection: Selection) -> Bool {
   if selection.chosen.get(allotment.color) is some(id) { return allotment.yarn?.id == id }
-  choice = allotment.yarn else return true
-  selection.only.is_empty() or selection.only.has(choice.id)
+  offer = allotment.yarn else return true
+  selection.only.is_empty() or selection.only.has(offer.id)
 }
 
 pub spec fn are_as_selected(allotments: [Allotment], selection: Selection) -> Bool {
@@ -148,9 +148,9 @@ pub spec fn is_on_gauge(swatch: Swatch, design: Design) -> Bool {
 pub spec fn overlooks_no_swatch(colors: [Allotment], design: Design, stash: [Yarn]) -> Bool {
   opaque
   every color in colors {
-    if color.yarn is some(choice) and choice.fabric.gauge_source != :measured {
+    if color.yarn is some(offer) and offer.fabric.gauge_source != :measured {
       any yarn in stash {
-        yarn.id == choice.id and every swatch in yarn.swatches { not is_on_gauge(swatch, design) }
+        yarn.id == offer.id and every swatch in yarn.swatches { not is_on_gauge(swatch, design) }
       }
     }
   }
@@ -160,10 +160,10 @@ pub spec fn overlooks_no_swatch(colors: [Allotment], design: Design, stash: [Yar
 pub spec fn are_all_swatched(colors: [Allotment], design: Design, stash: [Yarn]) -> Bool {
   opaque
   every color in colors {
-    if color.yarn is some(choice) {
+    if color.yarn is some(offer) {
       any yarn in stash {
-        yarn.id == choice.id and any swatch in yarn.swatches {
-          swatch.strands == choice.fabric.strands and is_on_gauge(swatch, design)
+        yarn.id == offer.id and any swatch in yarn.swatches {
+          swatch.strands == offer.fabric.strands and is_on_gauge(swatch, design)
         }
       }
     }
@@ -184,6 +184,6 @@ pub spec fn trust(source: Source) -> Int {
 pub spec fn is_least_trusted(shown: Source?, colors: [Allotment]) -> Bool {
   source = shown else return every color in colors { color.yarn is none }
   (any color in colors { color.yarn?.fabric.gauge_source == source }) and every color in colors {
-    if color.yarn is some(choice) { trust(source) <= trust(choice.fabric.gauge_source) }
+    if color.yarn is some(offer) { trust(source) <= trust(offer.fabric.gauge_source) }
   }
 }

@@ -253,11 +253,11 @@ fn World.set_length(edit self, member: Member, at: Size, name: Str, meters: Mete
 
   var colors = copy before.colors
   edit color = colors[color_at else panic("it was found")]
-  choice = color.yarn else panic("a project has its yarns")
+  offer = color.yarn else panic("a project has its yarns")
   stash = most_free_first(@stash_of(member))
-  own = stash.first_where(each => each.id == choice.id) else panic("it's held")
+  own = stash.first_where(each => each.id == offer.id) else panic("it's held")
   mixes = before.design.colors.any(each => each.name == name and each.allows_mixing)
-  missing = move_to(edit color, meters * choice.fabric.strands, own, mixes)
+  missing = move_to(edit color, meters * offer.fabric.strands, own, mixes)
   if missing > 0 {
     expect reply.status() == 409 and reply.text_at("error").contains(" {missing} m")
     return

@@ -140,8 +140,8 @@ pub fn resize(color: Allotment, meters: Length, supply: Supply, allows_mixing: B
     }
   }
 
-  choice = color.yarn else panic("a project's color has its yarn")
-  needed_meters = meters * choice.fabric.strands
+  offer = color.yarn else panic("a project's color has its yarn")
+  needed_meters = meters * offer.fabric.strands
   kept = min(needed_meters, color.lots.sum(portion => portion.meters))
   lots = redraw(stakes_of(color.lots, supply, allows_mixing), kept, needed_meters - kept)
   short_meters = needed_meters - lots.sum(portion => portion.meters)

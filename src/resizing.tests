@@ -1,4 +1,4 @@
-import ./allocation { Choice }
+import ./allocation { Offer }
 import ./fabric { Fabric }
 import ./measures { Weight }
 import ./yarn { Label, Lot, Strands, Yarn }
@@ -16,7 +16,7 @@ fn resized(
   fabric = Fabric { strands, gauge: 22, gauge_source: :label }
   color = Allotment {
     color: "main",
-    yarn: Choice { id: own.id, name: label.name, color: label.color, fabric },
+    yarn: Offer { id: own.id, name: label.name, color: label.color, fabric },
     needed_meters: shown.sum(each => each.1),
     lots: shown.map(each => Portion { dye_lot: each.0, meters: each.1 }),
     short_meters: 0,

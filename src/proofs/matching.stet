@@ -4,10 +4,10 @@ part of matching
 import ../assignment
 
 spec fn stands_for(candidate: Candidate, yarn: Yarn, design: Design) -> Bool {
-  candidate.choice.id == yarn.id
-    and candidate.choice.name == yarn.label.name
-    and candidate.choice.color == yarn.label.color
-    and suits(yarn, candidate.choice.fabric, design)
+  candidate.offer.id == yarn.id
+    and candidate.offer.name == yarn.label.name
+    and candidate.offer.color == yarn.label.color
+    and suits(yarn, candidate.offer.fabric, design)
     and candidate.supply.lots.size == yarn.lots.size
     and every at, lot in yarn.lots {
       candidate.supply.lots[at].name == lot.dye_lot
@@ -26,17 +26,17 @@ spec fn come_from(
   selection: Selection,
 ) -> Bool {
   every candidate in candidates {
-    is_shared(candidate.choice.id, selection)
+    is_shared(candidate.offer.id, selection)
       and any yarn in stash { stands_for(candidate, yarn, design) }
   }
 }
 
 spec fn unchosen(candidates: [Candidate], needs: [Need]) -> [Candidate] {
-  candidates.filter(candidate => not allocation.is_taken(candidate.choice.id, needs))
+  candidates.filter(candidate => not allocation.is_taken(candidate.offer.id, needs))
 }
 
 spec fn is_candidate_of(candidate: Candidate, yarn_id: Int, design: Design, stash: [Yarn]) -> Bool {
-  candidate.choice.id == yarn_id and any yarn in stash { is_best_of(candidate, yarn, design) }
+  candidate.offer.id == yarn_id and any yarn in stash { is_best_of(candidate, yarn, design) }
 }
 
 spec fn carries_choice(need: Need, design: Design, stash: [Yarn], selection: Selection) -> Bool {
@@ -124,7 +124,7 @@ spec fn is_used_up(yarn: Yarn) -> Bool {
 
 spec fn is_best_of(candidate: Candidate, yarn: Yarn, design: Design) -> Bool {
   stands_for(candidate, yarn, design) and every way: Fabric {
-    if suits(yarn, way, design) { candidate.choice.fabric.strands <= way.strands }
+    if suits(yarn, way, design) { candidate.offer.fabric.strands <= way.strands }
   }
 }
 
@@ -163,7 +163,7 @@ proof fn unchosen_miss_nothing(
 }
 
 spec fn does_as_well(candidate: Candidate, allotment: Allotment, need: Need) -> Bool {
-  allotment.yarn?.id == candidate.choice.id
+  allotment.yarn?.id == candidate.offer.id
     and allocation.lacking_in(need, candidate) <= allotment.short_meters.units
 }
 
@@ -198,11 +198,11 @@ proof fn best_does_as_well(
 ) {
   require is_best_of(candidate, yarn, design), has_portions(yarn, allotment.lots)
   require need.allows_mixing or allotment.lots.size <= 1
-  require allotment.yarn is some(choice)
-    and choice.id == yarn.id
-    and suits(yarn, choice.fabric, design)
+  require allotment.yarn is some(offer)
+    and offer.id == yarn.id
+    and suits(yarn, offer.fabric, design)
     and allotment.lots.sum(portion => portion.meters).units + allotment.short_meters.units
-      == need.meters.units * choice.fabric.strands
+      == need.meters.units * offer.fabric.strands
   claim does_as_well(candidate, allotment, need)
 
   portions_are_within(candidate.supply.lots, allotment.lots)
@@ -223,16 +223,16 @@ proof fn allowed_is_matched(
   require miss_nothing(candidates, needs, design, stash, selection)
   require is_as_selected(allotment, selection), carries_choice(need, design, stash, selection)
   require selection.chosen.is_empty() or are_distinct(stash)
-  require if need.chosen is none and allotment.yarn is some(choice) {
-    not allocation.is_taken(choice.id, needs)
+  require if need.chosen is none and allotment.yarn is some(offer) {
+    not allocation.is_taken(offer.id, needs)
   }
 
   claim is_matched(allotment, need, candidates)
 
-  if allotment.yarn is some(choice) {
+  if allotment.yarn is some(offer) {
     if stash.first_where(
-      yarn => yarn.id == choice.id
-        and suits(yarn, choice.fabric, design)
+      yarn => yarn.id == offer.id
+        and suits(yarn, offer.fabric, design)
         and has_portions(yarn, allotment.lots)
     ) is some(yarn) {
       if need.chosen is some(chosen) {
@@ -317,7 +317,7 @@ proof fn use_lacks_no_less(
 
   // A chosen yarn is on its own color, so no other has it.
   prove every at, need in needs {
-    if need.chosen is some(chosen) { other[at].yarn?.id == chosen.choice.id }
+    if need.chosen is some(chosen) { other[at].yarn?.id == chosen.offer.id }
   }
 
   prove every at, need in needs { is_matched(other[at], need, candidates) } by {

@@ -44,16 +44,27 @@ pub fn match_sizes(
   within: Length?,
   selection: Selection = Selection {},
 ) -> List<SizeMatch> {
+  // ### What each color is given
+  // Every color of every size is in the answer, with a yarn and lots that the rules allow. `fills`
+  // has the rules on strands, on mixing dye lots, on gauge and on how much a lot can give.
   claim result.size == design.sizes.size
-
-  // Every color of every size is in the answer, with a yarn and lots that the rules allow.
   claim every at, size in design.sizes {
     result[at].name == size.name and fills(result[at].colors, size, design, stash)
   }
 
+  // No yarn is assigned to two colors.
+  claim if are_distinct(stash) {
+    every size in result { allocation.shares_no_yarn(size.colors) }
+  }
+
+  // She's never offered meters that a project holds.
+  claim every size in result { leaves_held_meters(size.colors, stash) }
+
+  // ### Her choices
   // A yarn that she chose goes to that color, and the others only get yarns that she asked about.
   claim every size in result { are_as_selected(size.colors, selection) }
 
+  // ### What she lacks
   // She's told the fewest meters that she lacks, so if her yarn is enough, she's told so. A choice
   // is by id, so it only means one yarn if the ids differ.
   claim every at, size in design.sizes {
@@ -71,6 +82,7 @@ pub fn match_sizes(
       }
   }
 
+  // A miss is near unless it's past her limit, or a tenth of what's needed if she gave none.
   claim every size in result { (size.verdict == :too_short) == is_far(size, within) }
 
   // Unless she set a limit, she misses no size for which she's given nine tenths of the yarn, and
@@ -81,40 +93,7 @@ pub fn match_sizes(
     }
   }
 
-  // Dye lots are only mixed where the designer allows it.
-  claim every size in result {
-    every color in size.colors {
-      color.lots.size <= 1
-        or design.colors.any(own => own.name == color.color and own.allows_mixing)
-    }
-  }
-
-  // Each strand needs the designer's whole length.
-  claim every at, size in result {
-    every color in size.colors {
-      design.sizes[at].meters.get(color.color) is some(meters)
-        and color.needed_meters == meters * (color.yarn?.fabric.strands else 1)
-    }
-  }
-
-  // No yarn is assigned to two colors.
-  claim if are_distinct(stash) {
-    every size in result { allocation.shares_no_yarn(size.colors) }
-  }
-
-  // What's assigned is at the pattern's gauge, and is in her stash.
-  claim every size in result {
-    every color in size.colors {
-      if color.yarn is some(offer) {
-        off_by(offer.fabric, design.gauge) <= design.gauge_tolerance.units
-          and any yarn in stash { yarn.id == offer.id and Supply.of(yarn).covers(color.lots) }
-      }
-    }
-  }
-
-  // She's never offered meters that a project holds.
-  claim every size in result { leaves_held_meters(size.colors, stash) }
-
+  // ### Gauges
   // She's never offered an estimate for a yarn that she has knitted to the pattern's gauge.
   claim every size in result { overlooks_no_swatch(size.colors, design, stash) }
 
@@ -142,12 +121,6 @@ pub fn match_sizes(
     spec others = unchosen(candidates, needs)
     proof unchosen_miss_nothing(candidates, needs, design, stash, selection)
     proof sound_allotments_fill(found.colors, needs, others, size, design, stash, selection)
-    prove every color in found.colors {
-      if color.yarn is some(offer) {
-        any yarn in stash { yarn.id == offer.id and Supply.of(yarn).covers(color.lots) }
-      }
-    }
-
     proof fills_leave_held_meters(found.colors, size, design, stash)
     proof fills_follow_swatches(found.colors, found.gauge_source, size, design, stash)
     prove if selection.chosen.is_empty() or are_distinct(stash) {
@@ -245,17 +218,8 @@ fn chosen_candidate(design: Design, stash: [Yarn], yarn_id: Int) -> Candidate {
 
 // Leaves out the colors that this size doesn't use.
 fn needs_of(design: Design, size: PatternSize, stash: [Yarn], selection: Selection) -> List<Need> {
-  claim every need in result {
-    size.meters.get(need.color) == need.meters
-      and design.colors.any(
-        color => color.name == need.color and color.allows_mixing == need.allows_mixing
-      )
-  }
-
-  claim every color in design.colors {
-    size.meters.get(color.name) == 0 or result.any(need => need.color == color.name)
-  }
-
+  // `are_needs_of` would let a color with no length pass for one that isn't used.
+  claim every color in design.colors { size.meters.has(color.name) }
   claim are_needs_of(result, design, size)
   claim carry_choices(result, design, stash, selection)
   claim every need in result {

@@ -36,11 +36,14 @@ pub spec fn is_allowed(
   stash: [Yarn],
 ) -> Bool {
   allotment.color == color.name
+    // Each strand needs the designer's whole length.
     and allotment.needed_meters.units
       == entered_length(size, color) * (allotment.yarn?.fabric.strands else 1)
     and allotment.lots.sum(portion => portion.meters) + allotment.short_meters
       == allotment.needed_meters
+    // Dye lots are only mixed where the designer allows it.
     and (color.allows_mixing or allotment.lots.size <= 1)
+    // What's assigned is in her stash, and is at the pattern's gauge.
     and if allotment.yarn is some(offer) {
       any yarn in stash {
         yarn.id == offer.id

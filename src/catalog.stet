@@ -9,6 +9,7 @@ import server/owned
 import server/row
 import ./access { Knitter, Login, PatternRow }
 import ./design { Design }
+import ./refusals { bad_field }
 import ./routes
 
 pub fn add_routes(edit router: http.Router<Login>) {
@@ -57,7 +58,7 @@ fn show_pattern(_: Knitter, edit tx: Tx, id: Int) -> Pattern { load_pattern(edit
 
 // `replaced` is the pattern that this design will replace, which may have the same name.
 fn check_design(edit tx: Tx, designer: Staff<Login>, design: Design, replaced: Int?) {
-  if design.flaw() is some(flaw) { _ = error.check_field<Int>(flaw.field, none, flaw.message) }
+  if design.flaw() is some(flaw) { fail bad_field(flaw.field, flaw.message) }
 
   namesake = tx.one<Int>("""
     select id from {access.patterns_for_designer(designer)}

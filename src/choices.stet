@@ -4,6 +4,7 @@ import server/db { Tx }
 import ./access { Knitter }
 import ./design { Design }
 import ./matching { Selection }
+import ./refusals { bad_field }
 import ./stash
 import ./yarn { Yarn }
 
@@ -33,11 +34,11 @@ pub fn select(design: Design, choices: [Use], only: [Int], field: Str) -> Select
   var chosen = Map<Text, Int>()
   for choice in choices {
     if not design.colors.any(color => color.name == choice.color) {
-      _ = error.check_field<Int>(field, none, "must spell each color as the pattern does")
+      fail bad_field(field, "must spell each color as the pattern does")
     }
 
     if chosen.any((color, yarn_id) => color == choice.color or yarn_id == choice.yarn_id) {
-      _ = error.check_field<Int>(field, none, "can't have a color or a yarn twice")
+      fail bad_field(field, "can't have a color or a yarn twice")
     }
 
     chosen[choice.color] = choice.yarn_id

@@ -11,6 +11,7 @@ import server/http { Input }
 import server/marks
 import server/verbs { Caller }
 import ./access { Login }
+import ./refusals { bad_field }
 
 // ## The kinds of route
 // W is the handler's first parameter, and `..A` stands for those that are read from the request.
@@ -79,7 +80,7 @@ fn refuse_unread(sent: http.Sent, taken: Taken) {
   (_, query_string) = sent.request.target().cut('?')
   for param in url.parse_query(query_string else "") {
     if not taken.query_names.has(param.name) {
-      _ = error.check_field<Int>(param.name, none, "isn't a query name that this route takes")
+      fail bad_field(param.name, "isn't a query name that this route takes")
     }
   }
 

@@ -25,6 +25,8 @@ pub type Login { id: Text, token_hash: [u8; 32]? }
   // A stored token would outlast a change of the setting, so none signs in to her account.
   claim (@id == designer_id) == (@token_hash is none)
 
+fn Login.is_designer(self) -> Bool { @id == designer_id }
+
 data TokenOwner is Row { id: Int }
 
 pub fn sign_in(request: http.SignInRequest, designer_token: keys.Key) -> auth.SignIn<Login> {
@@ -62,6 +64,8 @@ pub Knitter is verbs.Caller<Login> {
   checks = ["current token"]
   fn admit(take by: SignedIn<Login>, _given: (), edit tx: Tx) -> Knitter {
     owner = by.owner()
+
+    // The designer's token can't be replaced while the server runs, and has no hash to look for.
     if by.id.token_hash is some(hash) {
       _ = tx.one<Int>("select id from {Knitters.readable(owner)} where token_hash = {hash}")
         else fail error.new(401, "That token has been replaced.", code: "token_replaced")
@@ -77,7 +81,7 @@ pub check TokenHolder { me: Knitter }
 pub TokenHolder is verbs.Caller<Login> {
   checks = ["current token", "not the designer"]
   fn admit(take by: SignedIn<Login>, _given: (), edit tx: Tx) -> TokenHolder {
-    if by.id.token_hash is none {
+    if by.id.is_designer() {
       fail error.forbidden("The designer's token only changes by its setting.")
     }
 

@@ -2,7 +2,6 @@
 // parameters don't read. package.stet keeps any route from being added another way.
 import error
 import format
-import json
 import serving
 import type_parts
 import url
@@ -89,8 +88,14 @@ fn refuse_unread(sent: http.Sent, taken: Taken) {
   }
 }
 
-fn says_nothing(body: [u8]) -> Bool {
-  body.is_empty() or json.try_decode<Map<Text, Bool>>(body.utf8_lossy()) == Map()
+// Many clients send `{}` when they have nothing to send. It may have white space in or around it.
+fn says_nothing(body: [u8]) -> Bool { body.is_empty() or is_empty_object(body) }
+
+const json_space = ascii_set(" \t\n\r")
+
+fn is_empty_object(body: [u8]) -> Bool {
+  after_brace = body.trim_chars(json_space).strip_prefix("\{") else return false
+  after_brace.trim_chars(json_space) == "}".bytes
 }
 
 // ## What a handler reads

@@ -1,4 +1,5 @@
 // What holds on every route: no part of a request is ignored, and a replaced token does nothing.
+import json
 import keys { KeyChecks }
 import tasks
 import server/scenarios { Reply, TestClient, anonymous, wait }
@@ -52,6 +53,32 @@ test "a body is refused where none is taken, unless it's empty or an empty objec
     expect ann.post("{project}/finish", `{}`).status() == 204
     expect lots(ann, navy) == "A 25.00 g, 50.00 m free"
   })
+}
+
+test "an empty object is just what a JSON reader takes for one" {
+  pieces: [Str] = [
+    "",
+    "\{",
+    "}",
+    " ",
+    "\t",
+    "\n",
+    "\r",
+    "\u{b}",
+    "\u{c}",
+    "\u{a0}",
+    "\u{feff}",
+    "\0",
+    ",",
+  ]
+  for before in pieces {
+    for inside in pieces {
+      for after in pieces {
+        body = "{before}\{{inside}}{after}"
+        expect is_empty_object(body) == (json.try_decode<Map<Text, Bool>>(body) == Map())
+      }
+    }
+  }
 }
 
 test "each list takes a limit from 1 up to its own largest" {

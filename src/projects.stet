@@ -2,7 +2,6 @@
 import error
 import json { AsText, Json, RawJson }
 import sql { Row }
-import unicode
 import server/db { Page, Tx }
 import server/http { Created }
 import server/owned
@@ -14,8 +13,9 @@ import ./catalog
 import ./choices { Use }
 import ./design { Design }
 import ./fabric { Source }
+import ./holds { Hold }
 import ./matching { SizeMatch }
-import ./measures { Amount, Length, Weight }
+import ./measures { Length, Weight }
 import ./names { Name }
 import ./resizing
 import ./routes
@@ -72,17 +72,6 @@ fn match_wanted_size(edit tx: Tx, me: Knitter, design: Design, new: NewProject) 
   matching.match_sizes(Design { ..design, sizes: [design.sizes[at]] }, yarns, none, selection)[0]
 }
 
-data Hold is Row { yarn_id: Int, dye_lot_key: Text, meters: Amount }
-
-// A project holds just what it shows.
-fn holds_for(colors: [Allotment]) -> List<Hold> {
-  colors.flat_map(color => color.lots.map(portion => Hold {
-    yarn_id: color.yarn?.id else panic("a color only draws on its yarn"),
-    dye_lot_key: unicode.name_key(portion.dye_lot),
-    meters: portion.meters,
-  }))
-}
-
 data Retry is http.Header { idempotency_key: Text? }
 
 // Keys have to last a day. The extra hour is for slow replies, and clocks that disagree.
@@ -115,7 +104,7 @@ fn start_project(
 // Returns its id.
 fn add_project(edit tx: Tx, me: Knitter, new: NewProject) -> Int {
   // Nobody casts on and then runs out.
-  claim before holds_for(colors) {
+  claim before holds.add(_, _, _, colors) {
     every color in colors {
       color.lots.sum(portion => portion.meters) == color.needed_meters
     }
@@ -135,7 +124,7 @@ fn add_project(edit tx: Tx, me: Knitter, new: NewProject) -> Int {
     values ({new.pattern_id}, {design.name}, {size.name}, {gauge_source}, {colors}, {mixing}::text[])
     returning id
     """))
-  _ = tx.insert_all(access.own_holds(me).under_parent(id), holds_for(size.colors))
+  holds.add(edit tx, me, id, size.colors)
   id
 }
 
@@ -150,7 +139,7 @@ data Plan is Row { id: Int, colors: Text, mixing_colors: List<Text> }
 
 fn change_length(me: Knitter, edit tx: Tx, id: Int, new: NewLength) -> Project {
   // A change is only saved with all the meters that the color now needs.
-  claim before holds_for(saved) {
+  claim before holds.add(_, _, _, saved) {
     every color in saved {
       color.lots.sum(portion => portion.meters) == color.needed_meters
         and color.color == new.color
@@ -177,10 +166,7 @@ fn change_length(me: Knitter, edit tx: Tx, id: Int, new: NewLength) -> Project {
     fail error.conflict("You lack {changed.short_meters} m of {source}.", code: "not_enough_yarn")
   }
 
-  // No other color has this yarn, so its holds are this color's.
-  tx.execute("delete from {access.own_holds(me)} where project_id = {id} and yarn_id = {yarn_id}")
-  _ = tx.insert_all(access.own_holds(me).under_parent(id), holds_for([changed]))
-
+  holds.replace_color(edit tx, me, id, changed)
   colors[at] = changed
   row.required(tx.execute_one<Project>("""
     update {access.own_projects(me)} set colors = {AsText(json.encode_raw(colors))}

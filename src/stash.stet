@@ -9,6 +9,7 @@ import server/http { Created, WithSlashes }
 import server/owned
 import server/row
 import ./access { Knitter, Login }
+import ./holds
 import ./measures { Amount, Density, Meters, Weight }
 import ./names { Name, look_key }
 import ./routes
@@ -30,7 +31,6 @@ pub fn add_routes(edit router: http.Router<Login>) {
 
 data YarnRow is Row { id: Int, label: Label }
 data LotRow is Row { yarn_id: Int, dye_lot_key: Text, lot: Lot }
-data HeldRow is Row { yarn_id: Int, dye_lot_key: Text, meters: Amount }
 data SwatchRow is Row { yarn_id: Int, swatch: Swatch }
 
 // Adds what's recorded under each of these yarns.
@@ -39,12 +39,7 @@ fn load_details(edit tx: Tx, me: Knitter, rows: [YarnRow]) -> List<Yarn> {
 
   var yarns = Map.of(rows, each => (each.id, Yarn { id: each.id, label: each.label }))
   ids = yarns.keys()
-
-  totals = tx.all<HeldRow>("""
-    select yarn_id, dye_lot_key, sum(meters) as meters from {access.own_holds(me)}
-    where yarn_id = any({ids}) group by yarn_id, dye_lot_key
-    """)
-  held = Map.of(totals, total => ((total.yarn_id, total.dye_lot_key), total.meters))
+  held = holds.totals(edit tx, me, ids)
 
   lots = tx.all<LotRow>("""
     select * from {access.own_lots(me)} where yarn_id = any({ids}) order by grams desc, dye_lot_key

@@ -25,7 +25,11 @@ pub data Allotment {
   short_meters: Amount,
 }
 
-pub Allotment is Json { writes_null = true }
+// A project saves its colors in this form, so it has to go on reading what earlier releases wrote.
+pub Allotment is Json {
+  writes_null = true
+  is_saved = true
+}
 
 // ## The rules, for proofs
 

@@ -15,7 +15,7 @@ import ./design { Design }
 import ./fabric { Source }
 import ./holds { Hold }
 import ./matching { SizeMatch }
-import ./measures { Length, Weight }
+import ./measures { Amount, Length, Weight }
 import ./names { Name }
 import ./resizing
 import ./routes
@@ -32,15 +32,24 @@ pub fn add_routes(edit router: http.Router<Login>) {
   routes.change(edit router, "POST /projects/:id/finish", finish_project)
 }
 
+// The colors that the report would have had, with any lengths that she has changed. They stay JSON
+// until one is changed, since decoding a page of projects just to send it would be slow.
+type SavedColors = AsText<RawJson>
+
+fn encode_colors(colors: [Allotment]) -> SavedColors { AsText(json.encode_raw(colors)) }
+
+fn decode_colors(saved: SavedColors) -> List<Allotment> {
+  json.try_decode<List<Allotment>>(saved.value.text()) else panic("they were saved as that type")
+}
+
 // All of this is copied when she starts, so later changes to the pattern or her yarn don't show.
-// `colors` is the JSON that the report would have had, with any lengths that she has changed.
 data Project is Json, Row {
   id: Int,
   pattern_id: Int,
   name: Name,
   size: Name,
   gauge_source: Source,
-  colors: AsText<RawJson>,
+  colors: SavedColors,
 }
 
 fn list_projects(me: Knitter, edit tx: Tx, paging: owned.Wanted<100>) -> Page<Project> {
@@ -117,7 +126,7 @@ fn add_project(edit tx: Tx, me: Knitter, new: NewProject) -> Int {
   }
 
   gauge_source = size.gauge_source else panic("every size uses a color, which has its yarn")
-  colors = AsText(json.encode_raw(size.colors))
+  colors = encode_colors(size.colors)
   mixing = design.colors.filter(color => color.allows_mixing).map(color => color.name)
   id = row.required(tx.execute_one<Int>("""
     insert into {access.own_projects(me)} (pattern_id, name, size, gauge_source, colors, mixing_colors)
@@ -133,45 +142,61 @@ fn add_project(edit tx: Tx, me: Knitter, new: NewProject) -> Int {
 type PositiveLength = Length where it > 0
 data NewLength is Json { color: Text, meters: PositiveLength }
 
-// What a change needs of a project. `colors` may have been written by an earlier release, so
-// Allotment has to go on reading that JSON.
-data Plan is Row { id: Int, colors: Text, mixing_colors: List<Text> }
+// A project, and the colors that the designer allowed to mix when it was started.
+data ProjectWithMixing is Row { project: Project, mixing_colors: List<Text> }
+
+// Returns the color at its new length, or fails if too little of its yarn is free.
+fn resize_from_stash(
+  edit tx: Tx,
+  me: Knitter,
+  color: Allotment,
+  meters: Length,
+  allows_mixing: Bool,
+) -> Allotment {
+  yarn_id = color.yarn?.id else panic("a project's color has its yarn")
+  supply = Supply.of(stash.load_stash(edit tx, me, [yarn_id])[0])
+  resized = resizing.resize(color, meters, supply, allows_mixing)
+  if resized.short_meters > 0 { fail too_little_free(resized.short_meters, allows_mixing) }
+  resized
+}
+
+fn too_little_free(short_meters: Amount, allows_mixing: Bool) -> error.Error {
+  source: Literal = if allows_mixing {
+    "that yarn"
+  } else {
+    "that dye lot, and the color can't mix lots"
+  }
+
+  error.conflict("You lack {short_meters} m of {source}.", code: "not_enough_yarn")
+}
+
+// Saves a change to the color that's `at` this position, in both what's held and what's shown.
+fn save_change(edit tx: Tx, me: Knitter, id: Int, colors: [Allotment], at: Size) -> SavedColors {
+  holds.replace_color(edit tx, me, id, colors[at])
+  saved = encode_colors(colors)
+  tx.must_change("update {access.own_projects(me)} set colors = {saved} where id = {id}")
+  saved
+}
 
 fn change_length(me: Knitter, edit tx: Tx, id: Int, new: NewLength) -> Project {
   // A change is only saved with all the meters that the color now needs.
-  claim before holds.add(_, _, _, saved) {
-    every color in saved {
+  claim before holds.add(_, _, _, held) {
+    every color in held {
       color.lots.sum(portion => portion.meters) == color.needed_meters
         and color.color == new.color
         and color.needed_meters == new.meters * (color.yarn?.fabric.strands else 1)
     }
   }
 
-  plan = error.found(tx.find<Plan>(access.own_projects(me), id))
-  var colors = json.try_decode<List<Allotment>>(plan.colors) else panic("it was saved as that type")
+  stored = error.found(tx.find<ProjectWithMixing>(access.own_projects(me), id))
+  var colors = decode_colors(stored.project.colors)
   named = colors.find_where(each => each.color == new.color)
   at = error.check_field("color", named, "must be one of the project's colors")
 
-  yarn_id = colors[at].yarn?.id else panic("a project's color has its yarn")
-  supply = Supply.of(stash.load_stash(edit tx, me, [yarn_id])[0])
-  allows_mixing = plan.mixing_colors.has(new.color)
-  changed = resizing.resize(colors[at], new.meters, supply, allows_mixing)
-  if changed.short_meters > 0 {
-    source: Literal = if allows_mixing {
-      "that yarn"
-    } else {
-      "that dye lot, and the color can't mix lots"
-    }
-
-    fail error.conflict("You lack {changed.short_meters} m of {source}.", code: "not_enough_yarn")
-  }
-
-  holds.replace_color(edit tx, me, id, changed)
-  colors[at] = changed
-  row.required(tx.execute_one<Project>("""
-    update {access.own_projects(me)} set colors = {AsText(json.encode_raw(colors))}
-    where id = {id} returning *
-    """))
+  allows_mixing = stored.mixing_colors.has(new.color)
+  colors[at] = resize_from_stash(edit tx, me, colors[at], new.meters, allows_mixing)
+  saved = save_change(edit tx, me, id, colors, at)
+  Project { ..stored.project, colors: saved }
 }
 
 // ## Ending

@@ -4,10 +4,11 @@ import unicode
 import server/db { Tx }
 import ./access { Knitter }
 import ./allocation { Allotment }
-import ./measures { Amount }
+import ./measures { Amount, Weight }
+import ./yarn { Label }
 
 // What's set aside of one dye lot.
-pub data Hold is Row { yarn_id: Int, dye_lot_key: Text, meters: Amount }
+data Hold is Row { yarn_id: Int, dye_lot_key: Text, meters: Amount }
 
 // A project holds just what it shows.
 fn holds_for(colors: [Allotment]) -> List<Hold> {
@@ -40,4 +41,23 @@ pub fn totals(edit tx: Tx, me: Knitter, yarn_ids: [Int]) -> Map<(Int, Text), Amo
     where yarn_id = any({yarn_ids}) group by yarn_id, dye_lot_key
     """)
   Map.of(sums, sum => ((sum.yarn_id, sum.dye_lot_key), sum.meters))
+}
+
+data HeldLot is Row { hold: Hold, grams: Weight, label: Label }
+
+// Takes what a project holds off its lots' weights. The project has to be deleted in the same
+// transaction, or it would still hold those meters.
+pub fn use_up(edit tx: Tx, me: Knitter, project_id: Int) {
+  lots = tx.all<HeldLot>("""
+    select * from {access.own_holds(me)}
+    join {access.own_lots(me)} using (yarn_id, dye_lot_key)
+    join {access.own_yarns(me)} on yarn.id = yarn_id
+    where project_id = {project_id}
+    """)
+  for lot in lots {
+    tx.must_change("""
+      update {access.own_lots(me)} set grams = {lot.label.weight_after(lot.grams, lot.hold.meters)}
+      where yarn_id = {lot.hold.yarn_id} and dye_lot_key = {lot.hold.dye_lot_key}
+      """)
+  }
 }

@@ -13,15 +13,14 @@ import ./catalog
 import ./choices { Use }
 import ./design { Design }
 import ./fabric { Source }
-import ./holds { Hold }
+import ./holds
 import ./matching { SizeMatch }
-import ./measures { Amount, Length, Weight }
+import ./measures { Amount, Length }
 import ./names { Name }
 import ./resizing
 import ./routes
 import ./stash
 import ./supply { Supply }
-import ./yarn { Label }
 
 pub fn add_routes(edit router: http.Router<Login>) {
   routes.query(edit router, "GET /projects", list_projects)
@@ -201,26 +200,14 @@ fn change_length(me: Knitter, edit tx: Tx, id: Int, new: NewLength) -> Project {
 
 // ## Ending
 
-// Its holds are deleted with it.
-fn give_up_project(me: Knitter, edit tx: Tx, id: Int) {
+// However a project ends, it's deleted, and its holds go with it. It's a 404 if it isn't hers.
+fn delete_project(edit tx: Tx, me: Knitter, id: Int) {
   tx.must_change("delete from {access.own_projects(me)} where id = {id}")
 }
 
-data HeldLot is Row { hold: Hold, grams: Weight, label: Label }
+fn give_up_project(me: Knitter, edit tx: Tx, id: Int) { delete_project(edit tx, me, id) }
 
 fn finish_project(me: Knitter, edit tx: Tx, id: Int) {
-  lots = tx.all<HeldLot>("""
-    select * from {access.own_holds(me)}
-    join {access.own_lots(me)} using (yarn_id, dye_lot_key)
-    join {access.own_yarns(me)} on yarn.id = yarn_id
-    where project_id = {id}
-    """)
-  for lot in lots {
-    tx.must_change("""
-      update {access.own_lots(me)} set grams = {lot.label.weight_after(lot.grams, lot.hold.meters)}
-      where yarn_id = {lot.hold.yarn_id} and dye_lot_key = {lot.hold.dye_lot_key}
-      """)
-  }
-
-  give_up_project(me, edit tx, id)
+  holds.use_up(edit tx, me, id)
+  delete_project(edit tx, me, id)
 }

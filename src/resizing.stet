@@ -40,9 +40,10 @@ spec fn is_available(dye_lot: Name, meters: Amount, shown: [Portion], supply: Su
 }
 
 spec fn is_drawn_from(portion: Portion, stakes: [Stake], extra: Amount) -> Bool {
-  stake = stakes.get(portion.at) else return false
-  portion.dye_lot == stake.dye_lot
-    and 0 < portion.meters.units <= stake.held.units + min(extra, stake.free).units
+  any stake in stakes {
+    portion.dye_lot == stake.dye_lot
+      and 0 < portion.meters.units <= stake.held.units + min(extra, stake.free).units
+  }
 }
 
 // ## Resizing
@@ -94,7 +95,7 @@ fn redraw(stakes: [Stake], kept: Amount, extra: Amount) -> List<Portion> {
 
     (stays, added) = (min(to_keep, stake.held), min(to_add, stake.free))
     if stays + added > 0 {
-      portions.push(Portion { at, dye_lot: stake.dye_lot, meters: stays + added })
+      portions.push(Portion { dye_lot: stake.dye_lot, meters: stays + added })
     }
 
     to_keep -= stays

@@ -16,8 +16,10 @@ pub type Supply {
   claim every lot in @lots { lot.meters <= @longest }
   claim @longest == 0 or @lots.any(lot => lot.meters == @longest)
 
-// What's taken from the dye lot that's `at` this position in the supply.
-pub data Portion { at: Size = 0, dye_lot: Name, meters: Amount }
+// What's taken from one dye lot. `at` is the lot's position in the supply that `draw` took it from,
+// which is how a match's claims tell lots apart. It's only for those proofs: it isn't sent or
+// saved, and code can't read it. A project's portions go by `dye_lot` alone.
+pub data Portion { at: ProofOnly<Size> = proof_only(0), dye_lot: Name, meters: Amount }
 pub Portion is Json { skip at }
 
 // Whether these portions are really there: each is within its lot, and no lot gives two.
@@ -70,7 +72,7 @@ pub fn Supply.draw(self, wanted: Amount, allows_mixing: Bool) -> List<Portion> {
   if meters == 0 { return [] }
   at = @lots.find_min_by(lot => (lot.meters < meters, lot.meters))
     else panic("a supply with some length has a lot")
-  [Portion { at, dye_lot: @lots[at].name, meters }]
+  [Portion { at: proof_only(at), dye_lot: @lots[at].name, meters }]
 }
 
 // Uses up the lots in their order.
@@ -85,7 +87,10 @@ fn Supply.draw_mixed(self, wanted: Amount) -> List<Portion> {
     invariant wanted - left == min(wanted, @lots[..at].sum(each => each.meters))
 
     meters = min(left, lot.meters)
-    if meters > 0 { portions.push(Portion { at, dye_lot: lot.name, meters }) }
+    if meters > 0 {
+      portions.push(Portion { at: proof_only(at), dye_lot: lot.name, meters })
+    }
+
     left -= meters
   }
 

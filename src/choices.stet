@@ -53,12 +53,7 @@ pub fn load_yarns(edit tx: Tx, me: Knitter, design: Design, selection: Selection
   claim if succeeds { yarn.are_distinct(result) }
 
   chosen = selection.chosen.values()
-  wanted = if selection.only.is_empty() { [] } else { selection.only + chosen }
-  yarns = stash.load_stash(edit tx, me, wanted)
-  if not chosen.all(id => yarns.any(own => own.id == id)) {
-    fail error.not_found("One of those yarns wasn't found.")
-  }
-
+  yarns = stash.load_stash(edit tx, me, selection.only, also: chosen)
   for own in yarns {
     if chosen.has(own.id) and not matching.check_gauge(design, own).fits {
       fail error.conflict("Yarn {own.id} doesn't fit the pattern's gauge.", code: "off_gauge")

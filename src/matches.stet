@@ -69,7 +69,7 @@ fn list_matches(
   question: Question,
   paging: Paging,
 ) -> Page<Listed> {
-  claim before stash.load_stash(_, _, only) { only == question.yarn_id }
+  claim before stash.load_stash(_, _, only, also) { only == question.yarn_id and also.is_empty() }
   claim before matching.match_sizes(_, _, within, _) { within == question.within_meters }
 
   (patterns, yarns) = db.snapshot(tx => {

@@ -69,14 +69,18 @@ fn load_yarn(edit tx: Tx, me: Knitter, id: Int) -> Yarn {
   load_details(edit tx, me, [stored])[0]
 }
 
-// Returns the yarns with these ids, or all of hers if there are no ids. Each is returned once.
-pub fn load_stash(edit tx: Tx, me: Knitter, only: [Int]) -> List<Yarn> {
+// Returns the yarns in `only`, or all of hers if that's empty, and those in `also`. Each is
+// returned once, and any that's named has to be hers.
+pub fn load_stash(edit tx: Tx, me: Knitter, only: [Int], also: [Int] = []) -> List<Yarn> {
   claim if succeeds { yarn.are_distinct(result) }
 
+  named = only + also
   rows = tx.all<YarnRow>("""
-    select * from {access.own_yarns(me)} where {only.is_empty()} or id = any({only}) order by id
+    select * from {access.own_yarns(me)} where {only.is_empty()} or id = any({named}) order by id
     """)
-  if rows.size < Set.of(only).size { fail error.not_found("One of those yarns wasn't found.") }
+  found = Set.of(rows.map(stored => stored.id))
+  if not named.all(id => found.has(id)) { fail error.not_found("One of those yarns wasn't found.") }
+
   var yarns = load_details(edit tx, me, rows)
 
   // Mixed lots are used in this order. The sort is stable, so ties stay heaviest first.

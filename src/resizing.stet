@@ -105,8 +105,8 @@ fn redraw(stakes: [Stake], kept: Amount, extra: Amount) -> List<Portion> {
   portions
 }
 
-// `meters` is for a single strand, and `supply` is what's free of the color's yarn, in the order
-// that its lots are mixed in. The result has `short_meters` if there isn't enough.
+// `meters` is for a single strand, and `supply` is what's free of the color's yarn, in the order of
+// `supply.sort_for_mixing`. The result has `short_meters` if there isn't enough.
 pub fn resize(color: Allotment, meters: Length, supply: Supply, allows_mixing: Bool) -> Allotment {
   // It keeps its yarn, and each strand needs the whole length.
   claim result.color == color.color and result.yarn == color.yarn

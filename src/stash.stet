@@ -13,6 +13,7 @@ import ./holds
 import ./measures { Amount, Density, Meters, Weight }
 import ./names { Name, look_key }
 import ./routes
+import ./supply
 import ./yarn { Label, Lot, NeedleSize, Strands, Swatch, Yarn }
 
 pub fn add_routes(edit router: http.Router<Login>) {
@@ -41,6 +42,7 @@ fn load_details(edit tx: Tx, me: Knitter, rows: [YarnRow]) -> List<Yarn> {
   ids = yarns.keys()
   held = holds.totals(edit tx, me, ids)
 
+  // They're listed heaviest first and then by name, which `supply.sort_for_mixing` keeps for a tie.
   lots = tx.all<LotRow>("""
     select * from {access.own_lots(me)} where yarn_id = any({ids}) order by grams desc, dye_lot_key
     """)
@@ -70,7 +72,7 @@ fn load_yarn(edit tx: Tx, me: Knitter, id: Int) -> Yarn {
 }
 
 // Returns the yarns in `only`, or all of hers if that's empty, and those in `also`. Each is
-// returned once, and any that's named has to be hers.
+// returned once, with its lots in the order that they're mixed in. Any that's named has to be hers.
 pub fn load_stash(edit tx: Tx, me: Knitter, only: [Int], also: [Int] = []) -> List<Yarn> {
   claim if succeeds { yarn.are_distinct(result) }
 
@@ -82,9 +84,7 @@ pub fn load_stash(edit tx: Tx, me: Knitter, only: [Int], also: [Int] = []) -> Li
   if not named.all(id => found.has(id)) { fail error.not_found("One of those yarns wasn't found.") }
 
   var yarns = load_details(edit tx, me, rows)
-
-  // Mixed lots are used in this order. The sort is stable, so ties stay heaviest first.
-  for edit own in yarns { own.lots.sort_by(lot => -own.label.free_length(lot).units) }
+  for edit own in yarns { supply.sort_for_mixing(edit own) }
   yarns
 }
 

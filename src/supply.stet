@@ -34,6 +34,16 @@ pub spec fn Supply.covers(self, portions: [Portion]) -> Bool {
     }
 }
 
+// Puts a yarn's lots in the order that they're mixed in: the most free meters first, then the
+// heavier, and then by name. `draw` and `resizing.resize` go through a supply in the order that its
+// yarn had, so `stash.load_stash` calls this, once for all the patterns that it's matched to.
+//
+// The database's collation orders the names, so lots of one weight have to come in that order
+// already. The sort is stable, and keeps it.
+pub fn sort_for_mixing(edit own: Yarn) {
+  own.lots.sort_by(lot => (-own.label.free_length(lot).units, -lot.grams.units))
+}
+
 pub fn Supply.of(yarn: Yarn) -> Supply {
   claim result.lots.size == yarn.lots.size
   claim every at, lot in yarn.lots {
@@ -75,7 +85,7 @@ pub fn Supply.draw(self, wanted: Amount, allows_mixing: Bool) -> List<Portion> {
   [Portion { at: proof_only(at), dye_lot: @lots[at].name, meters }]
 }
 
-// Uses up the lots in their order.
+// Uses up the lots in their order, which comes from `sort_for_mixing`.
 fn Supply.draw_mixed(self, wanted: Amount) -> List<Portion> {
   claim @covers(result)
   claim result.sum(portion => portion.meters) == min(wanted, @total)

@@ -36,6 +36,21 @@ test "with mixing, lots are used up until there's enough" {
   expect supply_of([60, 70, 50]).usable(true) == 180
 }
 
+test "lots are mixed with the most free meters first, then the heavier, and then as they came" {
+  label = Label { name: "DK", color: "navy", ball_grams: 1, ball_meters: 1, label_gauge: none }
+  lots: List<Lot> = [
+    Lot { dye_lot: "mostly held", grams: 90, held: 80 },
+    Lot { dye_lot: "b", grams: 20 },
+    Lot { dye_lot: "C", grams: 20 },
+    Lot { dye_lot: "heavier", grams: 50, held: 30 },
+    Lot { dye_lot: "most free", grams: 21 },
+  ]
+
+  var own = Yarn { id: 1, label, lots }
+  sort_for_mixing(edit own)
+  expect own.lots.map(lot => lot.dye_lot) == ["most free", "heavier", "b", "C", "mostly held"]
+}
+
 test "nothing comes from a yarn that's used up" {
   allows_mixing = each(false, true)
   expect drawn([], 100, allows_mixing) == "" and drawn([0], 100, allows_mixing) == ""

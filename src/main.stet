@@ -16,7 +16,9 @@ import ./knitters
 import ./matches
 import ./matching
 import ./projects
-import ./stash
+import ./stash/lots
+import ./stash/swatches
+import ./stash/yarns
 import ./yarn
 
 // No route matches a stash that has a yarn in it twice, which could then go to two colors.
@@ -25,7 +27,9 @@ claim before matching.match_sizes(_, yarns, _, _) { yarn.are_distinct(yarns) }
 fn add_routes(edit router: http.Router<Login>) {
   knitters.add_routes(edit router)
   catalog.add_routes(edit router)
-  stash.add_routes(edit router)
+  yarns.add_routes(edit router)
+  lots.add_routes(edit router)
+  swatches.add_routes(edit router)
   matches.add_routes(edit router)
   projects.add_routes(edit router)
   kept_replies.delete_when_expired(edit router)

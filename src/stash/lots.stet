@@ -43,7 +43,7 @@ fn weigh_lot(
   weighing: Weighing,
 ) -> YarnView {
   name = error.check_field("dye_lot", Name.of(dye_lot.text), "must have 1 to 100 characters")
-  duplicates.refuse_look_alike(edit tx, me, id, name)
+  duplicates.refuse_duplicate_lot(edit tx, me, id, name)
   if not weighing.includes_projects { refuse_leftovers(edit tx, me, id, name, weighing.grams) }
   tx.execute("""
     insert into {access.own_lots(me).under_parent(id)} (dye_lot, dye_lot_key, grams)

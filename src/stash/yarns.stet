@@ -26,7 +26,7 @@ fn list_yarns(me: Knitter, edit tx: Tx, paging: Paging) -> Page<YarnView> {
 fn show_yarn(me: Knitter, edit tx: Tx, id: Int) -> YarnView { replies.show(edit tx, me, id) }
 
 fn add_yarn(me: Knitter, edit tx: Tx, label: Label) -> Created<YarnView> {
-  duplicates.refuse_duplicate(edit tx, me, label, replaced: none)
+  duplicates.refuse_duplicate_yarn(edit tx, me, label, replaced: none)
   id = row.required(tx.execute_one<Int>("""
     insert into {access.own_yarns(me)}
       (name, name_key, color, color_key, ball_grams, ball_meters, label_gauge)
@@ -39,7 +39,7 @@ fn add_yarn(me: Knitter, edit tx: Tx, label: Label) -> Created<YarnView> {
 }
 
 fn replace_label(me: Knitter, edit tx: Tx, id: Int, label: Label) -> YarnView {
-  duplicates.refuse_duplicate(edit tx, me, label, replaced: id)
+  duplicates.refuse_duplicate_yarn(edit tx, me, label, replaced: id)
   tx.must_change("""
     update {access.own_yarns(me)}
     set name = {label.name}, name_key = {unicode.name_key(label.name)},

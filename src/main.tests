@@ -1,6 +1,5 @@
 // The server as a whole: how it starts, and what it does when things fail.
 import keys { FakeKeys }
-import tasks
 import server/access_test { Customer }
 import server/db { Schema }
 import server/request_search

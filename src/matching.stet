@@ -3,7 +3,7 @@
 part matching_rules, proofs/matching
 
 import json { Json }
-import ./allocation { Allotment, Candidate, Offer, Need }
+import ./allocation { Allotment, Candidate, Need, Offer }
 import ./design { Color, Design, PatternSize }
 import ./fabric { Fabric, Source, Target, knits_to, may_offer, off_by }
 import ./measures { Amount, Length }
